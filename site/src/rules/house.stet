@@ -1,0 +1,47 @@
+// What an electrician records about one house. Everything else is worked out from this.
+import json { Json }
+
+pub const max_height = 1000
+
+// Centimeters above a room's floor.
+pub type Height = Int where 0 <= it <= max_height, "Enter whole centimeters, from 0 to 1000."
+pub type Name = Text where not it.is_blank(), "Enter a name."
+
+pub table Floor | label: Str {
+  upstairs      | "Upstairs"
+  ground        | "Ground floor"
+  basement      | "Basement"
+}
+
+// The water is none until it has been measured, and 0 in a room that stayed dry.
+pub data Room { key id: Int, name: Name, floor: Floor, water: Height? = none }
+
+// Where something's lowest point was during the flood.
+pub data Spot { room: Int, height: Height }
+
+pub table Kind | label: Str {
+  outlet       | "Outlet"
+  switch       | "Switch"
+  junction     | "Junction"
+  cable        | "Cable low point"
+  fixture      | "Light or appliance"
+}
+
+// The depth is the number of parts between this one and its breaker. See wiring.stet.
+pub data Part { key id: Int, name: Name, kind: Kind, spot: Spot, depth: Size = 0 }
+
+pub type Breaker = Int where 1 <= it <= 999, "Enter a number from 1 to 999."
+
+pub data Circuit { key id: Int, breaker: Breaker, name: Name, parts: List<Part> = [] }
+
+pub type Address = Text where not it.is_blank(), "Enter the address."
+
+// The panel feeds every circuit. It's none until its place has been recorded.
+pub data House {
+  address: Address,
+  rooms: List<Room> = [],
+  panel: Spot? = none,
+  circuits: List<Circuit> = [],
+}
+
+pub House is Json
