@@ -1,0 +1,35 @@
+// A small house that the rules' tests share.
+import ./house { Circuit, Height, House, Part, Room, Spot }
+
+pub const kitchen = 1
+pub const bedroom = 2
+
+// The positions of the circuit's parts.
+pub const junction = 0
+pub const low_outlet = 1
+pub const bedroom_light = 2
+pub const counter_outlet = 3
+
+fn part(id: Int, room: Int, height: Height, depth: Size) -> Part {
+  Part { id, name: "Part {id}", kind: :outlet, spot: Spot { room, height }, depth }
+}
+
+// The junction feeds both outlets, and the low outlet feeds the light upstairs.
+pub fn cottage(water: Height?) -> House {
+  parts = [
+    part(10, kitchen, 200, 0),
+    part(11, kitchen, 30, 1),
+    part(12, bedroom, 0, 2),
+    part(13, kitchen, 110, 1),
+  ]
+
+  House {
+    address: "1 Ferry Lane",
+    rooms: [
+      Room { id: kitchen, name: "Kitchen", floor: :ground, water },
+      Room { id: bedroom, name: "Bedroom", floor: :upstairs, water: 0 },
+    ],
+    panel: Spot { room: kitchen, height: 150 },
+    circuits: [Circuit { id: 1, breaker: 1, name: "Outlets", parts: parts.list() }],
+  }
+}
