@@ -1,5 +1,5 @@
 // A small house that the rules' tests share.
-import ./house { Circuit, Height, House, Part, Room, Spot }
+import ./house { Action, Circuit, Height, House, Part, Room, Spot, Work }
 
 pub const kitchen = 1
 pub const bedroom = 2
@@ -32,4 +32,10 @@ pub fn cottage(water: Height?) -> House {
     panel: Spot { room: kitchen, height: 150 },
     circuits: [Circuit { id: 1, breaker: 1, name: "Outlets", parts: parts.list() }],
   }
+}
+
+pub fn minute(number: u8) -> Moment { Moment.from_seconds(1_800_000_000 + Int(number) * 60) }
+
+pub fn work_on(edit home: House, position: Int, action: Action, at: u8) {
+  home.circuits[0].parts[position].work.push(Work { action, at: minute(at) })
 }

@@ -27,8 +27,27 @@ pub table Kind | label: Str {
   fixture      | "Light or appliance"
 }
 
+// Looking inside a part changes nothing, so a check isn't a repair and earlier tests still count.
+pub table Action | label: Str     | is_repair: Bool {
+  replaced       | "Replaced"     | true
+  disconnected   | "Disconnected" | true
+  reconnected    | "Reconnected"  | true
+  rewired        | "Rewired"      | true
+  checked        | "Checked dry"  | false
+}
+
+// The time is when the work was done, which may be well before it was entered.
+pub data Work { action: Action, at: Moment }
+
 // The depth is the number of parts between this one and its breaker. See wiring.stet.
-pub data Part { key id: Int, name: Name, kind: Kind, spot: Spot, depth: Size = 0 }
+pub data Part {
+  key id: Int,
+  name: Name,
+  kind: Kind,
+  spot: Spot,
+  depth: Size = 0,
+  work: List<Work> = [],
+}
 
 pub type Breaker = Int where 1 <= it <= 999, "Enter a number from 1 to 999."
 
@@ -41,6 +60,7 @@ pub data House {
   address: Address,
   rooms: List<Room> = [],
   panel: Spot? = none,
+  panel_replaced_at: Moment? = none,
   circuits: List<Circuit> = [],
 }
 
