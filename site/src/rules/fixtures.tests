@@ -1,5 +1,7 @@
 // A small house that the rules' tests share.
-import ./house { Action, Circuit, Height, House, Part, Room, Spot, Work }
+import ./house {
+  Action, Amount, Circuit, Height, House, Limits, Part, Reading, Room, Spot, Test, Work,
+}
 
 pub const kitchen = 1
 pub const bedroom = 2
@@ -25,6 +27,7 @@ pub fn cottage(water: Height?) -> House {
 
   House {
     address: "1 Ferry Lane",
+    limits: Limits { insulation: 1.0, continuity: 0.5, trip_time: 300.0 },
     rooms: [
       Room { id: kitchen, name: "Kitchen", floor: :ground, water },
       Room { id: bedroom, name: "Bedroom", floor: :upstairs, water: 0 },
@@ -38,4 +41,12 @@ pub fn minute(number: u8) -> Moment { Moment.from_seconds(1_800_000_000 + Int(nu
 
 pub fn work_on(edit home: House, position: Int, action: Action, at: u8) {
   home.circuits[0].parts[position].work.push(Work { action, at: minute(at) })
+}
+
+pub fn reading(test: Test, value: Amount, at: u8) -> Reading {
+  Reading { test, value, at: minute(at) }
+}
+
+pub fn measure(edit home: House, test: Test, value: Amount, at: u8) {
+  home.circuits[0].readings.push(reading(test, value, at))
 }

@@ -49,15 +49,50 @@ pub data Part {
   work: List<Work> = [],
 }
 
+// A reading has to reach its limit if that's a minimum, and otherwise mustn't go over it.
+pub table Test | label: Str              | unit: Str | has_minimum: Bool {
+  insulation   | "Insulation resistance" | "MΩ"      | true
+  continuity   | "Ground continuity"     | "Ω"       | false
+  trip_time    | "RCD trip time"         | "ms"      | false
+}
+
+pub type Amount = Decimal(3) where 0 <= it <= 1_000_000, "Enter a number from 0 to 1000000."
+
+// The time is when the meter was read.
+pub data Reading { test: Test, value: Amount, at: Moment }
+
+// There are no defaults, since only the inspector can say what passes.
+pub data Limits {
+  insulation: Amount? = none,
+  continuity: Amount? = none,
+  trip_time: Amount? = none,
+}
+
+pub fn Limits.of(self, test: Test) -> Amount? {
+  match test {
+    :insulation => @insulation
+    :continuity => @continuity
+    :trip_time => @trip_time
+  }
+}
+
 pub type Breaker = Int where 1 <= it <= 999, "Enter a number from 1 to 999."
 
-pub data Circuit { key id: Int, breaker: Breaker, name: Name, parts: List<Part> = [] }
+pub data Circuit {
+  key id: Int,
+  breaker: Breaker,
+  name: Name,
+  has_rcd: Bool = false,
+  parts: List<Part> = [],
+  readings: List<Reading> = [],
+}
 
 pub type Address = Text where not it.is_blank(), "Enter the address."
 
 // The panel feeds every circuit. It's none until its place has been recorded.
 pub data House {
   address: Address,
+  limits: Limits = Limits {},
   rooms: List<Room> = [],
   panel: Spot? = none,
   panel_replaced_at: Moment? = none,

@@ -1,0 +1,59 @@
+// Which meter readings count, and whether they meet the inspector's limits.
+import ./house { Amount, Circuit, House, Reading, Test }
+import ./repairs
+
+// Every case but the first has the reading that decides the test.
+pub type Outcome =
+  | untested
+  | outdated(Reading)
+  | no_limit(Reading)
+  | failed(Reading)
+  | passed(Reading)
+
+// Unticking a circuit's RCD doesn't make a trip time that was measured go away.
+pub fn needs(circuit: Circuit, test: Test) -> Bool {
+  test != :trip_time or circuit.has_rcd or circuit.readings.any(it => it.test == :trip_time)
+}
+
+pub fn is_within(reading: Reading, limit: Amount) -> Bool {
+  if reading.test.has_minimum { reading.value >= limit } else { reading.value <= limit }
+}
+
+pub fn is_outdated(home: House, circuit: Circuit, reading: Reading) -> Bool {
+  claim result == not repairs.is_after_repairs(home, circuit, reading.at)
+
+  repairs.latest_repair(home, circuit) is some(repaired_at) and reading.at <= repaired_at
+}
+
+// The newest reading decides a test. If several share that time, they all have to pass.
+pub fn outcome(home: House, circuit: Circuit, test: Test) -> Outcome {
+  claim (result is :passed(_)) == has_passed(home, circuit, test)
+
+  taken = circuit.readings.filter(reading => reading.test == test)
+  newest = taken.max_by(reading => reading.at) else return :untested
+  if is_outdated(home, circuit, newest) { return :outdated(newest) }
+  limit = home.limits.of(test) else return :no_limit(newest)
+  match taken.first_where(reading => reading.at == newest.at and not is_within(reading, limit)) {
+    some(bad) => :failed(bad)
+    none => :passed(newest)
+  }
+}
+
+spec fn meets_limit(home: House, reading: Reading) -> Bool {
+  match reading.test {
+    :insulation => home.limits.insulation is some(least) and reading.value >= least
+    :continuity => home.limits.continuity is some(most) and reading.value <= most
+    :trip_time => home.limits.trip_time is some(most) and reading.value <= most
+  }
+}
+
+// Some reading was taken after every repair, and neither it nor any since has missed its limit.
+pub spec fn has_passed(home: House, circuit: Circuit, test: Test) -> Bool {
+  any reading in circuit.readings {
+    reading.test == test
+      and repairs.is_after_repairs(home, circuit, reading.at)
+      and (every other in circuit.readings {
+        if other.test == test and other.at >= reading.at { meets_limit(home, other) }
+      })
+  }
+}
