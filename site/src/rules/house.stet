@@ -83,6 +83,7 @@ pub data Circuit {
   breaker: Breaker,
   name: Name,
   has_rcd: Bool = false,
+  is_kept_off: Bool = false,  // The electrician can hold back a circuit that would be ready.
   parts: List<Part> = [],
   readings: List<Reading> = [],
 }
