@@ -101,3 +101,15 @@ pub data House {
 }
 
 pub House is Json
+
+// Why a change wasn't made. Something is `gone` if another tab has just removed it.
+pub table Refusal | message: Str {
+  gone            | "That's no longer on the form."
+  in_the_future   | "That time hasn't come yet."
+}
+
+pub fn House.circuit(self, id: Int) -> edit Circuit? { @circuits.first_where(it => it.id == id) }
+
+pub fn House.room(self, id: Int) -> edit Room? { @rooms.first_where(it => it.id == id) }
+
+pub fn Circuit.position_of(self, part_id: Int) -> Int? { @parts.find_where(it => it.id == part_id) }
