@@ -106,6 +106,11 @@ pub House is Json
 pub table Refusal | message: Str {
   gone            | "That's no longer on the form."
   in_the_future   | "That time hasn't come yet."
+  room_name_taken | "Another room has that name."
+  breaker_taken   | "Another circuit has that number."
+  room_in_use     | "This room has wiring or the panel in it. Move or remove those first."
+  part_has_work   | "Work is recorded on this part. If it was taken out, mark it disconnected."
+  feeds_itself    | "A part can't be fed by something that it feeds."
 }
 
 pub fn House.circuit(self, id: Int) -> edit Circuit? { @circuits.first_where(it => it.id == id) }

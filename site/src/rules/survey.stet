@@ -1,0 +1,113 @@
+// Adding, correcting and removing rooms, circuits and parts. Each form's fields are a record here.
+import unicode
+import ./flood
+import ./house { Breaker, Circuit, Floor, Height, House, Kind, Name, Part, Refusal, Room, Spot }
+import ./wiring
+
+pub data RoomFields { name: Name, floor: Floor, water: Height? }
+pub data CircuitFields { breaker: Breaker, name: Name, has_rcd: Bool }
+
+// `feeder` is a part's id, or none for the breaker. A blank name is made up from the room and kind.
+pub data PartFields { kind: Kind, room: Int, height: Height, feeder: Int?, name: Text }
+
+fn unused_id(ids: [Int]) -> Int { (ids.max() else 0) + 1 }
+
+// Changes the room with this id, or adds one if there's no id.
+pub fn save_room(edit home: House, id: Int?, fields: RoomFields) {
+  name_key = unicode.name_key(fields.name)
+  if home.rooms.any(it => it.id != id and unicode.name_key(it.name) == name_key) {
+    fail Refusal.room_name_taken
+  }
+
+  room_id = id else unused_id(home.rooms.map(it => it.id))
+  if id is none {
+    home.rooms.push(Room { id: room_id, name: fields.name, floor: fields.floor })
+  }
+
+  edit room = home.room(room_id) else fail Refusal.gone
+  (room.name, room.floor) = (fields.name, fields.floor)
+  flood.set_water(edit home, room_id, fields.water)
+}
+
+pub fn remove_room(edit home: House, id: Int) {
+  has_wiring = home.circuits.any(circuit => circuit.parts.any(part => part.spot.room == id))
+  if has_wiring or home.panel?.room == id { fail Refusal.room_in_use }
+  home.rooms.retain(room => room.id != id)
+}
+
+pub fn place_panel(edit home: House, spot: Spot) {
+  if home.room(spot.room) is none { fail Refusal.gone }
+  home.panel = spot
+}
+
+// Changes a circuit or adds one, and returns its id. Circuits stay in the order of their breakers.
+pub fn save_circuit(edit home: House, id: Int?, fields: CircuitFields) -> Int {
+  CircuitFields { breaker, name, has_rcd } = fields
+  if home.circuits.any(it => it.id != id and it.breaker == breaker) { fail Refusal.breaker_taken }
+
+  circuit_id = id else unused_id(home.circuits.map(it => it.id))
+  if id is none {
+    home.circuits.push(Circuit { id: circuit_id, breaker, name })
+  }
+
+  edit circuit = home.circuit(circuit_id) else fail Refusal.gone
+  (circuit.breaker, circuit.name, circuit.has_rcd) = (breaker, name, has_rcd)
+  home.circuits.sort_by(it => it.breaker)
+  circuit_id
+}
+
+// Returns the new part's id.
+pub fn add_part(edit home: House, circuit_id: Int, fields: PartFields) -> Int {
+  room = copy (home.room(fields.room) else fail Refusal.gone)
+  edit circuit = home.circuit(circuit_id) else fail Refusal.gone
+  id = unused_id(circuit.parts.map(it => it.id))
+  part = Part {
+    id,
+    name: part_name(circuit, id, room, fields),
+    kind: fields.kind,
+    spot: Spot { room: room.id, height: fields.height },
+  }
+
+  wiring.attach(edit circuit.parts, [part], feeder_position(circuit, fields))
+  id
+}
+
+pub fn change_part(edit home: House, circuit_id: Int, id: Int, fields: PartFields) {
+  room = copy (home.room(fields.room) else fail Refusal.gone)
+  edit circuit = home.circuit(circuit_id) else fail Refusal.gone
+  at = circuit.position_of(id) else fail Refusal.gone
+  source = feeder_position(circuit, fields)
+  if source is some(from) and not wiring.can_feed(circuit.parts, from, at) {
+    fail Refusal.feeds_itself
+  }
+
+  circuit.parts[at].name = part_name(circuit, id, room, fields)
+  circuit.parts[at].kind = fields.kind
+  circuit.parts[at].spot = Spot { room: room.id, height: fields.height }
+  if source != wiring.feeder(circuit.parts, at) { wiring.move(edit circuit.parts, at, source) }
+}
+
+// A part that has been worked on stays, since losing its repairs would make old tests count again.
+pub fn remove_part(edit home: House, circuit_id: Int, id: Int) {
+  edit circuit = home.circuit(circuit_id) else fail Refusal.gone
+  at = circuit.position_of(id) else fail Refusal.gone
+  if not circuit.parts[at].work.is_empty() { fail Refusal.part_has_work }
+  wiring.remove(edit circuit.parts, at)
+}
+
+fn feeder_position(circuit: Circuit, fields: PartFields) -> Int? {
+  circuit.position_of(try fields.feeder) else fail Refusal.gone
+}
+
+// A name that's already on the circuit gets a number, so that the request can tell them apart.
+fn part_name(circuit: Circuit, id: Int, room: Room, fields: PartFields) -> Name {
+  usual = "{room.name.trim()} {fields.kind.label.lower_ascii()}"
+  wanted = if fields.name.is_blank() { usual } else { "{fields.name.trim()}" }
+  var name = copy wanted, number = 1
+  while circuit.parts.any(part => part.id != id and part.name == name) {
+    number += 1
+    name = "{wanted} {number}"
+  }
+
+  name
+}
