@@ -88,11 +88,15 @@ pub data Circuit {
   readings: List<Reading> = [],
 }
 
+pub data Crew { electrician: Text = "", license: Text = "", inspector: Text = "" }
+
 pub type Address = Text where not it.is_blank(), "Enter the address."
 
 // The panel feeds every circuit. It's none until its place has been recorded.
 pub data House {
   address: Address,
+  meter: Text = "",
+  crew: Crew = Crew {},
   limits: Limits = Limits {},
   rooms: List<Room> = [],
   panel: Spot? = none,

@@ -1,0 +1,74 @@
+// The first screen: every house on this device, and how far along each one is.
+import fields
+import icons { Icon }
+import extra/data_table
+import ./badges { ScopeBadge }
+import ./houses
+import ./rules/house { House }
+import ./rules/request { Scope }
+import ./rules/tally
+
+data Row {
+  key: Text,
+  address: Text,
+  deepest: Int?,
+  open: Int,
+  ready: Int,
+  circuits: Int,
+  scope: Scope,
+}
+
+Row is fields.Fields
+
+fn row_for(key: Str, home: House) -> Row {
+  (figures, asked) = (tally.of(home), request.of(home))
+  Row {
+    key,
+    address: home.address,
+    deepest: figures.deepest,
+    open: figures.open,
+    ready: asked.ready.size,
+    circuits: home.circuits.size,
+    scope: asked.scope,
+  }
+}
+
+pub view HouseList() at "/" {
+  <title>"Floodline"</title>
+  <div class="shell">
+    <header><a class="brand" href="/"><Icon name={icons.waves}/>"Floodline"</a></header>
+    <main class="flow">
+      <header>
+        <h1>"Houses"</h1>
+        <button on.click={houses.add_example()}>"Try the example"</button>
+      </header>
+      <HouseTable/>
+    </main>
+  </div>
+}
+
+view HouseTable() {
+  live rows = houses.all.map((key, home) => row_for(key, home))
+  live columns = [
+    data_table.column("address", "Address"),
+    data_table.column("deepest", "Deepest water", numeric: true, searchable: false),
+    data_table.column("open", "Parts to resolve", numeric: true, searchable: false),
+    data_table.column("ready", "Circuits ready", numeric: true, searchable: false),
+    data_table.column("scope", "Request", searchable: false),
+  ]
+  live table =
+    data_table.table(@rows, row => row.key, @columns, default_sort: "address", is_paged: false)
+
+  <data_table.Search table={@table} label="Search by address"/>
+  <data_table.Table table={@table} label="Houses">
+    view cell(row, field) {
+      match field {
+        "address" => "{row.address}"
+        "deepest" => if row.deepest is some(water) { "{water} cm" } else { "Not measured" }
+        "open" => "{row.open}"
+        "ready" => "{row.ready} of {row.circuits}"
+        else => <ScopeBadge scope={row.scope}/>
+      }
+    }
+  </data_table.Table>
+}
