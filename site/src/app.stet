@@ -1,5 +1,6 @@
 // Floodline, an electrician's form for getting a flooded house reconnected.
 import ./house_list
+import ./job_screen
 
 view NotFound() at else {
   <title>"Not found"</title>

@@ -1,9 +1,11 @@
 // The first screen: every house on this device, and how far along each one is.
 import fields
 import icons { Icon }
+import router
 import extra/data_table
 import ./badges { ScopeBadge }
 import ./houses
+import ./new_house { NewHouseDialog }
 import ./rules/house { House }
 import ./rules/request { Scope }
 import ./rules/tally
@@ -34,17 +36,28 @@ fn row_for(key: Str, home: House) -> Row {
 }
 
 pub view HouseList() at "/" {
+  var is_adding = false
+
   <title>"Floodline"</title>
   <div class="shell">
     <header><a class="brand" href="/"><Icon name={icons.waves}/>"Floodline"</a></header>
     <main class="flow">
       <header>
         <h1>"Houses"</h1>
-        <button on.click={houses.add_example()}>"Try the example"</button>
+        <button on.click={open_example()}>"Try the example"</button>
+        <button class="primary" on.click={@is_adding = true}>
+          <Icon name={icons.plus}/>"Start a house"
+        </button>
       </header>
       <HouseTable/>
     </main>
   </div>
+  if @is_adding { <NewHouseDialog on.close={@is_adding = false}/> }
+}
+
+fn open_example() {
+  houses.add_example()
+  router.push("/houses/{houses.example_key}/job")
 }
 
 view HouseTable() {
@@ -63,7 +76,7 @@ view HouseTable() {
   <data_table.Table table={@table} label="Houses">
     view cell(row, field) {
       match field {
-        "address" => "{row.address}"
+        "address" => <a class="row-link" href="/houses/{row.key}/job">{row.address}</a>
         "deepest" => if row.deepest is some(water) { "{water} cm" } else { "Not measured" }
         "open" => "{row.open}"
         "ready" => "{row.ready} of {row.circuits}"

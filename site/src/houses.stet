@@ -1,8 +1,9 @@
 // The houses that are saved in this browser. Every change to one goes through here.
+import calls
 import page
 import storage
 import ./example
-import ./rules/house { House }
+import ./rules/house { House, Refusal }
 
 pub const example_key = "example"
 
@@ -20,4 +21,14 @@ pub fn add(home: House) -> Text {
 
 pub fn add_example() {
   if not @all.has(example_key) { @saved.set(example_key, example.house(Clock.now())) }
+}
+
+pub fn remove(key: Str) { @saved.remove(key) }
+
+// Saves a change. One that's refused leaves the house as it was, and its message is shown.
+pub fn change<R: Owned>(key: Str, make_change: fn(edit House) -> R fails Refusal) -> R {
+  var home = copy (@all.get(key) else fail calls.invalid(Refusal.gone.message))
+  answer = make_change(edit home) catch refusal { fail calls.invalid(refusal.message) }
+  @saved.set(key, home)
+  answer
 }

@@ -1,0 +1,95 @@
+// Who is doing the job, and the limits that the inspector has set. Each field saves itself.
+import router
+import widgets/dialog
+import ./house_frame { HouseFrame }
+import ./houses
+import ./rules/house { Address, House, Limits, Test }
+import ./wording
+
+pub view JobScreen(house_key: Text) at "/houses/{house_key}/job" {
+  <HouseFrame house_key={house_key} step={:job}>
+    view screen(home) {
+      <div class="columns">
+        <Details house_key={house_key} home={home}/>
+        <LimitFields house_key={house_key} home={home}/>
+      </div>
+      <footer class="row">
+        <button class="danger" on.click={await delete(house_key, home.address)}>
+          "Delete this house"
+        </button>
+      </footer>
+    }
+  </HouseFrame>
+}
+
+fn delete(house_key: Text, address: Text) {
+  detail = "Its flood lines, repairs and readings will be erased from this device."
+  if await dialog.confirm("Delete {address}?", detail, accept: "Delete", is_destructive: true) {
+    houses.remove(house_key)
+    router.push("/")
+  }
+}
+
+view Details(house_key: Str, home: House) {
+  <section class="card stack">
+    <hgroup><h2>"House and electrician"</h2><p>"These go at the top of the request."</p></hgroup>
+    <label>
+      "Address"
+      <input
+        value={home.address}
+        on.change={houses.change(house_key, it => it.address = copy value)}
+      />
+    </label>
+    <label>
+      "Meter number"
+      <input value={home.meter} on.input={houses.change(house_key, it => it.meter = copy value)}/>
+    </label>
+    <label>
+      "Electrician"
+      <input
+        value={home.crew.electrician}
+        on.input={houses.change(house_key, it => it.crew.electrician = copy value)}
+      />
+    </label>
+    <label>
+      "License number"
+      <input
+        value={home.crew.license}
+        on.input={houses.change(house_key, it => it.crew.license = copy value)}
+      />
+    </label>
+  </section>
+}
+
+view LimitFields(house_key: Str, home: House) {
+  fn save(limits: Limits) { houses.change(house_key, it => it.limits = limits) }
+
+  <section class="card stack">
+    <hgroup>
+      <h2>"The inspector's limits"</h2><p>"No test can pass until its limit is here."</p>
+    </hgroup>
+    <label>
+      "Inspector"
+      <input
+        value={home.crew.inspector}
+        on.input={houses.change(house_key, it => it.crew.inspector = copy value)}
+      />
+    </label>
+    <form on.change={save(form)} on.submit={save(form)}>
+      for test in Test.all {
+        <label>
+          "{test.label}, {wording.bound(test)}"
+          <span class="input">
+            <input
+              name={test.name}
+              inputmode="decimal"
+              aria-label="Limit for {test.label}"
+              value={home.limits.of(test).map(wording.number) else ""}
+            />
+            {test.unit}
+          </span>
+        </label>
+      }
+    </form>
+  </section>
+}

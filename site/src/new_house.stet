@@ -1,0 +1,37 @@
+// Starting a house. A crew does dozens under one inspector, so it can begin from the last one.
+import router
+import widgets/dialog
+import ./houses
+import ./rules/house { Address, House }
+
+pub view NewHouseDialog(on.close) {
+  var copies_previous = true
+  live previous =
+    houses.all.get(houses.all.keys().filter(key => key != houses.example_key).max() else "")
+
+  fn start(address: Address) {
+    var home = House { address: address.trim() }
+    if @copies_previous and @previous is some(last) {
+      (home.crew, home.limits) = (last.crew, last.limits)
+    }
+
+    router.push("/houses/{houses.add(home)}/job")
+  }
+
+  <dialog.Dialog aria-label="Start a house" on.close={on.close()}>
+    <h2>"Start a house"</h2>
+    <form on.submit={start(form)}>
+      <label>"Address" <input name="address" autocomplete="off" autofocus/></label>
+      if @previous is some(last) {
+        <label>
+          <input type="checkbox" checked={edit @copies_previous}/>
+          "Use the same names and limits as {last.address}"
+        </label>
+      }
+      <footer>
+        <button type="button" on.click={on.close()}>"Cancel"</button>
+        <button class="primary">"Start"</button>
+      </footer>
+    </form>
+  </dialog.Dialog>
+}
