@@ -1,6 +1,7 @@
 // What surrounds each of a house's screens: its steps, its address and where its request stands.
 import icons { Icon }
 import widgets/dialog
+import widgets/toasts
 import ./badges { ScopeBadge }
 import ./houses
 import ./rules/house { House }
@@ -8,11 +9,13 @@ import ./rules/request
 
 pub table Step | label: Str {
   job          | "Job"
+  flood        | "Flood"
 }
 
 fn icon_of(step: Step) -> icons.Drawing {
   match step {
     :job => icons.clipboard_pen
+    :flood => icons.ruler
   }
 }
 
@@ -47,5 +50,6 @@ pub view HouseFrame(house_key: Str, step: Step, screen: view(House)) {
       }
     </main>
     <dialog.ConfirmDialog/>
+    <toasts.ToastList/>
   </div>
 }

@@ -57,7 +57,7 @@ pub view HouseList() at "/" {
 
 fn open_example() {
   houses.add_example()
-  router.push("/houses/{houses.example_key}/job")
+  router.push("/houses/{houses.example_key}/flood")
 }
 
 view HouseTable() {
@@ -76,7 +76,7 @@ view HouseTable() {
   <data_table.Table table={@table} label="Houses">
     view cell(row, field) {
       match field {
-        "address" => <a class="row-link" href="/houses/{row.key}/job">{row.address}</a>
+        "address" => <a class="row-link" href="/houses/{row.key}/flood">{row.address}</a>
         "deepest" => if row.deepest is some(water) { "{water} cm" } else { "Not measured" }
         "open" => "{row.open}"
         "ready" => "{row.ready} of {row.circuits}"

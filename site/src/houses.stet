@@ -2,6 +2,7 @@
 import calls
 import page
 import storage
+import widgets/toasts
 import ./example
 import ./rules/house { House, Refusal }
 
@@ -31,4 +32,27 @@ pub fn change<R: Owned>(key: Str, make_change: fn(edit House) -> R fails Refusal
   answer = make_change(edit home) catch refusal { fail calls.invalid(refusal.message) }
   @saved.set(key, home)
   answer
+}
+
+// Saves a change, says what was done, and offers to undo it.
+pub fn change_aloud(key: Str, notice: Str, make_change: fn(edit House) fails Refusal) {
+  (before, after) = change(key, (edit home) => {
+    before = copy home
+    make_change(edit home)
+    (before, copy home)
+  })
+
+  if after != before { offer_undo(key, notice, before, after) }
+}
+
+// Undo puts the whole house back, so it mustn't run once anything else has been entered.
+action offer_undo(key: Text, notice: Text, before: House, after: House) {
+  restart if running
+
+  if not await toasts.show_with_button(notice, "Undo") { return }
+  if @all.get(key) == after {
+    @saved.set(key, before)
+  } else {
+    toasts.show("That can't be undone, since the house has been changed again.", kind: :warning)
+  }
 }

@@ -3,7 +3,7 @@ import router
 import widgets/dialog
 import ./house_frame { HouseFrame }
 import ./houses
-import ./rules/house { Address, House, Limits, Test }
+import ./rules/house { Amount, House, Test }
 import ./wording
 
 pub view JobScreen(house_key: Text) at "/houses/{house_key}/job" {
@@ -62,8 +62,6 @@ view Details(house_key: Str, home: House) {
 }
 
 view LimitFields(house_key: Str, home: House) {
-  fn save(limits: Limits) { houses.change(house_key, it => it.limits = limits) }
-
   <section class="card stack">
     <hgroup>
       <h2>"The inspector's limits"</h2><p>"No test can pass until its limit is here."</p>
@@ -75,21 +73,33 @@ view LimitFields(house_key: Str, home: House) {
         on.input={houses.change(house_key, it => it.crew.inspector = copy value)}
       />
     </label>
-    <form on.change={save(form)} on.submit={save(form)}>
-      for test in Test.all {
-        <label>
-          "{test.label}, {wording.bound(test)}"
-          <span class="input">
-            <input
-              name={test.name}
-              inputmode="decimal"
-              aria-label="Limit for {test.label}"
-              value={home.limits.of(test).map(wording.number) else ""}
-            />
-            {test.unit}
-          </span>
-        </label>
-      }
-    </form>
+    for test in Test.all {
+      <LimitField
+        test={test}
+        limit={home.limits.of(test)}
+        on.save={houses.change(house_key, it => it.limits.set(test, value))}
+      />
+    }
   </section>
+}
+
+// A named field is used because one that's tied to an Amount would show 300 as "300.000".
+view LimitField(test: Test, limit: Amount?, on.save: Amount?) {
+  fn save(amount: Amount?) { on.save(amount) }
+
+  // allow(form-timing): The form has just this field.
+  <form on.change={save(form)} on.submit={save(form)}>
+    <label>
+      "{test.label}, {wording.bound(test)}"
+      <span class="input">
+        <input
+          name="amount"
+          inputmode="decimal"
+          aria-label="Limit for {test.label}"
+          value={limit.map(wording.number) else ""}
+        />
+        {test.unit}
+      </span>
+    </label>
+  </form>
 }

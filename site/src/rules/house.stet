@@ -76,6 +76,18 @@ pub fn Limits.of(self, test: Test) -> Amount? {
   }
 }
 
+pub fn Limits.set(edit self, test: Test, limit: Amount?) {
+  claim every other: Test {
+    @of(other) == if other == test { limit } else { old @of(other) }
+  }
+
+  match test {
+    :insulation => @insulation = limit
+    :continuity => @continuity = limit
+    :trip_time => @trip_time = limit
+  }
+}
+
 pub type Breaker = Int where 1 <= it <= 999, "Enter a number from 1 to 999."
 
 pub data Circuit {

@@ -1,0 +1,70 @@
+// The list of every part that the flood affected, with why, and what has been done about it.
+import fields
+import extra/data_table
+import ./badges { StandingBadge }
+import ./rules/flood
+import ./rules/house { House }
+import ./rules/readiness
+import ./rules/repairs { Standing }
+import ./wording
+
+// The panel's row has no breaker.
+data Row { id: Text, name: Text, breaker: Int?, place: Text, cause: Text, standing: Standing }
+Row is fields.Fields
+
+fn rows_of(home: House) -> List<Row> {
+  var rows = List<Row>()
+  if home.panel is some(spot) and flood.is_submerged(home, spot) {
+    rows.push(Row {
+      id: "panel",
+      name: "Panel",
+      breaker: none,
+      place: wording.place(home, spot),
+      cause: wording.under_water(home, spot),
+      standing: readiness.panel_standing(home),
+    })
+  }
+
+  for circuit in home.circuits {
+    for at in flood.affected(home, circuit) {
+      part = circuit.parts[at]
+      rows.push(Row {
+        id: "{circuit.id}-{part.id}",
+        name: part.name,
+        breaker: circuit.breaker,
+        place: wording.place(home, part.spot),
+        cause: wording.cause(home, circuit, at) else panic("an affected part has a cause"),
+        standing: repairs.standing(home, circuit, at),
+      })
+    }
+  }
+
+  rows
+}
+
+pub view AffectedTable(home: House, is_sortable: Bool) {
+  live rows = rows_of(home)
+  live columns = [
+    data_table.column("name", "Part", sortable: is_sortable),
+    data_table.column("breaker", "Circuit", sortable: is_sortable),
+    data_table.column("place", "Where", sortable: is_sortable),
+    data_table.column("cause", "Why it's affected", sortable: false),
+    data_table.column("standing", "Now", sortable: is_sortable),
+  ]
+  live table = data_table.table(@rows, row => row.id, @columns, is_paged: false)
+
+  <data_table.Table
+    table={@table}
+    label="Affected parts"
+    empty="No recorded part is at or below a flood line."
+    class="affected"
+  >
+    view cell(row, field) {
+      match field {
+        "standing" => <StandingBadge standing={row.standing}/>
+        "breaker" => if row.breaker is some(number) { "{number}" } else { "All" }
+        else => "{@table.cell_text(row, field)}"
+      }
+    }
+  </data_table.Table>
+}

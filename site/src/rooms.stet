@@ -1,0 +1,116 @@
+// The rooms and their flood lines.
+import editing { Draft }
+import icons { Icon }
+import widgets/dialog
+import ./houses
+import ./rules/flood
+import ./rules/house { Floor, Height, House, Room }
+import ./rules/survey { RoomFields }
+import ./wording
+
+pub fn set_water(house_key: Str, room: Room, water: Height?) {
+  notice = "{room.name}: {wording.flood_line(water)}"
+  houses.change_aloud(house_key, notice, it => flood.set_water(edit it, room.id, water))
+}
+
+pub view Rooms(house_key: Str, home: House) {
+  var is_adding = false
+  var edited_id: Int? = none
+
+  <section class="card stack">
+    <hgroup>
+      <h2>"Flood lines"</h2>
+      <p>"Measure up from each room's floor. Enter 0 if it stayed dry."</p>
+    </hgroup>
+    if not home.rooms.is_empty() {
+      <ul class="rooms">
+        for room in home.rooms {
+          <RoomRow house_key={house_key} room={room} on.edit={@edited_id = room.id}/>
+        }
+      </ul>
+    }
+    <button on.click={@is_adding = true}><Icon name={icons.plus}/>"Add a room"</button>
+  </section>
+  if @is_adding {
+    <RoomDialog
+      house_key={house_key}
+      room={none}
+      usual_floor={home.rooms.last()?.floor else :ground}
+      on.close={@is_adding = false}
+    />
+  }
+  if @edited_id is some(id) and home.room(id) is some(room) {
+    <RoomDialog
+      house_key={house_key}
+      room={room}
+      usual_floor={room.floor}
+      on.close={@edited_id = none}
+    />
+  }
+}
+
+view RoomRow(house_key: Str, room: Room, on.edit) {
+  <li>
+    <button class="plain" aria-label="Edit {room.name}" on.click={on.edit()}>
+      <strong>{room.name}</strong>
+      <small class="muted">{room.floor.label}</small>
+    </button>
+    <span class="input">
+      <input
+        inputmode="numeric"
+        placeholder="?"
+        aria-label="Water in {room.name}"
+        value={room.water}
+        on.change={set_water(house_key, room, value)}
+      />
+      "cm"
+    </span>
+  </li>
+}
+
+view RoomDialog(house_key: Str, room: Room?, usual_floor: Floor, on.close) {
+  var draft = Draft.of(room.map(it => RoomFields {
+    name: it.name,
+    floor: it.floor,
+    water: it.water,
+  })).preset((edit new) => if room is none { new.floor.set(usual_floor) })
+
+  live heading = if room is some(found) { "Edit {found.name}" } else { "Add a room" }
+
+  fn save(fields: RoomFields) {
+    houses.change(house_key, it => survey.save_room(edit it, room?.id, fields))
+    on.close()
+  }
+
+  fn remove(found: Room) {
+    houses.change_aloud(
+      house_key,
+      "Removed {found.name}",
+      it => survey.remove_room(edit it, found.id),
+    )
+    on.close()
+  }
+
+  <dialog.Dialog aria-label={@heading} on.close={on.close()}>
+    <h2>{@heading}</h2>
+    <form edits={edit @draft} key={room?.id} on.submit={save(form)}>
+      <label>"Name" <input value={edit @draft.name} autocomplete="off" autofocus/></label>
+      <div class="pair">
+        <label>
+          "Floor"
+          <select value={edit @draft.floor}>
+            for floor in Floor.all { <option value={floor.name}>{floor.label}</option> }
+          </select>
+        </label>
+        <label>"Water height in cm" <input inputmode="numeric" value={edit @draft.water}/></label>
+      </div>
+      <footer>
+        if room is some(found) {
+          <button type="button" class="ghost danger" on.click={remove(found)}>"Remove"</button>
+        }
+        <button type="button" on.click={on.close()}>"Cancel"</button>
+        <button class="primary">"Save"</button>
+      </footer>
+    </form>
+  </dialog.Dialog>
+}

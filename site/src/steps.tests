@@ -1,0 +1,14 @@
+// Steps that several screens' tests take.
+import test_tabs { BrowserTab, css, open_tab }
+
+pub fn open_example(step: Str) -> BrowserTab {
+  tab = open_tab("/")
+  tab.click("Try the example")
+  tab.click(step)
+  tab
+}
+
+// Returns each row of a table as one line, with a bar between its cells.
+pub fn rows(tab: BrowserTab, table: Str, columns: Size) -> List<Text> {
+  tab.texts(css("{table} tbody td")).chunks(columns).list().map(cells => cells.join(" | "))
+}
