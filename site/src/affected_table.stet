@@ -46,10 +46,10 @@ pub view AffectedTable(home: House, is_sortable: Bool) {
   live rows = rows_of(home)
   live columns = [
     data_table.column("name", "Part", sortable: is_sortable),
-    data_table.column("breaker", "Circuit", sortable: is_sortable),
+    data_table.column("breaker", "Circuit", sortable: is_sortable, width: 90),
     data_table.column("place", "Where", sortable: is_sortable),
     data_table.column("cause", "Why it's affected", sortable: false),
-    data_table.column("standing", "Now", sortable: is_sortable),
+    data_table.column("standing", "Now", sortable: is_sortable, width: 140),
   ]
   live table = data_table.table(@rows, row => row.id, @columns, is_paged: false)
 

@@ -1,5 +1,7 @@
 // How high the water came in each room, and which parts that affects.
 import ./affected_table { AffectedTable }
+import ./cutaway { Cutaway }
+import ./elevation
 import ./house_frame { HouseFrame }
 import ./rooms { Rooms }
 import ./rules/house { House }
@@ -8,7 +10,14 @@ import ./rules/tally
 pub view FloodScreen(house_key: Text) at "/houses/{house_key}/flood" {
   <HouseFrame house_key={house_key} step={:flood}>
     view screen(home) {
-      <Rooms house_key={house_key} home={home}/>
+      <div class="beside">
+        if home.rooms.is_empty() {
+          <p class="empty">"Add the rooms, and the house is drawn here as you go."</p>
+        } else {
+          <Cutaway home={home} drawing={elevation.of(home)}/>
+        }
+        <Rooms house_key={house_key} home={home}/>
+      </div>
       <Affected home={home}/>
     }
   </HouseFrame>

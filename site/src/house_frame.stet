@@ -2,6 +2,7 @@
 import icons { Icon }
 import widgets/dialog
 import widgets/toasts
+import widgets/tooltips
 import ./badges { ScopeBadge }
 import ./houses
 import ./rules/house { House }
@@ -51,5 +52,6 @@ pub view HouseFrame(house_key: Str, step: Step, screen: view(House)) {
     </main>
     <dialog.ConfirmDialog/>
     <toasts.ToastList/>
+    <tooltips.Tooltips/>
   </div>
 }

@@ -88,6 +88,7 @@ view LimitField(test: Test, limit: Amount?, on.save: Amount?) {
   fn save(amount: Amount?) { on.save(amount) }
 
   // allow(form-timing): The form has just this field.
+  // allow(unchecked-edit): It replaces only the limit that has just been typed over.
   <form on.change={save(form)} on.submit={save(form)}>
     <label>
       "{test.label}, {wording.bound(test)}"
@@ -98,7 +99,7 @@ view LimitField(test: Test, limit: Amount?, on.save: Amount?) {
           aria-label="Limit for {test.label}"
           value={limit.map(wording.number) else ""}
         />
-        {test.unit}
+        <span>{test.unit}</span>
       </span>
     </label>
   </form>

@@ -63,12 +63,13 @@ view RoomRow(house_key: Str, room: Room, on.edit) {
         value={room.water}
         on.change={set_water(house_key, room, value)}
       />
-      "cm"
+      <span>"cm"</span>
     </span>
   </li>
 }
 
 view RoomDialog(house_key: Str, room: Room?, usual_floor: Floor, on.close) {
+  // allow(unchecked-edit): The draft takes in another tab's changes, and a save is never late.
   var draft = Draft.of(room.map(it => RoomFields {
     name: it.name,
     floor: it.floor,

@@ -1,0 +1,42 @@
+import test_tabs { BrowserTab, css }
+import ./elevation
+import ./example
+import ./steps { open_example }
+
+with test_tabs
+
+fn middle_of(tab: BrowserTab, tip: Str) -> Point {
+  box = tab.bounding_box(css(".marker[data-tip=\"{tip}\"] > :first-child"))
+  Point { x: box.x + box.width / 2.0, y: box.y + box.height / 2.0 }
+}
+
+test "water and parts are drawn to one scale, in their own room" {
+  tab = open_example("Flood")
+  room = tab.bounding_box(css("[data-room=\"3\"] .air"))
+  water = tab.bounding_box(css("[data-room=\"3\"] .water"))
+  outlet = middle_of(tab, "Sofa outlet: Submerged")
+  centimeter = room.height / 250.0
+  expect (water.height / centimeter).round() == 48.0
+  expect ((room.y + room.height - outlet.y) / centimeter).round() == 30.0
+  expect room.x < outlet.x < room.x + room.width
+}
+
+test "each part has a marker and a wire in the color of its standing" {
+  tab = open_example("Flood")
+  for (standing, count) in [
+    ("submerged", 3), ("unchecked", 1), ("replaced", 2), ("checked", 3), ("disconnected", 2),
+  ] {
+    expect tab.count(css(".marker[data-standing={standing}]")) == count
+    expect tab.count(css(".wire[data-standing={standing}]")) == count
+  }
+
+  expect tab.count(css(".water")) == 4
+}
+
+test "a wire comes from its part's feeder, or from the panel" {
+  home = example.house(Moment.epoch())
+  drawing = elevation.of(home)
+  expect source_point(home.circuits[0], 0, drawing) == drawing.panel
+  expect source_point(home.circuits[0], 2, drawing) == drawing.parts.get((1, 1))
+  expect source_point(home.circuits[0], 3, drawing) == drawing.parts.get((1, 3))
+}
