@@ -36,6 +36,9 @@
 
 .pair { display: grid; grid-template-columns: 1fr 1fr; gap: 0.75rem; align-items: start }
 
+/* A reason or a reading that's cut short would mislead, so cells wrap. */
+main td { white-space: normal }
+
 @media (width < 56rem) {
   .beside { grid-template-columns: minmax(0, 1fr) }
 }

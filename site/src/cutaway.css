@@ -22,8 +22,19 @@
 .walls { fill: none; stroke: var(--structure); stroke-width: 5 }
 .water { fill: var(--water); opacity: 0.3 }
 .surface { stroke: var(--water); stroke-width: 2 }
-.room text { fill: #fff; font-size: 12.5px; font-weight: 600 }
-.room tspan { fill: #b9e4f7; font-weight: 400 }
+
+/* The outline keeps a name readable where a wire passes behind it. */
+.room-name {
+  fill: #fff;
+  stroke: var(--structure);
+  stroke-width: 5;
+  stroke-linejoin: round;
+  paint-order: stroke;
+  font-size: 12.5px;
+  font-weight: 600;
+}
+
+.room-name tspan { fill: #b9e4f7; font-weight: 400 }
 
 .wire { fill: none; stroke: var(--tone); stroke-width: 2; opacity: 0.8 }
 .wire[data-standing="dry"] { stroke-width: 1.5; opacity: 0.5 }

@@ -29,6 +29,10 @@ pub view Cutaway(home: House, drawing: Elevation, focus: Int? = none, children: 
           for circuit in @circuits {
             <Wires home={home} circuit={circuit} drawing={drawing}/>
           }
+          for box in drawing.rooms {
+            room = home.room(box.id) else continue
+            <RoomName room={room} box={box}/>
+          }
           for circuit in @circuits {
             <Parts home={home} circuit={circuit} drawing={drawing}/>
           }
@@ -90,11 +94,14 @@ view RoomShape(room: Room, box: RoomBox) {
       width={box.width + 5.0}
       height={slab_height}
     />
-    <text x={box.left + 10.0} y={box.bottom + 16.5}>
-      "{room.name} "
-      <tspan dx="4">{wording.flood_line(room.water)}</tspan>
-    </text>
   </g>
+}
+
+view RoomName(room: Room, box: RoomBox) {
+  <text class="room-name" x={box.left + 10.0} y={box.bottom + 16.5}>
+    "{room.name} "
+    <tspan dx="4">{wording.flood_line(room.water)}</tspan>
+  </text>
 }
 
 // A wire takes the color of the part that it leads to.

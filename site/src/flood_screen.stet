@@ -1,11 +1,10 @@
 // How high the water came in each room, and which parts that affects.
 import ./affected_table { AffectedTable }
-import ./cutaway { Cutaway }
-import ./elevation
 import ./house_frame { HouseFrame }
 import ./rooms { Rooms }
 import ./rules/house { House }
 import ./rules/tally
+import ./water_sliders { AdjustableCutaway }
 
 pub view FloodScreen(house_key: Text) at "/houses/{house_key}/flood" {
   <HouseFrame house_key={house_key} step={:flood}>
@@ -14,7 +13,7 @@ pub view FloodScreen(house_key: Text) at "/houses/{house_key}/flood" {
         if home.rooms.is_empty() {
           <p class="empty">"Add the rooms, and the house is drawn here as you go."</p>
         } else {
-          <Cutaway home={home} drawing={elevation.of(home)}/>
+          <AdjustableCutaway house_key={house_key} home={home}/>
         }
         <Rooms house_key={house_key} home={home}/>
       </div>
