@@ -1,6 +1,7 @@
 // How high the water came in each room, and which parts that affects.
 import ./affected_table { AffectedTable }
 import ./house_frame { HouseFrame }
+import ./panel_card { PanelCard }
 import ./rooms { Rooms }
 import ./rules/house { House }
 import ./rules/tally
@@ -15,7 +16,10 @@ pub view FloodScreen(house_key: Text) at "/houses/{house_key}/flood" {
         } else {
           <AdjustableCutaway house_key={house_key} home={home}/>
         }
-        <Rooms house_key={house_key} home={home}/>
+        <div class="stack">
+          <Rooms house_key={house_key} home={home}/>
+          <PanelCard house_key={house_key} home={home}/>
+        </div>
       </div>
       <Affected home={home}/>
     }

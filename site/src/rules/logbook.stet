@@ -61,6 +61,16 @@ pub fn record_work(
   add_work(edit home, circuit_id, part_id, work)
 }
 
+// Only the latest new panel is kept, since that's the one that decides which readings count.
+pub fn record_new_panel(edit home: House, clock: Moment, typed: Moment?) {
+  claim if succeeds and typed is none {
+    every circuit in home.circuits { not readiness.is_ready(home, circuit) }
+  }
+
+  at = time_of_work(home, clock, typed)
+  home.panel_replaced_at = max(at, home.panel_replaced_at else at)
+}
+
 pub fn record_readings(edit home: House, circuit_id: Int, readings: [Reading]) {
   edit circuit = home.circuit(circuit_id) else fail Refusal.gone
   circuit.readings.extend(readings)
