@@ -1,4 +1,5 @@
 // Floodline, an electrician's form for getting a flooded house reconnected.
+import ./circuits_screen
 import ./flood_screen
 import ./house_list
 import ./job_screen

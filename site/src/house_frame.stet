@@ -11,12 +11,14 @@ import ./rules/request
 pub table Step | label: Str {
   job          | "Job"
   flood        | "Flood"
+  circuits     | "Circuits"
 }
 
 fn icon_of(step: Step) -> icons.Drawing {
   match step {
     :job => icons.clipboard_pen
     :flood => icons.ruler
+    :circuits => icons.plug_zap
   }
 }
 

@@ -12,3 +12,11 @@ pub fn open_example(step: Str) -> BrowserTab {
 pub fn rows(tab: BrowserTab, table: Str, columns: Size) -> List<Text> {
   tab.texts(css("{table} tbody td")).chunks(columns).list().map(cells => cells.join(" | "))
 }
+
+pub fn open_circuit(name: Str) -> BrowserTab {
+  tab = open_example("Circuits")
+  tab.click(css(".breaker .name", text: name))
+  tab
+}
+
+pub fn reasons(tab: BrowserTab) -> List<Text> { tab.texts(css(".verdict .reason")) }

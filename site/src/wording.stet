@@ -1,6 +1,7 @@
 // How the form puts its findings into words. The screens, the request and the labels share these.
 import ./rules/flood
-import ./rules/house { Amount, Circuit, Height, House, Spot, Test }
+import ./rules/house { Amount, Circuit, Height, House, Reading, Spot, Test }
+import ./rules/readiness { Blocker }
 
 pub fn number(amount: Amount) -> Text { amount.text().without_trailing_zeros() }
 
@@ -31,5 +32,30 @@ pub fn cause(home: House, circuit: Circuit, at: Int) -> Text? {
     :submerged => under_water(home, circuit.parts[at].spot)
     :fed_through(from) => "Fed through {circuit.parts[from].name}"
     :fed_by_panel => "Fed by the submerged panel"
+  }
+}
+
+pub fn measurement(reading: Reading) -> Text { "{number(reading.value)} {reading.test.unit}" }
+
+pub fn limit(home: House, test: Test) -> Text {
+  amount = home.limits.of(test) else return "no limit given"
+  "{bound(test)} {number(amount)} {test.unit}"
+}
+
+pub fn reason(home: House, circuit: Circuit, blocker: Blocker) -> Text {
+  match blocker {
+    :kept_off => "The electrician is holding this circuit back."
+    :panel(:submerged) => "The panel was under water, and hasn't been replaced."
+    :panel(_) if home.panel is none => "The panel hasn't been placed."
+    :panel(_) => "The panel is in a room with no flood line."
+    :no_parts => "No wiring has been recorded."
+    :part(at, :submerged) => "{circuit.parts[at].name} was under water, and is still connected."
+    :part(at, :unmeasured) => "{circuit.parts[at].name} is in a room with no flood line."
+    :part(at, _) => "{circuit.parts[at].name} is fed through a submerged part, and needs a check."
+    :test(test, :failed(reading)) =>
+      "{test.label} is {measurement(reading)}, and must be {limit(home, test)}."
+    :test(test, :outdated(_)) => "{test.label} hasn't been measured since the latest repair."
+    :test(test, :no_limit(_)) => "{test.label} has no limit from the inspector."
+    :test(test, _) => "{test.label} hasn't been measured."
   }
 }

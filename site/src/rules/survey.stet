@@ -5,7 +5,7 @@ import ./house { Breaker, Circuit, Floor, Height, House, Kind, Name, Part, Refus
 import ./wiring
 
 pub data RoomFields { name: Name, floor: Floor, water: Height? }
-pub data CircuitFields { breaker: Breaker, name: Name, has_rcd: Bool }
+pub data CircuitFields { breaker: Breaker, name: Name, has_rcd: Bool, is_kept_off: Bool = false }
 
 // `feeder` is a part's id, or none for the breaker. A blank name is made up from the room and kind.
 pub data PartFields { kind: Kind, room: Int, height: Height, feeder: Int?, name: Text }
@@ -42,7 +42,7 @@ pub fn place_panel(edit home: House, spot: Spot) {
 
 // Changes a circuit or adds one, and returns its id. Circuits stay in the order of their breakers.
 pub fn save_circuit(edit home: House, id: Int?, fields: CircuitFields) -> Int {
-  CircuitFields { breaker, name, has_rcd } = fields
+  CircuitFields { breaker, name, has_rcd, is_kept_off } = fields
   if home.circuits.any(it => it.id != id and it.breaker == breaker) { fail Refusal.breaker_taken }
 
   circuit_id = id else unused_id(home.circuits.map(it => it.id))
@@ -51,7 +51,7 @@ pub fn save_circuit(edit home: House, id: Int?, fields: CircuitFields) -> Int {
   }
 
   edit circuit = home.circuit(circuit_id) else fail Refusal.gone
-  (circuit.breaker, circuit.name, circuit.has_rcd) = (breaker, name, has_rcd)
+  circuit = Circuit { ..circuit, breaker, name, has_rcd, is_kept_off }
   home.circuits.sort_by(it => it.breaker)
   circuit_id
 }

@@ -1,0 +1,70 @@
+// The panel's breakers, and all that's known about the circuit that's chosen.
+import icons { Icon }
+import ./breakers { Breakers }
+import ./circuit_dialog { CircuitDialog }
+import ./cutaway { Cutaway }
+import ./elevation
+import ./house_frame { HouseFrame }
+import ./rules/house { Circuit, House }
+import ./verdict { Verdict }
+
+pub view CircuitsScreen(house_key: Text, edit circuit: Int = 0) at "/houses/{house_key}/circuits" {
+  var is_adding = false
+
+  <HouseFrame house_key={house_key} step={:circuits}>
+    view screen(home) {
+      chosen = home.circuit(@circuit) else home.circuits.first()
+      <Breakers
+        home={home}
+        chosen={chosen?.id}
+        on.choose={@circuit = value}
+        on.add={@is_adding = true}
+      />
+      if chosen is some(shown) {
+        <CircuitDetail key={shown.id} house_key={house_key} home={home} circuit={shown}/>
+      } else {
+        <p class="empty">
+          "Add a circuit for every breaker in the panel, including those that look dry."
+        </p>
+      }
+      if @is_adding {
+        <CircuitDialog
+          house_key={house_key}
+          home={home}
+          circuit={none}
+          on.save={@circuit = value}
+          on.close={@is_adding = false}
+        />
+      }
+    }
+  </HouseFrame>
+}
+
+view CircuitDetail(house_key: Str, home: House, circuit: Circuit) {
+  var is_editing = false
+
+  <div class="row">
+    <h2 class="circuit-title">"Circuit {circuit.breaker} · {circuit.name}"</h2>
+    <button class="ghost small" aria-label="Edit the circuit" on.click={@is_editing = true}>
+      <Icon name={icons.pencil}/>"Edit"
+    </button>
+  </div>
+  <div class="halves">
+    <div class="stack">
+      <Verdict house_key={house_key} home={home} circuit={circuit}/>
+    </div>
+    <div class="stack">
+      if not home.rooms.is_empty() {
+        <Cutaway home={home} drawing={elevation.of(home)} focus={circuit.id}/>
+      }
+    </div>
+  </div>
+  if @is_editing {
+    <CircuitDialog
+      house_key={house_key}
+      home={home}
+      circuit={circuit}
+      on.close={@is_editing = false}
+    />
+  }
+}

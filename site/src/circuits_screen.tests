@@ -1,0 +1,50 @@
+import test_tabs { css }
+import ./steps { open_circuit, reasons }
+
+with test_tabs
+
+test "the breakers show which circuits are ready, and each that isn't says why" {
+  tab = open_circuit("Living room outlets")
+  expect tab.texts(css(".breaker .state")) == ["Ready", "Ready", "Off", "Off", "Ready", "Off"]
+  expect reasons(tab) == [
+    "Sofa outlet was under water, and is still connected.",
+    "Wall light is fed through a submerged part, and needs a check.",
+    "Insulation resistance is 0.12 MΩ, and must be at least 1 MΩ.",
+    "RCD trip time hasn't been measured.",
+  ]
+  expect tab.count(css(".marker")) == 4
+
+  tab.click(css(".breaker .name", text: "Upstairs outlets"))
+  tab.reload()
+  expect reasons(tab) == [
+    "Insulation resistance hasn't been measured since the latest repair.",
+    "Ground continuity hasn't been measured since the latest repair.",
+  ]
+}
+
+test "a new circuit gets the next breaker, and starts out off" {
+  tab = open_circuit("Lights")
+  tab.click("Add a circuit")
+  expect tab.value("Breaker number") == "7"
+  tab.type("Name", "Garage")
+  tab.type("Breaker number", "2")
+  tab.click("Save")
+  expect tab.is_visible("Another circuit has that number.")
+  tab.type("Breaker number", "9")
+  tab.click("Save")
+  expect tab.is_visible("Circuit 9 · Garage") and reasons(tab)[0] == "No wiring has been recorded."
+}
+
+test "a circuit that's ready can be held back, or removed after a yes" {
+  tab = open_circuit("Lights")
+  expect tab.is_visible("Ready for power")
+  tab.click("Edit the circuit")
+  tab.click("Keep it off, even if it passes")
+  tab.click("Save")
+  expect reasons(tab) == ["The electrician is holding this circuit back."]
+  tab.click("Edit the circuit")
+  tab.click("Remove")
+  tab.click("Remove it")
+  expect tab.texts(css(".breaker strong")) == ["2", "3", "4", "5", "6"]
+  expect tab.count(css("dialog")) == 0
+}
