@@ -7,6 +7,7 @@ import ./elevation
 import ./house_frame { HouseFrame }
 import ./rules/house { Circuit, House }
 import ./verdict { Verdict }
+import ./wiring_card { WiringCard }
 
 pub view CircuitsScreen(house_key: Text, edit circuit: Int = 0) at "/houses/{house_key}/circuits" {
   var is_adding = false
@@ -52,6 +53,7 @@ view CircuitDetail(house_key: Str, home: House, circuit: Circuit) {
   <div class="halves">
     <div class="stack">
       <Verdict house_key={house_key} home={home} circuit={circuit}/>
+      <WiringCard house_key={house_key} home={home} circuit={circuit}/>
     </div>
     <div class="stack">
       if not home.rooms.is_empty() {

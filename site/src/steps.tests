@@ -20,3 +20,5 @@ pub fn open_circuit(name: Str) -> BrowserTab {
 }
 
 pub fn reasons(tab: BrowserTab) -> List<Text> { tab.texts(css(".verdict .reason")) }
+
+pub fn open_part(tab: BrowserTab, name: Str) { tab.click(css(".part-name", text: name)) }

@@ -1,0 +1,147 @@
+// Adding a part to a circuit, correcting one, or taking one off the form.
+import editing { Draft }
+import widgets/dialog
+import ./houses
+import ./rules/house { Circuit, House, Kind, Part }
+import ./rules/logbook
+import ./rules/survey { PartFields }
+import ./rules/wiring
+
+// `at` is the part's position, or none for a new one.
+pub view PartDialog(house_key: Str, home: House, circuit: Circuit, at: Int?, on.close) {
+  live heading = if at is none { "Add a part" } else { "Correct this part" }
+
+  <dialog.Dialog aria-label={@heading} on.close={on.close()}>
+    <h2>{@heading}</h2>
+    if at is some(position) {
+      <ChangeForm
+        house_key={house_key}
+        home={home}
+        circuit={circuit}
+        at={position}
+        on.close={on.close()}
+      />
+    } else {
+      <AddForm
+        key={circuit.parts.size}
+        house_key={house_key}
+        home={home}
+        circuit={circuit}
+        on.close={on.close()}
+      />
+    }
+  </dialog.Dialog>
+}
+
+// It stays open for the next part, which is taken to follow on from the last.
+view AddForm(house_key: Str, home: House, circuit: Circuit, on.close) {
+  live latest = circuit.parts.max_by(part => part.id)
+  var draft = Draft<PartFields>.blank().preset((edit new) => {
+    new.kind.set(:outlet)
+    new.feeder.set(@latest?.id)
+    if @latest is some(part) { new.room.set(part.spot.room) }
+  })
+
+  fn add(fields: PartFields) {
+    _ = houses.change(house_key, it => survey.add_part(edit it, circuit.id, fields))
+  }
+
+  <form edits={edit @draft} key={circuit.id} on.submit={add(form)}>
+    if @latest is some(part) {
+      <p class="muted" role="status">"The last one added was {part.name}."</p>
+    }
+    <PartInputs draft={edit @draft} home={home} feeders={circuit.parts}/>
+    <footer>
+      <button type="button" on.click={on.close()}>"Close"</button>
+      <button class="primary">"Add"</button>
+    </footer>
+  </form>
+}
+
+view ChangeForm(house_key: Str, home: House, circuit: Circuit, at: Int, on.close) {
+  live part = circuit.parts[at]
+  live saved = fields_of(circuit, at)
+
+  // allow(unchecked-edit): The draft takes in another tab's changes, and a save is never late.
+  var draft = Draft.of(@saved)
+  var was_rewired = not circuit.readings.is_empty()
+
+  fn save(fields: PartFields) {
+    (id, clock) = (@part.id, Clock.now())
+    is_repair = @was_rewired and fields.feeder != @saved.feeder
+    houses.change(house_key, it => {
+      survey.change_part(edit it, circuit.id, id, fields)
+      if is_repair {
+        logbook.record_work(edit it, circuit.id, id, :rewired, clock)
+      }
+    })
+
+    on.close()
+  }
+
+  fn remove() {
+    id = @part.id
+    houses.change_aloud(
+      house_key,
+      "Removed {@part.name}",
+      it => survey.remove_part(edit it, circuit.id, id),
+    )
+    on.close()
+  }
+
+  <form edits={edit @draft} key={@part.id} on.submit={save(form)}>
+    <PartInputs draft={edit @draft} home={home} feeders={possible_feeders(circuit, at)}/>
+    if @draft.feeder.value() != @saved.feeder {
+      <label>
+        <input type="checkbox" checked={edit @was_rewired}/>
+        "I changed the wiring itself, so it needs new tests"
+      </label>
+    }
+    <footer>
+      <button type="button" class="ghost danger" on.click={remove()}>"Remove"</button>
+      <button type="button" on.click={on.close()}>"Cancel"</button>
+      <button class="primary">"Save"</button>
+    </footer>
+  </form>
+}
+
+view PartInputs(edit draft: Draft<PartFields>, home: House, feeders: [Part]) {
+  <div class="pair">
+    <label>
+      "Kind"
+      <select value={edit @draft.kind} autofocus>
+        for kind in Kind.all { <option value={kind.name}>{kind.label}</option> }
+      </select>
+    </label>
+    <label>
+      "Fed from"
+      <select value={edit @draft.feeder}>
+        <option value="">"The breaker"</option>
+        for feeder in feeders { <option value="{feeder.id}">{feeder.name}</option> }
+      </select>
+    </label>
+    <label>
+      "Room"
+      <select value={edit @draft.room}>
+        <option value="">"Choose a room"</option>
+        for room in home.rooms { <option value="{room.id}">{room.name}</option> }
+      </select>
+    </label>
+    <label>"Lowest point in cm" <input inputmode="numeric" value={edit @draft.height}/></label>
+  </div>
+  <label>
+    "Name"
+    <input value={edit @draft.name} autocomplete="off"/>
+    <small>"Leave this blank to name it after its room."</small>
+  </label>
+}
+
+fn fields_of(circuit: Circuit, at: Int) -> PartFields {
+  Part { name, kind, spot, .. } = circuit.parts[at]
+  feeder = wiring.feeder(circuit.parts, at).map(from => circuit.parts[from].id)
+  PartFields { kind, room: spot.room, height: spot.height, feeder, name }
+}
+
+fn possible_feeders(circuit: Circuit, at: Int) -> List<Part> {
+  circuit.parts[..at] + circuit.parts[wiring.branch_end(circuit.parts, at)..]
+}

@@ -1,0 +1,4 @@
+.part { display: flex; flex: 1; gap: 0.6rem; align-items: center; min-width: 0; padding-block: 0.3rem }
+.words { display: grid; flex: 1; min-width: 0; line-height: 1.3; white-space: normal }
+.part-name { font-weight: 600 }
+.parts :global([role="treeitem"]) { height: auto }

@@ -1,0 +1,50 @@
+import test_tabs { BrowserTab, css }
+import ./steps { open_circuit, open_part, reasons }
+
+with test_tabs
+
+fn standings(tab: BrowserTab) -> List<Text> { tab.texts(css(".part .badge")) }
+
+test "parts are added one after another, each fed from the last" {
+  tab = open_circuit("Lights")
+  tab.click("Add a part")
+  tab.type("Kind", "Cable low point")
+  tab.type("Room", "Kitchen")
+  tab.click("Add")
+  expect tab.count(css(".field-error")) == 1
+  tab.type("Lowest point in cm", "62")
+  tab.click("Add")
+  expect tab.is_visible("The last one added was Kitchen cable low point.")
+  expect tab.value("Lowest point in cm") == ""
+  tab.type("Lowest point in cm", "120")
+  tab.click("Add")
+  tab.click("Close")
+  expect standings(tab) == ["Dry", "Dry", "Dry", "Dry", "Submerged", "Needs a check"]
+  expect tab.texts(css(".part small"))[4..] == ["Kitchen, 62 cm up", "Kitchen, 120 cm up"]
+  expect tab.texts(css("[aria-level=\"5\"] .part-name")) == ["Kitchen outlet"]
+}
+
+test "feeding a part from somewhere else is a repair, unless it only corrects the form" {
+  tab = open_circuit("Lights")
+  open_part(tab, "Bedroom switch")
+  expect tab.texts(css("label:nth-child(2) option"))
+    == ["The breaker", "Hall ceiling box", "Kitchen light"]
+  tab.type("Fed from", "The breaker")
+  tab.click("I changed the wiring itself, so it needs new tests")
+  tab.click("Save")
+  expect tab.is_visible("Ready for power")
+  open_part(tab, "Bedroom switch")
+  tab.type("Fed from", "Kitchen light")
+  tab.click("Save")
+  expect reasons(tab)[0] == "Insulation resistance hasn't been measured since the latest repair."
+}
+
+test "a part can be removed, unless work is recorded on it" {
+  tab = open_circuit("Porch and cellar")
+  open_part(tab, "Freezer outlet")
+  tab.click("Remove")
+  expect standings(tab) == ["Dry", "Disconnected"]
+  open_part(tab, "Cellar junction")
+  tab.click("Remove")
+  expect tab.is_visible("Work is recorded on this part. If it was taken out, mark it disconnected.")
+}
