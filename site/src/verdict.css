@@ -23,3 +23,5 @@ li {
 
 li + li { border-top: 1px solid color-mix(in srgb, var(--state) 18%, transparent) }
 .reason { flex: 1 1 15rem }
+button { background: var(--card); box-shadow: 0 0 0 1px var(--border) }
+button:hover { background: var(--accent) }

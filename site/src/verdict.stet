@@ -1,8 +1,10 @@
 // Whether a circuit is ready, or else what has to be done before it is.
 import icons { Icon }
-import ./rules/house { Circuit, House }
+import ./rules/house { Action, Circuit, House }
 import ./rules/readiness { Blocker }
+import ./rules/repairs { Standing }
 import ./wording
+import ./work_dialog
 
 pub view Verdict(house_key: Str, home: House, circuit: Circuit) {
   live blockers = readiness.blockers(home, circuit)
@@ -19,7 +21,7 @@ pub view Verdict(house_key: Str, home: House, circuit: Circuit) {
         for blocker in @blockers key blocker {
           <li>
             <span class="reason">{wording.reason(home, circuit, blocker)}</span>
-            <Remedy house_key={house_key} blocker={blocker}/>
+            <Remedy house_key={house_key} circuit={circuit} blocker={blocker}/>
           </li>
         }
       </ul>
@@ -27,10 +29,26 @@ pub view Verdict(house_key: Str, home: House, circuit: Circuit) {
   </section>
 }
 
-view Remedy(house_key: Str, blocker: Blocker) {
+view Remedy(house_key: Str, circuit: Circuit, blocker: Blocker) {
   match blocker {
     :panel(_) | :part(_, :unmeasured) => <a href="/houses/{house_key}/flood">"Go to Flood"</a>
     :test(_, :no_limit(_)) => <a href="/houses/{house_key}/job">"Enter the limit"</a>
+    :part(at, standing) => {
+      part = circuit.parts.get(at) else return
+      for action in quick_actions(standing) {
+        <button
+          class="small"
+          aria-label="{action.label}: {part.name}"
+          on.click={work_dialog.record(house_key, circuit.id, part, action, none)}
+        >
+          {action.label}
+        </button>
+      }
+    }
     else => {}
   }
+}
+
+fn quick_actions(standing: Standing) -> List<Action> {
+  if standing == :submerged { [:replaced, :disconnected] } else { [:checked] }
 }

@@ -8,6 +8,7 @@ import ./rules/house { Circuit, House }
 import ./rules/repairs
 import ./rules/wiring
 import ./wording
+import ./work_dialog { WorkDialog }
 
 pub view WiringCard(house_key: Str, home: House, circuit: Circuit) {
   var is_adding = false
@@ -46,6 +47,7 @@ pub view WiringCard(house_key: Str, home: House, circuit: Circuit) {
         "Work outward from the breaker, and include each place where a cable dips low."
       </p>
     } else {
+      <p class="muted">"Choose a part to record work on it, or to correct it."</p>
       <tree_view.Rows tree={@tree} label="Parts" class="parts">
         view row(it) {
           <tree_view.TreeRow tree={@tree} row={it}>
@@ -67,12 +69,30 @@ pub view WiringCard(house_key: Str, home: House, circuit: Circuit) {
     />
   }
   if @chosen_id is some(id) and circuit.position_of(id) is some(at) {
-    <PartDialog
+    <ChosenPart
+      key={id}
       house_key={house_key}
       home={home}
       circuit={circuit}
       at={at}
       on.close={@chosen_id = none}
+    />
+  }
+}
+
+view ChosenPart(house_key: Str, home: House, circuit: Circuit, at: Int, on.close) {
+  var is_correcting = false
+
+  if @is_correcting {
+    <PartDialog house_key={house_key} home={home} circuit={circuit} at={at} on.close={on.close()}/>
+  } else {
+    <WorkDialog
+      house_key={house_key}
+      home={home}
+      circuit={circuit}
+      at={at}
+      on.correct={@is_correcting = true}
+      on.close={on.close()}
     />
   }
 }

@@ -5,6 +5,11 @@ with test_tabs
 
 fn standings(tab: BrowserTab) -> List<Text> { tab.texts(css(".part .badge")) }
 
+fn correct(tab: BrowserTab, name: Str) {
+  open_part(tab, name)
+  tab.click("Correct this part")
+}
+
 test "parts are added one after another, each fed from the last" {
   tab = open_circuit("Lights")
   tab.click("Add a part")
@@ -26,14 +31,14 @@ test "parts are added one after another, each fed from the last" {
 
 test "feeding a part from somewhere else is a repair, unless it only corrects the form" {
   tab = open_circuit("Lights")
-  open_part(tab, "Bedroom switch")
+  correct(tab, "Bedroom switch")
   expect tab.texts(css("label:nth-child(2) option"))
     == ["The breaker", "Hall ceiling box", "Kitchen light"]
   tab.type("Fed from", "The breaker")
   tab.click("I changed the wiring itself, so it needs new tests")
   tab.click("Save")
   expect tab.is_visible("Ready for power")
-  open_part(tab, "Bedroom switch")
+  correct(tab, "Bedroom switch")
   tab.type("Fed from", "Kitchen light")
   tab.click("Save")
   expect reasons(tab)[0] == "Insulation resistance hasn't been measured since the latest repair."
@@ -41,10 +46,10 @@ test "feeding a part from somewhere else is a repair, unless it only corrects th
 
 test "a part can be removed, unless work is recorded on it" {
   tab = open_circuit("Porch and cellar")
-  open_part(tab, "Freezer outlet")
+  correct(tab, "Freezer outlet")
   tab.click("Remove")
   expect standings(tab) == ["Dry", "Disconnected"]
-  open_part(tab, "Cellar junction")
+  correct(tab, "Cellar junction")
   tab.click("Remove")
   expect tab.is_visible("Work is recorded on this part. If it was taken out, mark it disconnected.")
 }

@@ -1,0 +1,79 @@
+// What's known about one part, and the form that records work on it.
+import widgets/dialog
+import ./badges { StandingBadge }
+import ./houses
+import ./rules/flood
+import ./rules/house { Action, Circuit, House, Part }
+import ./rules/logbook
+import ./rules/repairs
+import ./when_field { WhenField }
+import ./wording
+
+pub fn record(house_key: Str, circuit_id: Int, part: Part, action: Action, typed: Moment?) {
+  clock = Clock.now()
+  houses.change_aloud(house_key, "{action.label}: {part.name}", it => {
+    logbook.record_work(edit it, circuit_id, part.id, action, clock, typed: typed)
+  })
+}
+
+pub view WorkDialog(house_key: Str, home: House, circuit: Circuit, at: Int, on.correct, on.close) {
+  live part = circuit.parts[at]
+
+  fn save(action: Action, typed: Moment?) {
+    record(house_key, circuit.id, @part, action, typed)
+    on.close()
+  }
+
+  <dialog.Dialog aria-label={@part.name} on.close={on.close()}>
+    <h2>{@part.name}</h2>
+    <p class="row">
+      <StandingBadge standing={repairs.standing(home, circuit, at)}/>
+      <span class="facts">{facts(home, circuit, at).join(" · ")}</span>
+    </p>
+    <form on.submit={save(form)}>
+      <fieldset name="action">
+        <legend>"What did you do?"</legend>
+        for action in possible_actions(home, circuit, at) {
+          <label><input type="radio" name="action" value={action.name}/>{meaning(action)}</label>
+        }
+      </fieldset>
+      <WhenField label="Done at"/>
+      <footer>
+        <button type="button" class="ghost" on.click={on.correct()}>"Correct this part"</button>
+        <button type="button" on.click={on.close()}>"Cancel"</button>
+        <button class="primary">"Record it"</button>
+      </footer>
+    </form>
+  </dialog.Dialog>
+}
+
+fn facts(home: House, circuit: Circuit, at: Int) -> List<Text> {
+  var found: List<Text> = [wording.place(home, circuit.parts[at].spot)]
+  if wording.cause(home, circuit, at) is some(cause) { found.push(cause) }
+  if repairs.cut_point(circuit, at) is some(cut) and cut != at {
+    found.push("Cut off at {circuit.parts[cut].name}")
+  }
+
+  found
+}
+
+// A check isn't offered for a submerged part, since it wouldn't resolve it.
+fn possible_actions(home: House, circuit: Circuit, at: Int) -> List<Action> {
+  var actions: List<Action> = [:replaced]
+  if flood.cause(home, circuit, at) is some(cause) and cause != :submerged {
+    actions.push(:checked)
+  }
+
+  actions.push(
+    if repairs.is_disconnected(circuit.parts[at]) { :reconnected } else { :disconnected }
+  )
+  actions
+}
+
+table meaning(action: Action) -> Str {
+  :replaced     => "Replaced it"
+  :checked      => "Opened it, and found it dry and sound"
+  :disconnected => "Disconnected it, with all that it feeds"
+  :reconnected  => "Connected it again"
+  :rewired      => "Fed it from somewhere else"
+}

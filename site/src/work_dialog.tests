@@ -1,0 +1,48 @@
+import test_tabs { css }
+import ./steps { open_circuit, open_part, reasons }
+
+with test_tabs
+
+const retest = "Insulation resistance hasn't been measured since the latest repair."
+
+test "reconnecting a flooded branch takes its circuit off the ready list" {
+  tab = open_circuit("Porch and cellar")
+  open_part(tab, "Freezer outlet")
+  expect tab.texts(css(".facts"))
+    == ["Cellar, 60 cm up · 155 cm under water · Cut off at Cellar junction"]
+  tab.click("Cancel")
+  open_part(tab, "Cellar junction")
+  expect tab.texts(css("fieldset label")) == ["Replaced it", "Connected it again"]
+  tab.click("Record it")
+  expect tab.count(css(".field-error")) == 1
+  tab.click("Connected it again")
+  tab.click("Record it")
+  expect reasons(tab)[..3] == [
+    "Cellar junction was under water, and is still connected.",
+    "Freezer outlet was under water, and is still connected.",
+    retest,
+  ]
+}
+
+test "a repair that's entered late outdates only the readings from before it was done" {
+  tab = open_circuit("Lights")
+  open_part(tab, "Kitchen light")
+  tab.click("Replaced it")
+  tab.type(css("[name=typed]"), "2001-01-01T09:00")
+  tab.click("Record it")
+  expect tab.is_visible("Ready for power")
+  open_part(tab, "Kitchen light")
+  tab.click("Replaced it")
+  tab.click("Record it")
+  expect reasons(tab)[0] == retest
+}
+
+test "the verdict's buttons record work, and a double click doesn't reach the next part" {
+  tab = open_circuit("Water heater")
+  tab.double_click("Replaced: Heater switch")
+  expect tab.texts(css(".part .badge")) == ["Replaced", "Submerged"]
+  tab.click("Disconnected: Water heater")
+  expect tab.texts(css(".part .badge")) == ["Replaced", "Disconnected"]
+  tab.click("Undo")
+  expect tab.texts(css(".part .badge")) == ["Replaced", "Submerged"]
+}
