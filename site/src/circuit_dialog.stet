@@ -6,7 +6,13 @@ import ./rules/house { Breaker, Circuit, House }
 import ./rules/survey { CircuitFields }
 
 // `on.save` is given the circuit's id.
-pub view CircuitDialog(house_key: Str, home: House, circuit: Circuit?, on.save: Int, on.close) {
+pub view CircuitDialog(
+  house_key: Str,
+  home: House,
+  circuit: read Circuit?,
+  on.save: Int,
+  on.close,
+) {
   live heading = if circuit is none { "Add a circuit" } else { "Edit the circuit" }
 
   // allow(unchecked-edit): The draft takes in another tab's changes, and a save is never late.

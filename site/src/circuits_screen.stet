@@ -5,6 +5,7 @@ import ./circuit_dialog { CircuitDialog }
 import ./cutaway { Cutaway }
 import ./elevation
 import ./house_frame { HouseFrame }
+import ./readings_card { ReadingsCard }
 import ./rules/house { Circuit, House }
 import ./verdict { Verdict }
 import ./wiring_card { WiringCard }
@@ -14,7 +15,7 @@ pub view CircuitsScreen(house_key: Text, edit circuit: Int = 0) at "/houses/{hou
 
   <HouseFrame house_key={house_key} step={:circuits}>
     view screen(home) {
-      chosen = home.circuit(@circuit) else home.circuits.first()
+      chosen: read Circuit? = home.circuit(@circuit) else home.circuits.first()
       <Breakers
         home={home}
         chosen={chosen?.id}
@@ -54,6 +55,7 @@ view CircuitDetail(house_key: Str, home: House, circuit: Circuit) {
     <div class="stack">
       <Verdict house_key={house_key} home={home} circuit={circuit}/>
       <WiringCard house_key={house_key} home={home} circuit={circuit}/>
+      <ReadingsCard house_key={house_key} home={home} circuit={circuit}/>
     </div>
     <div class="stack">
       if not home.rooms.is_empty() {

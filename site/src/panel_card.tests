@@ -19,11 +19,11 @@ test "a panel that turns out to have been in the water has to be replaced" {
 test "a new panel outdates every reading, and can't be dated in the future" {
   tab = open_example("Flood")
   tab.click("Replaced…")
-  tab.type(css("[name=typed]"), "2999-01-01T09:00")
+  tab.type("Replaced at", "2999-01-01T09:00")
   tab.click("Record it")
   expect tab.is_visible("That time hasn't come yet.")
     and tab.has_text(css("main"), "Partial reconnection")
-  tab.type(css("[name=typed]"), "")
+  tab.type("Replaced at", "")
   tab.click("Record it")
   expect tab.is_visible("No circuit is ready")
 }

@@ -22,3 +22,9 @@ pub fn open_circuit(name: Str) -> BrowserTab {
 pub fn reasons(tab: BrowserTab) -> List<Text> { tab.texts(css(".verdict .reason")) }
 
 pub fn open_part(tab: BrowserTab, name: Str) { tab.click(css(".part-name", text: name)) }
+
+pub fn pass_tests(tab: BrowserTab) {
+  tab.type("New Insulation resistance", "200")
+  tab.type("New Ground continuity", "0.4")
+  tab.click("Record readings")
+}

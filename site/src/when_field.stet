@@ -2,7 +2,7 @@
 pub view WhenField(label: Str) {
   <label>
     {label}
-    <input type="datetime-local" name="typed"/>
+    <input type="datetime-local" name="typed" aria-label={label}/>
     <small>"Leave this blank for just now."</small>
   </label>
 }

@@ -1,4 +1,5 @@
 // How the form puts its findings into words. The screens, the request and the labels share these.
+import locale
 import ./rules/flood
 import ./rules/house { Amount, Circuit, Height, House, Reading, Spot, Test }
 import ./rules/readiness { Blocker }
@@ -59,3 +60,5 @@ pub fn reason(home: House, circuit: Circuit, blocker: Blocker) -> Text {
     :test(test, _) => "{test.label} hasn't been measured."
   }
 }
+
+pub fn time(at: Moment) -> Text { locale.date_time(at) }

@@ -10,6 +10,13 @@ pub type Outcome =
   | failed(Reading)
   | passed(Reading)
 
+pub fn Outcome.reading(self) -> Reading? {
+  match self {
+    :untested => none
+    :outdated(reading) | :no_limit(reading) | :failed(reading) | :passed(reading) => reading
+  }
+}
+
 // Unticking a circuit's RCD doesn't make a trip time that was measured go away.
 pub fn needs(circuit: Circuit, test: Test) -> Bool {
   test != :trip_time or circuit.has_rcd or circuit.readings.any(it => it.test == :trip_time)

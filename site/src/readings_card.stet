@@ -1,0 +1,90 @@
+// A circuit's tests beside their limits, and the form for new readings.
+import calls
+import ./houses
+import ./rules/house { Amount, Circuit, House, Reading, Test }
+import ./rules/logbook
+import ./rules/readings { Outcome }
+import ./when_field { WhenField }
+import ./wording
+
+data Entered { insulation: Amount?, continuity: Amount?, trip_time: Amount?, typed: Moment? }
+
+fn readings_in(entered: Entered, at: Moment) -> List<Reading> {
+  values = [
+    (Test.insulation, entered.insulation),
+    (Test.continuity, entered.continuity),
+    (Test.trip_time, entered.trip_time),
+  ]
+  values.filter_map(((test, amount)) => amount.map(value => Reading { test, value, at }))
+}
+
+pub view ReadingsCard(house_key: Str, home: House, circuit: Circuit) {
+  fn save(entered: Entered) {
+    clock = Clock.now()
+    count = readings_in(entered, clock).size
+    if count == 0 { fail calls.invalid("Enter at least one reading.") }
+    houses.change_aloud(house_key, "Recorded {count.with_noun("reading", "readings")}", it => {
+      at = logbook.time_of_reading(it, clock, entered.typed)
+      logbook.record_readings(edit it, circuit.id, readings_in(entered, at))
+    })
+  }
+
+  <section class="card stack">
+    <h3>"Meter readings"</h3>
+    <form
+      on.submit={
+        save(form)
+        form.reset()
+      }
+    >
+      <div class="meters">
+        for test in Test.all if readings.needs(circuit, test) {
+          <div class="meter">
+            <Display
+              test={test}
+              limit={wording.limit(home, test)}
+              outcome={readings.outcome(home, circuit, test)}
+            />
+            <label>
+              <span class="sr-only">"New {test.label}"</span>
+              <input
+                name={test.name}
+                inputmode="decimal"
+                autocomplete="off"
+                placeholder="New, in {test.unit}"
+              />
+            </label>
+          </div>
+        }
+      </div>
+      <div class="pair">
+        <WhenField label="Measured at"/>
+        <button class="primary">"Record readings"</button>
+      </div>
+    </form>
+  </section>
+}
+
+view Display(test: Test, limit: Str, outcome: Outcome) {
+  <div
+    class="display"
+    class.passed={outcome is :passed(_)}
+    class.failed={outcome is :failed(_)}
+    class.outdated={outcome is :outdated(_)}
+  >
+    <small>{test.label}</small>
+    <span class="value">
+      if outcome.reading() is some(reading) { {wording.measurement(reading)} } else { "—" }
+    </span>
+    <strong class="outcome">{summary(outcome)}</strong>
+    <small class="limit">{limit}</small>
+  </div>
+}
+
+table summary(outcome: Outcome) -> Str {
+  :untested    => "Not measured"
+  :outdated(_) => "Before a repair"
+  :no_limit(_) => "Can't be judged"
+  :failed(_)   => "Fails"
+  :passed(_)   => "Passes"
+}

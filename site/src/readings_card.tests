@@ -1,0 +1,61 @@
+import test_tabs { BrowserTab, css }
+import ./steps { open_circuit, pass_tests, reasons }
+
+with test_tabs
+
+fn meters(tab: BrowserTab) -> List<Text> {
+  tab.texts(css(".value, .outcome, .limit")).chunks(3).list().map(parts => parts.join(", "))
+}
+
+test "each meter shows its newest reading against the inspector's limit" {
+  expect meters(open_circuit("Living room outlets")) == [
+    "0.12 MΩ, Fails, at least 1 MΩ",
+    "0.56 Ω, Passes, at most 1.5 Ω",
+    "—, Not measured, at most 300 ms",
+  ]
+}
+
+test "a retest makes a repaired circuit ready, and a later failure takes that back" {
+  tab = open_circuit("Upstairs outlets")
+  expect meters(tab)[0] == "4.5 MΩ, Before a repair, at least 1 MΩ"
+  pass_tests(tab)
+  expect tab.is_visible("Ready for power") and tab.value("New Ground continuity") == ""
+  tab.type("New Ground continuity", "1.51")
+  tab.click("Record readings")
+  expect reasons(tab) == ["Ground continuity is 1.51 Ω, and must be at most 1.5 Ω."]
+}
+
+test "readings that are entered after a repair don't count if they were taken before it" {
+  tab = open_circuit("Upstairs outlets")
+  tab.type("Measured at", "2001-01-01T09:00")
+  pass_tests(tab)
+  expect tab.is_visible("Recorded 2 readings") and reasons(tab).size == 2
+}
+
+test "an empty form, a bad number and a time to come are refused, and what was typed stays" {
+  tab = open_circuit("Upstairs outlets")
+  tab.click("Record readings")
+  expect tab.is_visible("Enter at least one reading.")
+  tab.type("New Ground continuity", "-1")
+  tab.click("Record readings")
+  expect tab.is_visible("Enter a number from 0 to 1000000.")
+  tab.type("Measured at", "2999-01-01T09:00")
+  pass_tests(tab)
+  expect tab.is_visible("That time hasn't come yet.") and reasons(tab).size == 2
+  expect tab.value("New Insulation resistance") == "200"
+}
+
+test "a half-entered reading isn't carried to another circuit" {
+  tab = open_circuit("Upstairs outlets")
+  tab.type("New Insulation resistance", "200")
+  tab.click(css(".breaker .name", text: "Water heater"))
+  expect tab.value("New Insulation resistance") == ""
+}
+
+test "a stricter limit is applied to readings that were already taken" {
+  tab = open_circuit("Lights")
+  tab.click("Job")
+  tab.type("Limit for Ground continuity", "0.8")
+  tab.click("Circuits")
+  expect reasons(tab) == ["Ground continuity is 0.82 Ω, and must be at most 0.8 Ω."]
+}
