@@ -4,6 +4,7 @@ import ./breakers { Breakers }
 import ./circuit_dialog { CircuitDialog }
 import ./cutaway { Cutaway }
 import ./elevation
+import ./history_card { HistoryCard }
 import ./house_frame { HouseFrame }
 import ./readings_card { ReadingsCard }
 import ./rules/house { Circuit, House }
@@ -61,6 +62,7 @@ view CircuitDetail(house_key: Str, home: House, circuit: Circuit) {
       if not home.rooms.is_empty() {
         <Cutaway home={home} drawing={elevation.of(home)} focus={circuit.id}/>
       }
+      <HistoryCard house_key={house_key} home={home} circuit={circuit}/>
     </div>
   </div>
   if @is_editing {

@@ -1,0 +1,75 @@
+// A circuit's repairs and readings in order of time, which shows why a reading doesn't count.
+import icons { Icon }
+import widgets/dialog
+import ./houses
+import ./rules/house { Circuit, House }
+import ./rules/logbook { Entry }
+import ./rules/readings
+import ./wording
+
+pub view HistoryCard(house_key: Str, home: House, circuit: Circuit) {
+  live entries = logbook.history(home, circuit)
+
+  <section class="card stack">
+    <h3>"History"</h3>
+    if @entries.is_empty() {
+      <p class="muted">"Repairs and readings will be listed here."</p>
+    }
+    <ol tabindex="-1">
+      for i, entry in @entries key (i, entry) {
+        description = describe(circuit, entry)
+        is_outdated = entry is :reading(reading) and readings.is_outdated(home, circuit, reading)
+        <li class.repair={is_repair(entry)} class.outdated={is_outdated}>
+          <div>
+            <span class="entry">{description}</span>
+            <small class="muted">
+              {wording.time(entry.time())}
+              if is_outdated { " · before the latest repair, so it doesn't count" }
+            </small>
+          </div>
+          <button
+            class="ghost icon small"
+            aria-label="Strike out {description}"
+            data-tip="Strike out"
+            on.click={await strike_out(house_key, circuit.id, entry, description)}
+          >
+            <Icon name={icons.eraser}/>
+          </button>
+        </li>
+      }
+    </ol>
+  </section>
+}
+
+fn is_repair(entry: Entry) -> Bool {
+  match entry {
+    :work(_, work) => work.action.is_repair
+    :reading(_) => false
+    :new_panel(_) => true
+  }
+}
+
+fn describe(circuit: Circuit, entry: Entry) -> Text {
+  match entry {
+    :work(id, work) =>
+      "{work.action.label}: {circuit.parts.first_where(part => part.id == id)?.name else ""}"
+    :reading(reading) => "{reading.test.label}: {wording.measurement(reading)}"
+    :new_panel(_) => "Replaced: Panel"
+  }
+}
+
+fn strike_out(house_key: Text, circuit_id: Int, entry: Entry, description: Text) {
+  detail = "Do this only if it was entered by mistake. Every circuit is then judged as if it had never happened."
+  if await dialog.confirm(
+    "Strike out “{description}”?",
+    detail,
+    accept: "Strike it out",
+    is_destructive: true,
+  ) {
+    houses.change_aloud(
+      house_key,
+      "Struck out {description}",
+      it => logbook.strike_out(edit it, circuit_id, entry),
+    )
+  }
+}

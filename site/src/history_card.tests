@@ -1,0 +1,27 @@
+import test_tabs { css }
+import ./steps { open_circuit, reasons }
+
+with test_tabs
+
+test "the history is newest first, and marks the reading from before the repair" {
+  tab = open_circuit("Kitchen outlets")
+  expect tab.texts(css(".entry")) == [
+    "Insulation resistance: 180 MΩ",
+    "Ground continuity: 0.41 Ω",
+    "RCD trip time: 28 ms",
+    "Checked dry: Counter outlet",
+    "Replaced: Dishwasher outlet",
+    "Insulation resistance: 0.08 MΩ",
+  ]
+  expect tab.texts(css(".outdated .entry")) == ["Insulation resistance: 0.08 MΩ"]
+}
+
+test "striking out a repair needs a yes, and leaves its part unresolved" {
+  tab = open_circuit("Kitchen outlets")
+  tab.click("Strike out Replaced: Dishwasher outlet")
+  tab.click("Cancel")
+  expect tab.is_visible("Ready for power")
+  tab.click("Strike out Replaced: Dishwasher outlet")
+  tab.click("Strike it out")
+  expect reasons(tab) == ["Dishwasher outlet was under water, and is still connected."]
+}
