@@ -42,3 +42,7 @@ main td { white-space: normal }
 @media (width < 56rem) {
   .beside { grid-template-columns: minmax(0, 1fr) }
 }
+
+@media print {
+  .screen-only, .shell > header, .toasts { display: none !important }
+}

@@ -12,6 +12,7 @@ pub table Step | label: Str {
   job          | "Job"
   flood        | "Flood"
   circuits     | "Circuits"
+  request      | "Request"
 }
 
 fn icon_of(step: Step) -> icons.Drawing {
@@ -19,6 +20,7 @@ fn icon_of(step: Step) -> icons.Drawing {
     :job => icons.clipboard_pen
     :flood => icons.ruler
     :circuits => icons.plug_zap
+    :request => icons.file_check
   }
 }
 
