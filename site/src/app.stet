@@ -3,6 +3,7 @@ import ./circuits_screen
 import ./flood_screen
 import ./house_list
 import ./job_screen
+import ./labels_screen
 import ./request_screen
 
 view NotFound() at else {

@@ -13,6 +13,7 @@ pub table Step | label: Str {
   flood        | "Flood"
   circuits     | "Circuits"
   request      | "Request"
+  labels       | "Labels"
 }
 
 fn icon_of(step: Step) -> icons.Drawing {
@@ -21,6 +22,7 @@ fn icon_of(step: Step) -> icons.Drawing {
     :flood => icons.ruler
     :circuits => icons.plug_zap
     :request => icons.file_check
+    :labels => icons.tag
   }
 }
 

@@ -1,0 +1,28 @@
+import test_tabs { css, open_tab }
+import ./steps { open_circuit, open_example, pass_tests }
+
+with test_tabs
+
+test "each circuit that must stay off has a label, with its first reasons" {
+  tab = open_example("Labels")
+  expect tab.texts(css(".tag h2"))
+    == ["3 Living room outlets", "4 Upstairs outlets", "6 Water heater"]
+  expect tab.texts(css(".tag:last-child li")) == [
+    "Heater switch was under water, and is still connected.",
+    "Water heater was under water, and is still connected.",
+    "Insulation resistance hasn't been measured.",
+    "The request gives 1 more.",
+  ]
+  expect tab.is_visible("Print 3 labels")
+}
+
+test "labels follow what's entered in another tab" {
+  tab = open_circuit("Upstairs outlets")
+  labels = open_tab("/houses/example/labels")
+  pass_tests(tab)
+  expect labels.texts(css(".breaker-number")) == ["3", "6"]
+  tab.click("Flood")
+  tab.type("Water in Bedroom", "120")
+  tab.press("enter")
+  expect labels.texts(css(".breaker-number")) == ["1", "3", "4", "6"]
+}
