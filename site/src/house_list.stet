@@ -3,6 +3,8 @@ import fields
 import icons { Icon }
 import router
 import extra/data_table
+import widgets/toasts
+import ./backup_buttons { BackupButtons }
 import ./badges { ScopeBadge }
 import ./houses
 import ./new_house { NewHouseDialog }
@@ -44,6 +46,7 @@ pub view HouseList() at "/" {
     <main class="flow">
       <header>
         <h1>"Houses"</h1>
+        <BackupButtons/>
         <button on.click={open_example()}>"Try the example"</button>
         <button class="primary" on.click={@is_adding = true}>
           <Icon name={icons.plus}/>"Start a house"
@@ -51,6 +54,7 @@ pub view HouseList() at "/" {
       </header>
       <HouseTable/>
     </main>
+    <toasts.ToastList/>
   </div>
   if @is_adding { <NewHouseDialog on.close={@is_adding = false}/> }
 }
