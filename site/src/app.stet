@@ -1,10 +1,14 @@
 // Floodline, an electrician's form for getting a flooded house reconnected.
+import site
 import ./circuits_screen
 import ./flood_screen
 import ./house_list
 import ./job_screen
 import ./labels_screen
 import ./request_screen
+
+// A flooded street may have no signal, so the page opens without one after its first visit.
+const config = site.Config { offline: site.Offline {} }
 
 view NotFound() at else {
   <title>"Not found"</title>

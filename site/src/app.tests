@@ -1,4 +1,4 @@
-import test_tabs { css, open_tab }
+import test_tabs { becomes_true, css, open_tab }
 
 with test_tabs
 
@@ -9,4 +9,20 @@ test "the example is listed with its figures, and is still there after a reload"
   tab.reload()
   expect tab.texts(css("tbody td"))
     == ["14 Ferry Lane (example)", "215 cm", "4", "3 of 6", "Partial reconnection"]
+}
+
+test "the first visit explains the form, and the list takes over once there's a house" {
+  tab = open_tab("/")
+  expect tab.texts(css("h1")) == ["Which circuits can have their power back?"]
+  tab.click("Start a house")
+  tab.type("Address", "2 Mill Road")
+  tab.click("Start")
+  tab.click("All houses")
+  tab.click("Try the example")
+  tab.click("All houses")
+  tab.type("Search by address", "mill")
+  expect becomes_true(2s, () => {
+    tab.texts(css("tbody td"))
+      == ["2 Mill Road", "Not measured", "0", "0 of 0", "No circuit is ready"]
+  })
 }

@@ -11,6 +11,7 @@ import ./new_house { NewHouseDialog }
 import ./rules/house { House }
 import ./rules/request { Scope }
 import ./rules/tally
+import ./welcome { Welcome }
 
 data Row {
   key: Text,
@@ -42,21 +43,34 @@ pub view HouseList() at "/" {
 
   <title>"Floodline"</title>
   <div class="shell">
-    <header><a class="brand" href="/"><Icon name={icons.waves}/>"Floodline"</a></header>
+    <header>
+      <a class="brand" href="/"><Icon name={icons.waves}/>"Floodline"</a>
+      <div class="row end"><BackupButtons/></div>
+    </header>
     <main class="flow">
-      <header>
-        <h1>"Houses"</h1>
-        <BackupButtons/>
-        <button on.click={open_example()}>"Try the example"</button>
-        <button class="primary" on.click={@is_adding = true}>
-          <Icon name={icons.plus}/>"Start a house"
-        </button>
-      </header>
-      <HouseTable/>
+      if not houses.all.is_empty() {
+        <header>
+          <h1>"Houses"</h1>
+          <div class="row"><StartButtons on.start={@is_adding = true}/></div>
+        </header>
+        <HouseTable/>
+      } else if not houses.is_loading {
+        <Welcome><StartButtons on.start={@is_adding = true}/></Welcome>
+      }
+      if houses.unreadable_count > 0 {
+        <p class="alert warning">
+          "This version of the page can't read {houses.unreadable_count.with_noun("saved house", "saved houses")}."
+        </p>
+      }
     </main>
     <toasts.ToastList/>
   </div>
   if @is_adding { <NewHouseDialog on.close={@is_adding = false}/> }
+}
+
+view StartButtons(on.start) {
+  <button class="primary" on.click={on.start()}><Icon name={icons.plus}/>"Start a house"</button>
+  <button on.click={open_example()}>"Try the example"</button>
 }
 
 fn open_example() {

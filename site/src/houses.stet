@@ -12,6 +12,7 @@ live saved = storage.records<House>("houses")
 
 pub live all = @saved.all
 pub live is_loading = @saved.is_loading
+pub live unreadable_count = @saved.unreadable.size
 
 // Returns the new house's key. Keys sort in the order that their houses were started.
 pub fn add(home: House) -> Text {
