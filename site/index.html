@@ -4,6 +4,8 @@
   <meta charset="utf-8">
   <meta name="viewport" content="width=device-width, initial-scale=1">
   <title>Floodline</title>
+  <meta name="description" content="An electrician's form for getting a flooded house reconnected.">
+  <link rel="icon" href="/icon.svg" type="image/svg+xml">
   %SCRIPTS%
   %STYLES%
 </head>

@@ -26,6 +26,10 @@
   print-color-adjust: exact;
 }
 
+.card.stack { gap: 0.75rem }
+.card.stack > * { margin-block: 0 }
+.card h3 { font-size: 1rem }
+
 /* A drawing, with a narrow column of fields beside it. */
 .beside {
   display: grid;

@@ -26,3 +26,15 @@ test "the first visit explains the form, and the list takes over once there's a 
       == ["2 Mill Road", "Not measured", "0", "0 of 0", "No circuit is ready"]
   })
 }
+
+test "every screen fits a phone" {
+  set_time_limit(120s)
+  tab = open_tab("/")
+  tab.resize(360, 740)
+  expect not tab.overflows_horizontally(css("html"))
+  tab.click("Try the example")
+  for step in ["Job", "Flood", "Circuits", "Request", "Labels", "All houses"] {
+    tab.click(step)
+    expect not tab.overflows_horizontally(css("html"))
+  }
+}

@@ -66,3 +66,8 @@
 }
 
 .spare:hover { background: #ffffff1a }
+
+/* A full panel would fill a phone's screen, so there it's one row that scrolls sideways. */
+@media (width < 40rem) {
+  .rail { grid-template-columns: none; grid-auto-flow: column; grid-auto-columns: 8.5rem; overflow-x: auto }
+}

@@ -11,7 +11,7 @@
 }
 
 .scroller { overflow-x: auto; background: var(--sky) }
-.sheet { position: relative }
+.sheet { position: relative; container-type: inline-size }
 .sheet > svg { display: block; width: 100%; height: auto }
 
 .soil { fill: var(--soil) }
@@ -30,6 +30,8 @@
   stroke-width: 5;
   stroke-linejoin: round;
   paint-order: stroke;
+  text-anchor: end;
+  dominant-baseline: central;
   font-size: 12.5px;
   font-weight: 600;
 }
@@ -43,6 +45,17 @@
 .marker { color: var(--on-tone); font-size: 15px }
 .marker :is(circle, rect) { fill: var(--tone-fill); stroke: var(--tone); stroke-width: 1.5 }
 .marker :global(svg) { width: 15px; height: 15px }
+
+/* On a small screen the house shrinks to fit, and its words and markers shrink less. */
+@container (width < 36rem) {
+  .room-name { font-size: 16px }
+  .symbol { scale: 1.15 }
+}
+
+@container (width < 27rem) {
+  .room-name { font-size: 18px }
+  .symbol { scale: 1.3 }
+}
 
 figcaption {
   display: flex;

@@ -15,7 +15,7 @@ pub view Cutaway(home: House, drawing: Elevation, focus: Int? = none, children: 
 
   <figure class="cutaway">
     <div class="scroller">
-      <div class="sheet" style.min-width="{drawing.width * 0.72}px">
+      <div class="sheet" style.min-width="{drawing.width * 0.46}px">
         <svg
           viewBox="0 0 {drawing.width} {drawing.height}"
           role="img"
@@ -52,7 +52,7 @@ pub view Cutaway(home: House, drawing: Elevation, focus: Int? = none, children: 
     <figcaption>
       for standing in [Standing.submerged, :unchecked, :replaced, :disconnected, :dry] {
         <span data-standing={standing}>
-          if standing == :replaced { "Replaced or checked" } else { {standing.label} }
+          if standing == :replaced { "Resolved" } else { {standing.label} }
         </span>
       }
     </figcaption>
@@ -98,9 +98,11 @@ view RoomShape(room: Room, box: RoomBox) {
 }
 
 view RoomName(room: Room, box: RoomBox) {
-  <text class="room-name" x={box.left + 10.0} y={box.bottom + 16.5}>
+  <text class="room-name" x={box.left + box.width - 8.0} y={box.bottom + slab_height / 2.0}>
     "{room.name} "
-    <tspan dx="4">{wording.flood_line(room.water)}</tspan>
+    <tspan dx="4">
+      {if room.water is none { "?" } else { wording.flood_line(room.water) }}
+    </tspan>
   </text>
 }
 
@@ -147,11 +149,13 @@ view Marker(
     data-tip="{name}: {standing.label}"
     transform="translate({point.x} {point.y})"
   >
-    if is_panel {
-      <rect x="-14" y="-17" width="28" height="34" rx="4"/>
-    } else {
-      <circle r="12.5"/>
-    }
-    <g transform="translate(-7.5 -7.5)"><Icon name={icon} width="15" height="15"/></g>
+    <g class="symbol">
+      if is_panel {
+        <rect x="-14" y="-17" width="28" height="34" rx="4"/>
+      } else {
+        <circle r="12.5"/>
+      }
+      <g transform="translate(-7.5 -7.5)"><Icon name={icon} width="15" height="15"/></g>
+    </g>
   </g>
 }

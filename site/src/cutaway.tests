@@ -6,7 +6,7 @@ import ./steps { open_example }
 with test_tabs
 
 fn middle_of(tab: BrowserTab, tip: Str) -> Point {
-  box = tab.bounding_box(css(".marker[data-tip=\"{tip}\"] > :first-child"))
+  box = tab.bounding_box(css(".marker[data-tip=\"{tip}\"] circle"))
   Point { x: box.x + box.width / 2.0, y: box.y + box.height / 2.0 }
 }
 

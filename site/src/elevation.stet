@@ -4,14 +4,14 @@ import ./rules/house { Floor, Height, House, Room, Spot }
 
 pub const margin = 44.0
 pub const roof_height = 66.0
-pub const room_height = 140.0
+pub const room_height = 132.0
 pub const slab_height = 24.0
 
-const least_width = 700.0
+const least_width = 640.0
 const usual_ceiling = 250
 const slider_width = 44.0
 const part_width = 34.0
-const letter_width = 7.0
+const letter_width = 9.0
 
 pub data Point { x: F64, y: F64 }
 
@@ -62,7 +62,7 @@ fn spots_in(home: House, room_id: Int) -> List<Spot> {
 // A room has to hold its slider and its parts, and its name and flood line have to fit below it.
 fn room_width(home: House, room: Room) -> F64 {
   for_parts = slider_width + part_width * F64(spots_in(home, room.id).size)
-  max(for_parts, letter_width * F64(room.name.char_count() + 17))
+  max(for_parts, letter_width * F64(room.name.char_count() + 11))
 }
 
 fn width_needed(home: House, floor: Floor) -> F64 {

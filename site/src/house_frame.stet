@@ -32,7 +32,7 @@ pub view HouseFrame(house_key: Str, step: Step, screen: view(House)) {
 
   <div class="shell">
     <header>
-      <a class="brand" href="/" aria-label="All houses"><Icon name={icons.waves}/>"Floodline"</a>
+      <a class="brand" href="/"><Icon name={icons.waves}/>"Floodline"</a>
       <nav aria-label="Steps">
         for each in Step.all {
           <a href="/houses/{house_key}/{each.name}" aria-current={if each == step { "page" }}>
@@ -41,6 +41,7 @@ pub view HouseFrame(house_key: Str, step: Step, screen: view(House)) {
           </a>
         }
       </nav>
+      <a class="button ghost" href="/"><Icon name={icons.house}/>"All houses"</a>
     </header>
     <main class="flow">
       if @found is some(home) {
@@ -50,6 +51,13 @@ pub view HouseFrame(house_key: Str, step: Step, screen: view(House)) {
           <ScopeBadge scope={request.of(home).scope}/>
         </header>
         screen(home)
+        if Step.all.get(Int(step) + 1) is some(next) {
+          <div class="row screen-only">
+            <a class="button end" href="/houses/{house_key}/{next.name}">
+              "Next: {next.label}"<Icon name={icons.arrow_right}/>
+            </a>
+          </div>
+        }
       } else if not houses.is_loading {
         <title>"Not found"</title>
         <h1>"This house isn't on this device"</h1>

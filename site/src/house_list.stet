@@ -4,19 +4,21 @@ import icons { Icon }
 import router
 import extra/data_table
 import widgets/toasts
+import widgets/tooltips
 import ./backup_buttons { BackupButtons }
 import ./badges { ScopeBadge }
 import ./houses
 import ./new_house { NewHouseDialog }
-import ./rules/house { House }
+import ./rules/house { Height, House }
 import ./rules/request { Scope }
 import ./rules/tally
 import ./welcome { Welcome }
+import ./wording
 
 data Row {
   key: Text,
   address: Text,
-  deepest: Int?,
+  deepest: Height?,
   open: Int,
   ready: Int,
   circuits: Int,
@@ -45,7 +47,6 @@ pub view HouseList() at "/" {
   <div class="shell">
     <header>
       <a class="brand" href="/"><Icon name={icons.waves}/>"Floodline"</a>
-      <div class="row end"><BackupButtons/></div>
     </header>
     <main class="flow">
       if not houses.all.is_empty() {
@@ -54,8 +55,12 @@ pub view HouseList() at "/" {
           <div class="row"><StartButtons on.start={@is_adding = true}/></div>
         </header>
         <HouseTable/>
+        <div class="row">
+          <BackupButtons/>
+          <small class="muted">"Houses are kept only in this browser."</small>
+        </div>
       } else if not houses.is_loading {
-        <Welcome><StartButtons on.start={@is_adding = true}/></Welcome>
+        <Welcome><StartButtons on.start={@is_adding = true}/><BackupButtons/></Welcome>
       }
       if houses.unreadable_count > 0 {
         <p class="alert warning">
@@ -64,6 +69,7 @@ pub view HouseList() at "/" {
       }
     </main>
     <toasts.ToastList/>
+    <tooltips.Tooltips/>
   </div>
   if @is_adding { <NewHouseDialog on.close={@is_adding = false}/> }
 }
@@ -95,7 +101,7 @@ view HouseTable() {
     view cell(row, field) {
       match field {
         "address" => <a class="row-link" href="/houses/{row.key}/flood">{row.address}</a>
-        "deepest" => if row.deepest is some(water) { "{water} cm" } else { "Not measured" }
+        "deepest" => "{wording.flood_line(row.deepest)}"
         "open" => "{row.open}"
         "ready" => "{row.ready} of {row.circuits}"
         else => <ScopeBadge scope={row.scope}/>

@@ -14,7 +14,7 @@ pub view JobScreen(house_key: Text) at "/houses/{house_key}/job" {
         <LimitFields house_key={house_key} home={home}/>
       </div>
       <footer class="row">
-        <button class="danger" on.click={await delete(house_key, home.address)}>
+        <button class="ghost danger" on.click={await delete(house_key, home.address)}>
           "Delete this house"
         </button>
       </footer>

@@ -1,6 +1,5 @@
 .paper {
   --state: #8a5a00;
-  --background: #fff;
   display: grid;
   grid-template-columns: minmax(0, 1fr);
   gap: 1.5rem;
@@ -23,6 +22,12 @@
 
 .paper > *, section > * { margin: 0 }
 section { display: block; padding: 0; border: 0 }
+.paper :global(:is(table, thead, tr, th, td)) { --row-background: #fff; background: #fff }
+
+@media print {
+  .paper, .paper :global(:is(th, td)) { font-size: 0.75rem }
+}
+
 header { display: grid; gap: 0.3rem }
 .kicker { color: var(--state); font-size: 0.75rem; font-weight: 700; letter-spacing: 0.08em; text-transform: uppercase }
 h2 { font-size: 1.75rem; line-height: 1.15 }

@@ -40,14 +40,14 @@ test "the request carries the house's particulars, and when each circuit was rep
 
 test "finishing the last circuits makes it a full request" {
   tab = open_circuit("Living room outlets")
-  tab.click("Replaced: Sofa outlet")
-  tab.click("Checked dry: Wall light")
+  tab.click("Mark replaced: Sofa outlet")
+  tab.click("Mark checked dry: Wall light")
   tab.type("New RCD trip time", "300")
   pass_tests(tab)
   tab.click(css(".breaker .name", text: "Upstairs outlets"))
   pass_tests(tab)
   tab.click(css(".breaker .name", text: "Water heater"))
-  tab.click("Disconnected: Heater switch")
+  tab.click("Mark disconnected: Heater switch")
   pass_tests(tab)
   tab.click("Request")
   expect tab.is_visible("Request for full reconnection") and tab.count(css(".off-circuit")) == 0

@@ -20,7 +20,10 @@ pub view Rooms(house_key: Str, home: House) {
   <section class="card stack">
     <hgroup>
       <h2>"Flood lines"</h2>
-      <p>"Measure up from each room's floor. Enter 0 if it stayed dry."</p>
+      <p>
+        "Measure up from each room's floor. Enter 0 if it stayed dry."
+        <span class="wide-only">" You can also drag a line in the drawing."</span>
+      </p>
     </hgroup>
     if not home.rooms.is_empty() {
       <ul class="rooms">

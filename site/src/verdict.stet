@@ -38,10 +38,10 @@ view Remedy(house_key: Str, circuit: Circuit, blocker: Blocker) {
       for action in quick_actions(standing) {
         <button
           class="small"
-          aria-label="{action.label}: {part.name}"
+          aria-label="Mark {action.label.lower_ascii()}: {part.name}"
           on.click={work_dialog.record(house_key, circuit.id, part, action, none)}
         >
-          {action.label}
+          "Mark {action.label.lower_ascii()}"
         </button>
       }
     }

@@ -1,5 +1,6 @@
 // The drawing of a house, with a handle on each flood line. A drag shows what that level would
-// affect, and saves it when the handle is let go.
+// affect, and saves it when the handle is let go. A phone has no handles, since there a thumb
+// that's scrolling could move one.
 import ./cutaway { Cutaway }
 import ./elevation { room_height }
 import ./rooms
@@ -23,11 +24,12 @@ pub view AdjustableCutaway(house_key: Str, home: House) {
       water = @shown.room(box.id)?.water else continue
       <input
         type="range"
+        class="wide-only"
         aria-label="Flood line in {room.name}"
         min="0"
         max={box.ceiling}
         value={water}
-        style.left="{100.0 * (box.left + 22.0) / @drawing.width}%"
+        style.left="{100.0 * (box.left + 26.0) / @drawing.width}%"
         style.top="{100.0 * (box.bottom - room_height) / @drawing.height}%"
         style.height="calc({100.0 * room_height / @drawing.height}% + 22px)"
         on.input={

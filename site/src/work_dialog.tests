@@ -39,9 +39,9 @@ test "a repair that's entered late outdates only the readings from before it was
 
 test "the verdict's buttons record work, and a double click doesn't reach the next part" {
   tab = open_circuit("Water heater")
-  tab.double_click("Replaced: Heater switch")
+  tab.double_click("Mark replaced: Heater switch")
   expect tab.texts(css(".part .badge")) == ["Replaced", "Submerged"]
-  tab.click("Disconnected: Water heater")
+  tab.click("Mark disconnected: Water heater")
   expect tab.texts(css(".part .badge")) == ["Replaced", "Disconnected"]
   tab.click("Undo")
   expect tab.texts(css(".part .badge")) == ["Replaced", "Submerged"]
