@@ -8,8 +8,17 @@ import ./rules/readiness
 import ./rules/repairs { Standing }
 import ./wording
 
-// The panel's row has no breaker.
-data Row { id: Text, name: Text, breaker: Int?, place: Text, cause: Text, standing: Standing }
+// The panel's row has no circuit.
+data Row {
+  id: Text,
+  name: Text,
+  circuit_id: Int?,
+  breaker: Int?,
+  place: Text,
+  cause: Text,
+  standing: Standing,
+}
+
 Row is fields.Fields
 
 fn rows_of(home: House) -> List<Row> {
@@ -18,6 +27,7 @@ fn rows_of(home: House) -> List<Row> {
     rows.push(Row {
       id: "panel",
       name: "Panel",
+      circuit_id: none,
       breaker: none,
       place: wording.place(home, spot),
       cause: wording.under_water(home, spot),
@@ -31,6 +41,7 @@ fn rows_of(home: House) -> List<Row> {
       rows.push(Row {
         id: "{circuit.id}-{part.id}",
         name: part.name,
+        circuit_id: circuit.id,
         breaker: circuit.breaker,
         place: wording.place(home, part.spot),
         cause: wording.cause(home, circuit, at) else panic("an affected part has a cause"),
@@ -42,14 +53,16 @@ fn rows_of(home: House) -> List<Row> {
   rows
 }
 
-pub view AffectedTable(home: House, is_sortable: Bool) {
+// On paper there's no `house_key`, and the rows neither sort nor link to their circuits.
+pub view AffectedTable(home: House, house_key: Str? = none) {
+  live is_sortable = house_key is not none
   live rows = rows_of(home)
   live columns = [
-    data_table.column("name", "Part", sortable: is_sortable),
-    data_table.column("breaker", "Circuit", sortable: is_sortable, width: 90),
-    data_table.column("place", "Where", sortable: is_sortable),
+    data_table.column("name", "Part", sortable: @is_sortable),
+    data_table.column("breaker", "Circuit", sortable: @is_sortable, width: 90),
+    data_table.column("place", "Where", sortable: @is_sortable),
     data_table.column("cause", "Why it's affected", sortable: false),
-    data_table.column("standing", "Now", sortable: is_sortable, width: 140),
+    data_table.column("standing", "Now", sortable: @is_sortable, width: 140),
   ]
   live table = data_table.table(@rows, row => row.id, @columns, is_paged: false)
 
@@ -61,6 +74,12 @@ pub view AffectedTable(home: House, is_sortable: Bool) {
   >
     view cell(row, field) {
       match field {
+        "name" if house_key is some(key) and row.circuit_id is some(id) => <a
+          class="row-link"
+          href="/houses/{key}/circuits?circuit={id}"
+        >
+          {row.name}
+        </a>
         "standing" => <StandingBadge standing={row.standing}/>
         "breaker" => if row.breaker is some(number) { "{number}" } else { "All" }
         else => "{@table.cell_text(row, field)}"

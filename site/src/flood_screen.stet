@@ -1,4 +1,5 @@
 // How high the water came in each room, and which parts that affects.
+import locale
 import ./affected_table { AffectedTable }
 import ./house_frame { HouseFrame }
 import ./panel_card { PanelCard }
@@ -21,19 +22,25 @@ pub view FloodScreen(house_key: Text) at "/houses/{house_key}/flood" {
           <PanelCard house_key={house_key} home={home}/>
         </div>
       </div>
-      <Affected home={home}/>
+      <Affected house_key={house_key} home={home}/>
     }
   </HouseFrame>
 }
 
-view Affected(home: House) {
+view Affected(house_key: Str, home: House) {
   live figures = tally.of(home)
+  live unmeasured = home.rooms.filter(room => room.water is none).map(room => room.name)
 
   <section class="stack">
     <hgroup>
       <h2>"Affected parts"</h2>
       <p>"{@figures.affected} affected, {@figures.open} still to resolve"</p>
     </hgroup>
-    <AffectedTable home={home} is_sortable={true}/>
+    if not @unmeasured.is_empty() {
+      <p class="alert warning">
+        "This list may grow, since there's no flood line yet for {locale.list(@unmeasured)}."
+      </p>
+    }
+    <AffectedTable home={home} house_key={house_key}/>
   </section>
 }

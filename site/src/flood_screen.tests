@@ -26,6 +26,12 @@ test "the affected list has each submerged part and all that it feeds" {
   expect tab.is_visible("11 affected, 4 still to resolve")
 }
 
+test "an affected part leads to its circuit" {
+  tab = open_example("Flood")
+  tab.click("Shaver outlet")
+  expect tab.is_visible("Circuit 4 · Upstairs outlets")
+}
+
 test "water that reaches the panel affects everything, and Undo takes it back" {
   tab = open_example("Flood")
   enter_water(tab, "Hall", "150")
@@ -53,6 +59,7 @@ test "a height that can't be read isn't saved, and a blank one isn't taken to be
   tab.reload()
   expect tab.value("Water in Kitchen") == "62"
   enter_water(tab, "Hall", "")
+  expect tab.is_visible("This list may grow, since there's no flood line yet for Hall.")
   expect tab.is_visible("No circuit is ready")
 }
 

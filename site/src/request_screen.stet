@@ -63,7 +63,7 @@ view Paper(home: House, asked: Request, is_draft: Bool) {
     if not asked.off.is_empty() { <OffCircuits home={home} circuits={asked.off}/> }
     <section>
       <h3>"Affected parts"</h3>
-      <AffectedTable home={home} is_sortable={false}/>
+      <AffectedTable home={home}/>
     </section>
     if asked.scope != :nothing and not is_draft { <Signatures/> }
   </article>
