@@ -23,6 +23,12 @@ pub view ReadingsCard(house_key: Str, home: House, circuit: Circuit) {
     clock = Clock.now()
     count = readings_in(entered, clock).size
     if count == 0 { fail calls.invalid("Enter at least one reading.") }
+    if entered.trip_time == 0.0 {
+      advice =
+        "Nothing trips in 0 ms. If it didn't trip, enter the longest time that your tester shows."
+      fail calls.invalid(advice, field: "trip_time")
+    }
+
     houses.change_aloud(house_key, "Recorded {count.with_noun("reading", "readings")}", it => {
       at = logbook.time_of_reading(it, clock, entered.typed)
       logbook.record_readings(edit it, circuit.id, readings_in(entered, at))

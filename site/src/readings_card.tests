@@ -45,6 +45,21 @@ test "an empty form, a bad number and a time to come are refused, and what was t
   expect tab.value("New Insulation resistance") == "200"
 }
 
+test "an RCD that didn't trip can't be passed by entering 0" {
+  tab = open_circuit("Living room outlets")
+  tab.type("New RCD trip time", "0")
+  tab.click("Record readings")
+  expect tab.has_text(css(".field-error"), "Nothing trips in 0 ms.")
+  expect meters(tab)[2] == "—, Not measured, at most 300 ms"
+}
+
+test "a time that's only half typed isn't taken to mean just now" {
+  tab = open_circuit("Upstairs outlets")
+  tab.press_in("Measured at", "1")
+  pass_tests(tab)
+  expect tab.count(css(".field-error")) == 1 and reasons(tab).size == 2
+}
+
 test "a half-entered reading isn't carried to another circuit" {
   tab = open_circuit("Upstairs outlets")
   tab.type("New Insulation resistance", "200")
