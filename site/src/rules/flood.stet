@@ -4,6 +4,10 @@ import ./wiring
 
 // Returns none if the room hasn't been measured.
 pub fn water_in(home: House, room_id: Int) -> Height? {
+  claim if result is some(water) {
+    any room in home.rooms { room.id == room_id and room.water == water }
+  }
+
   room = try home.rooms.first_where(room => room.id == room_id)
   room.water
 }
@@ -58,6 +62,9 @@ pub fn affected(home: House, circuit: Circuit) -> List<Int> {
 // Records a room's flood line.
 pub fn set_water(edit home: House, room_id: Int, water: Height?) {
   claim if home.rooms.any(room => room.id == room_id) { water_in(home, room_id) == water }
+  claim every other: Int {
+    other == room_id or water_in(home, other) == water_in(old home, other)
+  }
 
   // Raising a water level, or measuring it at last, never removes anything from the affected list.
   spec is_raised = (water else -1) >= (water_in(old home, room_id) else -1)

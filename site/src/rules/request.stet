@@ -50,6 +50,27 @@ pub proof fn old_readings_never_count(home: House, circuit: Circuit, test: Test)
   claim not readiness.is_ready(home, circuit)
 }
 
+// The same goes for readings from before a new panel.
+pub proof fn a_new_panel_needs_new_readings(home: House, circuit: Circuit, test: Test) {
+  require readings.needs(circuit, test)
+  require home.panel_replaced_at is some(replaced_at)
+    and (every reading in circuit.readings { reading.test != test or reading.at <= replaced_at })
+  claim not readiness.is_ready(home, circuit)
+}
+
+// Finding that the water came higher never turns a circuit that was off into one that's ready.
+pub proof fn more_water_readies_nothing(before: House, after: House, circuit: Circuit) {
+  require identical(after, House { ..before, rooms: after.rooms })
+  require every id: Int {
+    match flood.water_in(before, id) {
+      some(was) => flood.water_in(after, id) is some(now) and now >= was
+      none => flood.water_in(after, id) is none
+    }
+  }
+
+  claim if readiness.is_ready(after, circuit) { readiness.is_ready(before, circuit) }
+}
+
 // Nobody is asked to send power into a part that was under water and is still the same part.
 pub proof fn no_wet_part_goes_live(home: House) {
   claim every circuit in of(home).ready {
