@@ -1,0 +1,107 @@
+// Tests that cross the screens: a job from start to finish, a large house, and random use.
+import test_tabs { BrowserTab, css, open_tab }
+import ./example
+import ./rules/backup
+import ./rules/house { Circuit, House, Part, Spot }
+import ./steps { open_circuit, open_example, open_part, pass_tests, reasons }
+
+with test_tabs
+
+fn add_room(tab: BrowserTab, name: Str, water: Str) {
+  tab.click("Add a room")
+  tab.type("Name", name)
+  tab.type("Water height in cm", water)
+  tab.click("Save")
+}
+
+test "a house is taken from a blank form to a full request" {
+  set_time_limit(120s)
+  tab = open_tab("/")
+  tab.click("Start a house")
+  tab.type("Address", "2 Mill Road")
+  tab.click("Start")
+  tab.type("Limit for Insulation resistance", "1")
+  tab.type("Limit for Ground continuity", "0.5")
+  for label in ["Electrician", "License number", "Inspector"] { tab.type(label, "Someone") }
+
+  tab.click("Next: Flood")
+  add_room(tab, "Shop", "40")
+  tab.click("Next: Circuits")
+  tab.click("Add a circuit")
+  tab.type("Name", "Till")
+  tab.click("Save")
+  tab.click("Add a part")
+  tab.type("Room", "Shop")
+  tab.type("Lowest point in cm", "35")
+  tab.click("Add")
+  tab.click("Close")
+  tab.click("Mark replaced: Shop outlet")
+  pass_tests(tab)
+  expect reasons(tab) == ["The panel hasn't been placed."]
+
+  tab.click("Go to Flood")
+  tab.click("Place the panel")
+  tab.click("Save")
+  expect tab.count(css(".field-error")) > 0
+  tab.type("Room", "Shop")
+  tab.type("Lowest point in cm", "140")
+  tab.click("Save")
+  tab.click("Request")
+  expect tab.is_visible("Request for full reconnection")
+    and not tab.is_disabled("Print the request")
+  tab.click("Next: Labels")
+  expect tab.is_visible("Every circuit is ready, so none needs a label.")
+}
+
+test "a form that's open on a part closes if another tab removes that part" {
+  tab = open_circuit("Living room outlets")
+  other = open_tab("/houses/example/circuits?circuit=3")
+  open_part(tab, "Wall light")
+  open_part(other, "Wall light")
+  other.click("Correct this part")
+  other.click("Remove")
+  expect tab.count(css("dialog")) == 0 and tab.count(css(".part")) == 2
+}
+
+// Each of its 24 circuits is a chain of 12 outlets, all under water.
+fn large_house() -> House {
+  parts = List.filled_by(12, at => {
+    Part {
+      id: at + 1,
+      name: "Outlet {at + 1}",
+      kind: :outlet,
+      spot: Spot { room: 1 + at % 3, height: 30 },
+      depth: at,
+    }
+  })
+
+  House {
+    ..example.house(Moment.epoch()),
+    address: "The Old Mill",
+    circuits: List.filled_by(24, at => Circuit {
+      id: at + 1,
+      breaker: at + 1,
+      name: "Outlets",
+      parts: copy parts,
+    }),
+  }
+}
+
+test "a large house's printout has every affected part, and none of the page's controls" {
+  set_time_limit(120s)
+  tab = open_tab("/")
+  tab.add_file("mill.json", "application/json", backup.encode([large_house()]))
+  tab.type(css("input[type=file]"), "mill.json")
+  tab.click("The Old Mill")
+  tab.click("Request")
+  expect tab.is_visible("Print the request")
+  tab.set_printing(true)
+  expect tab.count(css(".affected .badge")) == 288 and tab.count(css(".off-circuit")) == 24
+  expect not tab.is_visible("Print the request") and not tab.is_visible("All houses")
+}
+
+test "random use never panics" {
+  set_time_limit(120s)
+  open_example("Flood").run_random_steps(40)
+  open_tab("/houses/example/circuits?circuit=3").run_random_steps(60)
+}
