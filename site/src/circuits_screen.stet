@@ -45,6 +45,7 @@ pub view CircuitsScreen(house_key: Text, edit circuit: Int = 0) at "/houses/{hou
 
 view CircuitDetail(house_key: Str, home: House, circuit: Circuit) {
   var is_editing = false
+  live alone = House { ..home, circuits: [circuit] }
 
   <div class="row">
     <h2 class="circuit-title">"Circuit {circuit.breaker} · {circuit.name}"</h2>
@@ -60,7 +61,7 @@ view CircuitDetail(house_key: Str, home: House, circuit: Circuit) {
     </div>
     <div class="stack">
       if not home.rooms.is_empty() {
-        <Cutaway home={home} drawing={elevation.of(home)} focus={circuit.id}/>
+        <Cutaway home={@alone} drawing={elevation.of(@alone)}/>
       }
       <HistoryCard house_key={house_key} home={home} circuit={circuit}/>
     </div>

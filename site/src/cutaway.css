@@ -36,7 +36,7 @@
   font-weight: 600;
 }
 
-.room-name tspan { fill: #b9e4f7; font-weight: 400 }
+.room-name tspan { dominant-baseline: central; fill: #b9e4f7; font-weight: 400 }
 
 .wire { fill: none; stroke: var(--tone); stroke-width: 2; opacity: 0.8 }
 .wire[data-standing="dry"] { stroke-width: 1.5; opacity: 0.5 }

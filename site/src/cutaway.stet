@@ -8,14 +8,14 @@ import ./rules/repairs { Standing }
 import ./rules/wiring
 import ./wording
 
-// With a `focus`, which is a circuit's id, only that circuit is drawn. `children` go over the
-// drawing.
-pub view Cutaway(home: House, drawing: Elevation, focus: Int? = none, children: view()) {
-  live circuits = home.circuits.filter(circuit => focus is none or circuit.id == focus)
+// `children` go over the drawing.
+pub view Cutaway(home: House, drawing: Elevation, children: view()) {
+  // A small house shrinks to fit a phone. A large one would be unreadable, so it scrolls instead.
+  live least_width = max(drawing.width * 0.46, drawing.width - 420.0)
 
   <figure class="cutaway">
     <div class="scroller">
-      <div class="sheet" style.min-width="{drawing.width * 0.46}px">
+      <div class="sheet" style.min-width="{@least_width}px">
         <svg
           viewBox="0 0 {drawing.width} {drawing.height}"
           role="img"
@@ -26,14 +26,14 @@ pub view Cutaway(home: House, drawing: Elevation, focus: Int? = none, children: 
             room = home.room(box.id) else continue
             <RoomShape room={room} box={box}/>
           }
-          for circuit in @circuits {
+          for circuit in home.circuits {
             <Wires home={home} circuit={circuit} drawing={drawing}/>
           }
           for box in drawing.rooms {
             room = home.room(box.id) else continue
             <RoomName room={room} box={box}/>
           }
-          for circuit in @circuits {
+          for circuit in home.circuits {
             <Parts home={home} circuit={circuit} drawing={drawing}/>
           }
           if drawing.panel is some(point) {

@@ -13,6 +13,7 @@ import ./work_dialog { WorkDialog }
 pub view WiringCard(house_key: Str, home: House, circuit: Circuit) {
   var is_adding = false
   var chosen_id: Int? = none
+  live levels = (circuit.parts.map(part => part.depth).max() else 0) + 1
 
   live outline = trees.from_records(
     List.filled_by(circuit.parts.size, at => at),
@@ -48,7 +49,7 @@ pub view WiringCard(house_key: Str, home: House, circuit: Circuit) {
       </p>
     } else {
       <p class="muted">"Choose a part to record work on it, or to correct it."</p>
-      <tree_view.Rows tree={@tree} label="Parts" class="parts">
+      <tree_view.Rows tree={@tree} label="Parts" class="parts" style.--levels={@levels}>
         view row(it) {
           <tree_view.TreeRow tree={@tree} row={it}>
             if it.id.to_int() is some(id) and circuit.position_of(id) is some(at) {
