@@ -48,3 +48,12 @@ test "a circuit that's ready can be held back, or removed after a yes" {
   expect tab.texts(css(".breaker strong")) == ["2", "3", "4", "5", "6"]
   expect tab.count(css("dialog")) == 0
 }
+
+test "renaming a circuit doesn't excuse it from its trip test" {
+  tab = open_circuit("Living room outlets")
+  tab.click("Edit the circuit")
+  tab.type("Name", "Lounge")
+  tab.click("Save")
+  expect tab.is_visible("Circuit 3 · Lounge")
+    and reasons(tab).has("RCD trip time hasn't been measured.")
+}

@@ -40,3 +40,9 @@ test "a wire comes from its part's feeder, or from the panel" {
   expect source_point(home.circuits[0], 2, drawing) == drawing.parts.get((1, 1))
   expect source_point(home.circuits[0], 3, drawing) == drawing.parts.get((1, 3))
 }
+
+test "the floors are stacked in order, with only the cellar below the ground" {
+  drawing = elevation.of(example.house(Moment.epoch()))
+  expect drawing.rooms.sorted_by(box => box.bottom).map(box => box.id) == [4, 5, 1, 2, 3, 6]
+  expect drawing.rooms.filter(box => box.bottom > drawing.ground).map(box => box.id) == [6]
+}

@@ -53,3 +53,25 @@ test "a part can be removed, unless work is recorded on it" {
   tab.click("Remove")
   expect tab.is_visible("Work is recorded on this part. If it was taken out, mark it disconnected.")
 }
+
+test "a correction changes only what was typed, and a new height is judged at once" {
+  tab = open_circuit("Living room outlets")
+  correct(tab, "Sofa outlet")
+  tab.type("Name Leave this blank to name it after its room.", "Corner outlet")
+  tab.click("Save")
+  expect tab.texts(css(".part-name, .part small"))[2..4]
+    == ["Corner outlet", "Living room, 30 cm up"]
+  expect standings(tab) == ["Dry", "Submerged", "Needs a check"]
+  correct(tab, "Corner outlet")
+  tab.type("Lowest point in cm", "49")
+  tab.click("Save")
+  expect standings(tab) == ["Dry", "Dry", "Dry"]
+}
+
+test "a branch folds and unfolds" {
+  tab = open_circuit("Living room outlets")
+  tab.click(css("[aria-level=\"2\"] .tree-arrow"))
+  expect standings(tab) == ["Dry", "Submerged"]
+  tab.click(css("[aria-level=\"2\"] .tree-arrow"))
+  expect standings(tab).size == 3
+}
