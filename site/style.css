@@ -30,22 +30,10 @@
 .card.stack > * { margin-block: 0 }
 .card h3 { font-size: 1rem }
 
-/* A drawing, with a narrow column of fields beside it. */
-.beside {
-  display: grid;
-  grid-template-columns: minmax(0, 1fr) 18.5rem;
-  gap: 1.25rem;
-  align-items: start;
-}
-
 .pair { display: grid; grid-template-columns: 1fr 1fr; gap: 0.75rem; align-items: start }
 
 /* A reason or a reading that's cut short would mislead, so cells wrap. */
 main td { white-space: normal }
-
-@media (width < 56rem) {
-  .beside { grid-template-columns: minmax(0, 1fr) }
-}
 
 @media print {
   .screen-only, .shell > header, .toasts { display: none !important }

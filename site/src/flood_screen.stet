@@ -1,4 +1,5 @@
 // How high the water came in each room, and which parts that affects.
+import icons { Icon }
 import locale
 import ./affected_table { AffectedTable }
 import ./house_frame { HouseFrame }
@@ -13,7 +14,10 @@ pub view FloodScreen(house_key: Text) at "/houses/{house_key}/flood" {
     view screen(home) {
       <div class="beside">
         if home.rooms.is_empty() {
-          <p class="empty">"Add the rooms, and the house is drawn here as you go."</p>
+          <div class="plot">
+            <Icon name={icons.house}/>
+            <p>"Add the rooms, and the house is drawn here as you go."</p>
+          </div>
         } else {
           <AdjustableCutaway house_key={house_key} home={home}/>
         }

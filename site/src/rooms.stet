@@ -32,7 +32,9 @@ pub view Rooms(house_key: Str, home: House) {
         }
       </ul>
     }
-    <button on.click={@is_adding = true}><Icon name={icons.plus}/>"Add a room"</button>
+    <button class.primary={home.rooms.is_empty()} on.click={@is_adding = true}>
+      <Icon name={icons.plus}/>"Add a room"
+    </button>
   </section>
   if @is_adding {
     <RoomDialog
