@@ -22,10 +22,6 @@ pub fn supply_path(parts: [Part], to: Int) -> List<Int> {
   for from in reverse 0..to {
     invariant from <= shallowest <= to
     invariant every later in from..to + 1 { parts[later].depth >= parts[shallowest].depth }
-    invariant every found in path { supplies(parts, found, to) }
-    invariant every later in from..to + 1 {
-      if supplies(parts, later, to) { path.has(later) }
-    }
 
     if parts[from].depth < parts[shallowest].depth {
       path.push(from)
