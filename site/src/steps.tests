@@ -1,10 +1,20 @@
 // Steps that several screens' tests take.
+import json
 import test_tabs { BrowserTab, css, open_tab }
+import ./rules/house { House }
 
 pub fn open_example(step: Str) -> BrowserTab {
   tab = open_tab("/")
   tab.click("Try the example")
   tab.click(step)
+  tab
+}
+
+// Opens one of a house's screens, as if the house had been saved on an earlier visit.
+pub fn open_house(home: House, screen: Str) -> BrowserTab {
+  tab = open_tab("/houses/test/{screen}")
+  tab.store_file("houses/test", json.encode(home).bytes)
+  tab.reload()
   tab
 }
 
