@@ -2,9 +2,8 @@
 import fields
 import extra/data_table
 import ./badges { StandingBadge }
-import ./rules/flood
+import ./rules/affected_list
 import ./rules/house { House }
-import ./rules/readiness
 import ./rules/repairs { Standing }
 import ./wording
 
@@ -21,42 +20,41 @@ data Row {
 
 Row is fields.Fields
 
-fn rows_of(home: House) -> List<Row> {
-  var rows = List<Row>()
-  if home.panel is some(spot) and flood.is_submerged(home, spot) {
-    rows.push(Row {
-      id: "panel",
-      name: "Panel",
-      circuit_id: none,
-      breaker: none,
-      place: wording.place(home, spot),
-      cause: wording.under_water(home, spot),
-      standing: readiness.panel_standing(home),
-    })
-  }
-
-  for circuit in home.circuits {
-    for at in flood.affected(home, circuit) {
+fn row_for(home: House, item: affected_list.Item) -> Row {
+  standing = affected_list.standing(home, item)
+  match item {
+    :panel => {
+      spot = home.panel else panic("an affected panel has been placed")
+      Row {
+        id: "panel",
+        name: "Panel",
+        circuit_id: none,
+        breaker: none,
+        place: wording.place(home, spot),
+        cause: wording.under_water(home, spot),
+        standing,
+      }
+    }
+    :part(circuit_at, at) => {
+      circuit = home.circuits[circuit_at]
       part = circuit.parts[at]
-      rows.push(Row {
+      Row {
         id: "{circuit.id}-{part.id}",
         name: part.name,
         circuit_id: circuit.id,
         breaker: circuit.breaker,
         place: wording.place(home, part.spot),
         cause: wording.cause(home, circuit, at) else panic("an affected part has a cause"),
-        standing: repairs.standing(home, circuit, at),
-      })
+        standing,
+      }
     }
   }
-
-  rows
 }
 
 // On paper there's no `house_key`, and the rows neither sort nor link to their circuits.
 pub view AffectedTable(home: House, house_key: Str? = none) {
   live is_sortable = house_key is not none
-  live rows = rows_of(home)
+  live rows = affected_list.of(home).map(item => row_for(home, item))
   live columns = [
     data_table.column("name", "Part", sortable: @is_sortable),
     data_table.column("breaker", "Circuit", sortable: @is_sortable, width: 90),

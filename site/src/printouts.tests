@@ -1,11 +1,12 @@
 // No claim can say what a screen draws, so these read the request and the labels back for every
-// reason that a circuit can have to stay off.
+// reason that a circuit can have to stay off, and every state that an affected part can be in.
 import test_tabs { css }
 import ./rules/fixtures {
-  bedroom_light, cottage, counter_outlet, junction, kitchen, low_outlet, measure, reading, work_on,
+  bedroom_light, cottage, counter_outlet, junction, kitchen, low_outlet, measure, minute, reading,
+  work_on,
 }
-import ./rules/house { Circuit, House, Room, Spot }
-import ./steps { open_house }
+import ./rules/house { Circuit, House, Room, Spot, Work }
+import ./steps { open_house, rows }
 
 with test_tabs
 
@@ -98,4 +99,35 @@ test "a fault of the panel's gets every circuit a label" {
   ] {
     expect_off(House { ..home, panel }, [(1, reason), (2, reason)])
   }
+}
+
+test "the request names a submerged panel and all that it fed, even once they've been dealt with" {
+  var home = mended()
+  home.panel = Spot { room: kitchen, height: 35 }
+  home.panel_replaced_at = minute(1)
+  for at in [junction, counter_outlet] { work_on(edit home, at, :checked, 2) }
+  add_circuit(edit home, it => {
+    it.is_kept_off = true
+    it.parts[junction].work.clear()
+    it.parts[low_outlet].work = [Work { action: :disconnected, at: minute(2) }]
+    it.parts[counter_outlet].spot.room = attic
+  })
+
+  expected: List<Text> = [
+    "Panel | All | Kitchen, 35 cm up | 5 cm under water | Replaced",
+    "Part 10 | 1 | Kitchen, 200 cm up | Fed by the submerged panel | Checked dry",
+    "Part 11 | 1 | Kitchen, 30 cm up | 10 cm under water | Replaced",
+    "Part 12 | 1 | Bedroom, 0 cm up | Fed through Part 11 | Checked dry",
+    "Part 13 | 1 | Kitchen, 110 cm up | Fed by the submerged panel | Checked dry",
+    "Part 10 | 2 | Kitchen, 200 cm up | Fed by the submerged panel | Needs a check",
+    "Part 11 | 2 | Kitchen, 30 cm up | 10 cm under water | Disconnected",
+    "Part 12 | 2 | Bedroom, 0 cm up | Fed through Part 11 | Disconnected",
+    "Part 13 | 2 | Attic, 110 cm up | Fed by the submerged panel | No flood line",
+  ]
+  tab = open_house(home, "flood")
+  expect rows(tab, ".affected", 5) == expected and tab.is_visible("9 affected, 2 still to resolve")
+  tab.click("Request")
+  expect tab.is_visible("Request for partial reconnection")
+  tab.set_printing(true)
+  expect rows(tab, ".affected", 5) == expected
 }

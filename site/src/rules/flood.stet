@@ -8,6 +8,10 @@ pub fn water_in(home: House, room_id: Int) -> Height? {
     any room in home.rooms { room.id == room_id and room.water == water }
   }
 
+  claim if result is none and home.rooms.any(room => room.id == room_id) {
+    any room in home.rooms { room.id == room_id and room.water is none }
+  }
+
   room = try home.rooms.first_where(room => room.id == room_id)
   room.water
 }
@@ -32,6 +36,11 @@ pub fn cause(home: House, circuit: Circuit, at: Int) -> Cause? {
   require 0 <= at < circuit.parts.size
   claim (result is not none) == is_affected(home, circuit, at)
   claim (result == :submerged) == was_under_water(home, circuit.parts[at].spot)
+  claim if result is some(:fed_through(from)) {
+    wiring.supplies(circuit.parts, from, at) and was_under_water(home, circuit.parts[from].spot)
+  }
+
+  claim if result == :fed_by_panel { home.panel is some(spot) and was_under_water(home, spot) }
 
   if is_submerged(home, circuit.parts[at].spot) { return :submerged }
   for from in wiring.supply_path(circuit.parts, at) {
