@@ -1,5 +1,6 @@
 import test_tabs { css }
-import ./steps { open_circuit, reasons }
+import ./rules/fixtures { first_version }
+import ./steps { open_circuit, open_saved, reasons }
 
 with test_tabs
 
@@ -24,4 +25,20 @@ test "striking out a repair needs a yes, and leaves its part unresolved" {
   tab.click("Strike out Replaced: Dishwasher outlet")
   tab.click("Strike it out")
   expect reasons(tab) == ["Dishwasher outlet was under water, and is still connected."]
+}
+
+test "a panel that the first version saved still counts once a mistaken one is struck out" {
+  tab = open_saved(first_version, "flood")
+  tab.click("Replaced…")
+  tab.click("Record it")
+  tab.click("Circuits")
+  expect tab.count(css(".entry", text: "Replaced: Panel")) == 2
+  tab.click(css("ol li:first-child button"))
+  tab.click("Strike it out")
+  tab.reload()
+  expect tab.count(css(".entry", text: "Replaced: Panel")) == 1
+  expect reasons(tab) == [
+    "Insulation resistance hasn't been measured since the latest repair.",
+    "Ground continuity hasn't been measured since the latest repair.",
+  ]
 }

@@ -104,7 +104,7 @@ test "a fault of the panel's gets every circuit a label" {
 test "the request names a submerged panel and all that it fed, even once they've been dealt with" {
   var home = mended()
   home.panel = Spot { room: kitchen, height: 35 }
-  home.panel_replaced_at = minute(1)
+  home.panel_replacements.push(minute(1))
   for at in [junction, counter_outlet] { work_on(edit home, at, :checked, 2) }
   add_circuit(edit home, it => {
     it.is_kept_off = true

@@ -11,9 +11,11 @@ pub fn open_example(step: Str) -> BrowserTab {
 }
 
 // Opens one of a house's screens, as if the house had been saved on an earlier visit.
-pub fn open_house(home: House, screen: Str) -> BrowserTab {
+pub fn open_house(home: House, screen: Str) -> BrowserTab { open_saved(json.encode(home), screen) }
+
+pub fn open_saved(saved: Str, screen: Str) -> BrowserTab {
   tab = open_tab("/houses/test/{screen}")
-  tab.store_file("houses/test", json.encode(home).bytes)
+  tab.store_file("houses/test", saved.bytes)
   tab.reload()
   tab
 }

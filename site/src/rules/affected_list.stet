@@ -30,10 +30,9 @@ pub fn standing(home: House, item: Item) -> Standing {
 pub spec fn belongs(home: House, item: Item) -> Bool {
   match item {
     :panel => home.panel is some(spot) and flood.was_under_water(home, spot)
-    :part(circuit_at, at) =>
-      0 <= circuit_at < home.circuits.size
-        and 0 <= at < home.circuits[circuit_at].parts.size
-        and flood.is_affected(home, home.circuits[circuit_at], at)
+    :part(circuit_at, at) => 0 <= circuit_at < home.circuits.size
+      and 0 <= at < home.circuits[circuit_at].parts.size
+      and flood.is_affected(home, home.circuits[circuit_at], at)
   }
 }
 

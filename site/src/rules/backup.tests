@@ -1,10 +1,24 @@
-import ./fixtures { cottage, low_outlet, measure, work_on }
+import ./fixtures { cottage, first_version, low_outlet, measure, minute, work_on }
 
 test "a backup reads back as it was" {
   var home = cottage(40)
   work_on(edit home, low_outlet, :replaced, 1)
   measure(edit home, :insulation, 0.125, 2)
+  home.panel_replacements = [minute(4), minute(3)]
   expect decode(encode([home, cottage(none)])) == [home, cottage(none)]
+}
+
+test "a backup from the first version keeps its new panel, and all else" {
+  var home = cottage(40)
+  (home.meter, home.crew.inspector, home.limits.trip_time) = ("K21", "Ida", none)
+  home.rooms.truncate(1)
+  home.panel_replacements = [minute(4)]
+  home.circuits[0].parts.truncate(1)
+  home.circuits[0].parts[0].spot.height = 30
+  work_on(edit home, 0, :replaced, 2)
+  measure(edit home, :insulation, 200.0, 3)
+  measure(edit home, :continuity, 0.3, 3)
+  expect decode("\{\"houses\":[{first_version}]}") == [home]
 }
 
 test "a file that has been damaged is refused whole" {

@@ -37,6 +37,19 @@ pub fn cottage(water: Height?) -> House {
   }
 }
 
+// A house as the page's first version saved it. Its one circuit was tested before its new panel.
+pub const first_version = """
+  \{"address":"1 Ferry Lane","meter":"K21","crew":\{"electrician":"","license":"","inspector":"Ida"},
+  "limits":\{"insulation":1.000,"continuity":0.500},
+  "rooms":[\{"id":1,"name":"Kitchen","floor":"ground","water":40}],
+  "panel":\{"room":1,"height":150},"panel_replaced_at":"2027-01-15T08:04:00.000Z",
+  "circuits":[\{"id":1,"breaker":1,"name":"Outlets","has_rcd":false,"is_kept_off":false,
+  "parts":[\{"id":10,"name":"Part 10","kind":"outlet","spot":\{"room":1,"height":30},"depth":0,
+  "work":[\{"action":"replaced","at":"2027-01-15T08:02:00.000Z"}]}],
+  "readings":[\{"test":"insulation","value":200.000,"at":"2027-01-15T08:03:00.000Z"},
+  \{"test":"continuity","value":0.300,"at":"2027-01-15T08:03:00.000Z"}]}]}
+  """
+
 pub fn minute(number: u8) -> Moment { Moment.from_seconds(1_800_000_000 + Int(number) * 60) }
 
 pub fn work_on(edit home: House, position: Int, action: Action, at: u8) {

@@ -112,11 +112,40 @@ pub data House {
   limits: Limits = Limits {},
   rooms: List<Room> = [],
   panel: Spot? = none,
+  panel_replacements: List<Moment> = [],
+  circuits: List<Circuit> = [],
+}
+
+pub House is Json {
+  is_saved = true
+  version = 2
+  fn upgrade(take old: HouseV1) -> House {
+    House {
+      address: old.address,
+      meter: old.meter,
+      crew: old.crew,
+      limits: old.limits,
+      rooms: old.rooms,
+      panel: old.panel,
+      panel_replacements: if old.panel_replaced_at is some(at) { [at] } else { [] },
+      circuits: old.circuits,
+    }
+  }
+}
+
+// A house as the first version saved it, with only its latest new panel.
+data HouseV1 {
+  address: Address,
+  meter: Text = "",
+  crew: Crew = Crew {},
+  limits: Limits = Limits {},
+  rooms: List<Room> = [],
+  panel: Spot? = none,
   panel_replaced_at: Moment? = none,
   circuits: List<Circuit> = [],
 }
 
-pub House is Json
+pub HouseV1 is Json
 
 // Why a change wasn't made. Something is `gone` if another tab has just removed it.
 pub table Refusal | message: Str {

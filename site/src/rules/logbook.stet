@@ -61,14 +61,22 @@ pub fn record_work(
   add_work(edit home, circuit_id, part_id, work)
 }
 
-// Only the latest new panel is kept, since that's the one that decides which readings count.
+// Every new panel is kept, so that striking out one leaves the others to count.
 pub fn record_new_panel(edit home: House, clock: Moment, typed: Moment?) {
   claim if succeeds and typed is none {
     every circuit in home.circuits { not readiness.is_ready(home, circuit) }
   }
 
-  at = time_of_work(home, clock, typed)
-  home.panel_replaced_at = max(at, home.panel_replaced_at else at)
+  // Whatever order panels are entered in, a reading that had stopped counting never counts again.
+  claim every circuit in home.circuits {
+    every time: Moment {
+      if repairs.is_after_repairs(home, circuit, time) {
+        repairs.is_after_repairs(old home, circuit, time)
+      }
+    }
+  }
+
+  home.panel_replacements.push(time_of_work(home, clock, typed))
 }
 
 pub fn record_readings(edit home: House, circuit_id: Int, readings: [Reading]) {
@@ -90,7 +98,7 @@ pub fn Entry.time(self) -> Moment {
 // has outdated.
 pub fn history(home: House, circuit: Circuit) -> List<Entry> {
   var entries = circuit.parts.flat_map(part => part.work.map(work => Entry.work(part.id, work)))
-  if home.panel_replaced_at is some(at) { entries.push(:new_panel(at)) }
+  for at in home.panel_replacements { entries.push(:new_panel(at)) }
   for reading in circuit.readings { entries.push(:reading(reading)) }
   entries.sorted_by(entry => -entry.time().micros())
 }
@@ -105,6 +113,7 @@ pub fn strike_out(edit home: House, circuit_id: Int, entry: Entry) {
     }
     :reading(reading) =>
       _ = circuit.readings.remove(circuit.readings.find(reading) else fail Refusal.gone)
-    :new_panel(_) => home.panel_replaced_at = none
+    :new_panel(at) =>
+      _ = home.panel_replacements.remove(home.panel_replacements.find(at) else fail Refusal.gone)
   }
 }

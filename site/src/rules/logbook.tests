@@ -38,7 +38,7 @@ test "the history is newest first, and striking out takes just one entry" {
   measure(edit home, :insulation, 50.0, 2)
   measure(edit home, :insulation, 50.0, 2)
   work_on(edit home, junction, :replaced, 2)
-  home.panel_replaced_at = minute(3)
+  home.panel_replacements.push(minute(3))
   repair = Entry.work(junction_id, Work { action: :replaced, at: minute(2) })
   measured = Entry.reading(reading(:insulation, 50.0, 2))
   expect history(home, home.circuits[0]) == [:new_panel(minute(3)), repair, measured, measured]
@@ -46,4 +46,27 @@ test "the history is newest first, and striking out takes just one entry" {
   for entry in [repair, measured, :new_panel(minute(3))] { strike_out(edit home, 1, entry) }
   expect history(home, home.circuits[0]) == [measured]
   expect strike_out(edit home, 1, repair) fails :gone
+}
+
+test "an older panel that's entered late doesn't bring back readings from before the newest" {
+  var home = cottage(0)
+  measure(edit home, :insulation, 50.0, 5)
+  record_new_panel(edit home, minute(20), minute(8))
+  record_new_panel(edit home, minute(20), minute(2))
+  expect insulation(home) is :outdated(_)
+}
+
+test "striking out one new panel leaves the other, whichever was the mistake" {
+  for mistake in [minute(2), minute(9)] {
+    var home = cottage(0)
+    measure(edit home, :insulation, 50.0, 5)
+    record_new_panel(edit home, minute(20), minute(8))
+    before = copy home
+    record_new_panel(edit home, minute(20), mistake)
+    strike_out(edit home, 1, :new_panel(mistake + 59_999ms))
+    expect insulation(home) is :outdated(_) and home == before
+
+    // Another tab may still be asking about the one that has gone.
+    expect strike_out(edit home, 1, :new_panel(mistake + 59_999ms)) fails :gone
+  }
 }

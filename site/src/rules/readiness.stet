@@ -16,7 +16,7 @@ pub fn panel_standing(home: House) -> Standing {
 
   spot = home.panel else return :unmeasured
   if flood.water_in(home, spot.room) is none { return :unmeasured }
-  if home.panel_replaced_at is not none { return :replaced }
+  if not home.panel_replacements.is_empty() { return :replaced }
   if flood.is_submerged(home, spot) { :submerged } else { :dry }
 }
 
@@ -63,7 +63,7 @@ fn test_blockers(home: House, circuit: Circuit) -> List<Blocker> {
 spec fn is_panel_safe(home: House) -> Bool {
   home.panel is some(spot)
     and flood.water_in(home, spot.room) is not none
-    and (not flood.was_under_water(home, spot) or home.panel_replaced_at is not none)
+    and (not flood.was_under_water(home, spot) or home.panel_replacements.size > 0)
 }
 
 spec fn has_passed_tests(home: House, circuit: Circuit) -> Bool {

@@ -58,7 +58,7 @@ pub fn latest_repair(home: House, circuit: Circuit) -> Moment? {
     (result is not some(time) or at > time) == is_after_repairs(home, circuit, at)
   }
 
-  var latest = home.panel_replaced_at
+  var latest = home.panel_replacements.max()
   for part in circuit.parts {
     for work in part.work {
       if work.action.is_repair { latest = max(latest else work.at, work.at) }
@@ -103,7 +103,7 @@ pub spec fn is_safe(home: House, circuit: Circuit, at: Int) -> Bool {
 }
 
 pub spec fn is_after_repairs(home: House, circuit: Circuit, time: Moment) -> Bool {
-  (home.panel_replaced_at is not some(replaced_at) or time > replaced_at)
+  (every replaced_at in home.panel_replacements { time > replaced_at })
     and (every part in circuit.parts {
       every work in part.work { work.action == :checked or time > work.at }
     })

@@ -41,6 +41,6 @@ test "the latest repair goes by time, and counts the panel but not a check" {
   work_on(edit home, low_outlet, :replaced, 3)
   work_on(edit home, bedroom_light, :checked, 9)
   expect latest_repair(home, home.circuits[0]) == minute(7)
-  home.panel_replaced_at = minute(8)
+  home.panel_replacements = [minute(8), minute(2)]
   expect latest_repair(home, home.circuits[0]) == minute(8)
 }

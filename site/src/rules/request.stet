@@ -53,8 +53,10 @@ pub proof fn old_readings_never_count(home: House, circuit: Circuit, test: Test)
 // The same goes for readings from before a new panel.
 pub proof fn a_new_panel_needs_new_readings(home: House, circuit: Circuit, test: Test) {
   require readings.needs(circuit, test)
-  require home.panel_replaced_at is some(replaced_at)
-    and (every reading in circuit.readings { reading.test != test or reading.at <= replaced_at })
+  require any replaced_at in home.panel_replacements {
+    every reading in circuit.readings { reading.test != test or reading.at <= replaced_at }
+  }
+
   claim not readiness.is_ready(home, circuit)
 }
 
@@ -81,7 +83,7 @@ pub proof fn no_wet_part_goes_live(home: House) {
     }
   }
 
-  claim if flood.is_panel_submerged(home) and home.panel_replaced_at is none {
+  claim if flood.is_panel_submerged(home) and home.panel_replacements.is_empty() {
     of(home).scope == :nothing
   }
 }

@@ -41,7 +41,7 @@ test "the panel has to be placed, and replaced if it was under water" {
   work_on(edit home, fixtures.junction, :disconnected, 1)
   pass_tests(edit home, 2)
   expect blockers(home) == [:panel(:submerged)]
-  home.panel_replaced_at = minute(0)
+  home.panel_replacements.push(minute(0))
   expect blockers(home) == []
   home.panel = none
   expect blockers(home) == [:panel(:unmeasured)]
