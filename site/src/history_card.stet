@@ -2,13 +2,13 @@
 import icons { Icon }
 import widgets/dialog
 import ./houses
+import ./rules/history { Entry }
 import ./rules/house { Circuit, House }
-import ./rules/logbook { Entry }
 import ./rules/readings
 import ./wording
 
 pub view HistoryCard(house_key: Str, home: House, circuit: Circuit) {
-  live entries = logbook.history(home, circuit)
+  live entries = history.of(home, circuit)
 
   <section class="card stack">
     <h3>"History"</h3>
@@ -69,7 +69,7 @@ fn strike_out(house_key: Text, circuit_id: Int, entry: Entry, description: Text)
     houses.change_aloud(
       house_key,
       "Struck out {description}",
-      it => logbook.strike_out(edit it, circuit_id, entry),
+      it => history.strike_out(edit it, circuit_id, entry),
     )
   }
 }

@@ -1,6 +1,6 @@
 // Recording work and readings. Their times decide which tests count, so where a reading might have
 // come before a repair, it's taken to have.
-import ./house { Action, Circuit, House, Reading, Refusal, Work }
+import ./house { Action, House, Reading, Refusal, Work }
 import ./readiness
 import ./repairs
 
@@ -82,38 +82,4 @@ pub fn record_new_panel(edit home: House, clock: Moment, typed: Moment?) {
 pub fn record_readings(edit home: House, circuit_id: Int, readings: [Reading]) {
   edit circuit = home.circuit(circuit_id) else fail Refusal.gone
   circuit.readings.extend(readings)
-}
-
-pub type Entry = work(part_id: Int, work: Work) | reading(Reading) | new_panel(Moment)
-
-pub fn Entry.time(self) -> Moment {
-  match self {
-    :work(_, work) => work.at
-    :reading(reading) => reading.at
-    :new_panel(at) => at
-  }
-}
-
-// Returns what has happened to a circuit, newest first. A repair comes above the readings that it
-// has outdated.
-pub fn history(home: House, circuit: Circuit) -> List<Entry> {
-  var entries = circuit.parts.flat_map(part => part.work.map(work => Entry.work(part.id, work)))
-  for at in home.panel_replacements { entries.push(:new_panel(at)) }
-  for reading in circuit.readings { entries.push(:reading(reading)) }
-  entries.sorted_by(entry => -entry.time().micros())
-}
-
-// Takes out an entry that was made by mistake.
-pub fn strike_out(edit home: House, circuit_id: Int, entry: Entry) {
-  edit circuit = home.circuit(circuit_id) else fail Refusal.gone
-  match entry {
-    :work(part_id, work) => {
-      edit part = circuit.parts[circuit.position_of(part_id) else fail Refusal.gone]
-      _ = part.work.remove(part.work.find(work) else fail Refusal.gone)
-    }
-    :reading(reading) =>
-      _ = circuit.readings.remove(circuit.readings.find(reading) else fail Refusal.gone)
-    :new_panel(at) =>
-      _ = home.panel_replacements.remove(home.panel_replacements.find(at) else fail Refusal.gone)
-  }
 }
