@@ -3,7 +3,7 @@ import icons { Icon }
 import widgets/dialog
 import ./houses
 import ./rules/history { Entry }
-import ./rules/house { Circuit, House }
+import ./rules/house { Circuit, House, Reading }
 import ./rules/readings
 import ./wording
 
@@ -18,7 +18,7 @@ pub view HistoryCard(house_key: Str, home: House, circuit: Circuit) {
     <ol tabindex="-1">
       for i, entry in @entries key (i, entry) {
         description = describe(circuit, entry)
-        is_outdated = entry is :reading(reading) and readings.is_outdated(home, circuit, reading)
+        is_outdated = entry is :reading(reading) and has_stopped_counting(home, circuit, reading)
         <li class.repair={is_repair(entry)} class.outdated={is_outdated}>
           <div>
             <span class="entry">{description}</span>
@@ -39,6 +39,12 @@ pub view HistoryCard(house_key: Str, home: House, circuit: Circuit) {
       }
     </ol>
   </section>
+}
+
+// A failure from the same minute as a repair might have come after the retest, so it still counts.
+fn has_stopped_counting(home: House, circuit: Circuit, reading: Reading) -> Bool {
+  readings.is_outdated(home, circuit, reading)
+    and readings.outcome(home, circuit, reading.test) != :failed(reading)
 }
 
 fn is_repair(entry: Entry) -> Bool {

@@ -1,27 +1,27 @@
 // A circuit's tests beside their limits, and the form for new readings.
 import calls
 import ./houses
-import ./rules/house { Amount, Circuit, House, Reading, Test }
-import ./rules/logbook
+import ./rules/house { Amount, Circuit, House, Test }
+import ./rules/logbook { Measurement }
 import ./rules/readings { Outcome }
 import ./when_field { WhenField }
 import ./wording
 
 data Entered { insulation: Amount?, continuity: Amount?, trip_time: Amount?, typed: Moment? }
 
-fn readings_in(entered: Entered, at: Moment) -> List<Reading> {
+fn measurements_in(entered: Entered) -> List<Measurement> {
   values = [
     (Test.insulation, entered.insulation),
     (Test.continuity, entered.continuity),
     (Test.trip_time, entered.trip_time),
   ]
-  values.filter_map(((test, amount)) => amount.map(value => Reading { test, value, at }))
+  values.filter_map(((test, amount)) => amount.map(value => Measurement { test, value }))
 }
 
 pub view ReadingsCard(house_key: Str, home: House, circuit: Circuit) {
   fn save(entered: Entered) {
-    clock = Clock.now()
-    count = readings_in(entered, clock).size
+    (measurements, clock) = (measurements_in(entered), Clock.now())
+    count = measurements.size
     if count == 0 { fail calls.invalid("Enter at least one reading.") }
     if entered.trip_time == 0.0 {
       advice =
@@ -30,8 +30,7 @@ pub view ReadingsCard(house_key: Str, home: House, circuit: Circuit) {
     }
 
     houses.change_aloud(house_key, "Recorded {count.with_noun("reading", "readings")}", it => {
-      at = logbook.time_of_reading(it, clock, entered.typed)
-      logbook.record_readings(edit it, circuit.id, readings_in(entered, at))
+      logbook.record_readings(edit it, circuit.id, measurements, clock, typed: entered.typed)
     })
   }
 

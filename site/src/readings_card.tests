@@ -1,5 +1,5 @@
-import test_tabs { BrowserTab, css }
-import ./steps { open_circuit, pass_tests, reasons }
+import test_tabs { BrowserTab, css, open_blank_tab, wait }
+import ./steps { open_circuit, open_part, pass_tests, reasons }
 
 with test_tabs
 
@@ -73,4 +73,38 @@ test "a stricter limit is applied to readings that were already taken" {
   tab.type("Limit for Ground continuity", "0.8")
   tab.click("Circuits")
   expect reasons(tab) == ["Ground continuity is 0.82 Ω, and must be at most 0.8 Ω."]
+}
+
+// A test's clock starts just after nine, UTC.
+test "a typed failure keeps a circuit off if it might have come after the retest" {
+  tab = open_circuit("Lights")
+  open_part(tab, "Kitchen light")
+  tab.click("Replaced it")
+  tab.click("Record it")
+  wait(10s)
+  pass_tests(tab)
+  wait(5m)
+  expect tab.is_visible("Ready for power")
+  tab.type("New Insulation resistance", "0.1")
+  tab.type("Measured at", "2027-03-01T09:00")
+  tab.click("Record readings")
+  tab.reload()
+  expect reasons(tab) == ["Insulation resistance is 0.1 MΩ, and must be at least 1 MΩ."]
+  expect tab.texts(css(".outdated .entry"))
+    == ["Insulation resistance: 250 MΩ", "Ground continuity: 0.82 Ω"]
+}
+
+test "a typed time is in the device's own time zone" {
+  tab = open_blank_tab()
+  tab.set_time_zone("America/New_York")
+  tab.visit("/")
+  tab.click("Try the example")
+  tab.click("Shaver outlet")
+
+  // It's four o'clock there, and the cable was replaced just after three.
+  for (typed, state) in [("03:00", "Must stay off"), ("03:01", "Ready for power")] {
+    tab.type("Measured at", "2027-03-01T{typed}")
+    pass_tests(tab)
+    expect tab.is_visible("Recorded 2 readings") and tab.is_visible(state)
+  }
 }

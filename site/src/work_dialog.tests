@@ -1,4 +1,4 @@
-import test_tabs { css }
+import test_tabs { css, wait }
 import ./steps { open_circuit, open_part, reasons }
 
 with test_tabs
@@ -45,4 +45,20 @@ test "the verdict's buttons record work, and a double click doesn't reach the ne
   expect tab.texts(css(".part .badge")) == ["Replaced", "Disconnected"]
   tab.click("Undo")
   expect tab.texts(css(".part .badge")) == ["Replaced", "Submerged"]
+}
+
+// A test's clock starts just after nine, UTC.
+test "a typed disconnection counts only if its minute began after the reconnection" {
+  tab = open_circuit("Porch and cellar")
+  open_part(tab, "Cellar junction")
+  tab.click("Connected it again")
+  tab.click("Record it")
+  wait(5m)
+  for (typed, standing) in [("09:00", "Submerged"), ("09:01", "Disconnected")] {
+    open_part(tab, "Cellar junction")
+    tab.click("Disconnected it, with all that it feeds")
+    tab.type("Done at", "2027-03-01T{typed}")
+    tab.click("Record it")
+    expect tab.texts(css(".part .badge")) == ["Dry", standing, standing]
+  }
 }

@@ -5,6 +5,8 @@ test "a backup reads back as it was" {
   work_on(edit home, low_outlet, :replaced, 1)
   measure(edit home, :insulation, 0.125, 2)
   home.panel_replacements = [minute(4), minute(3)]
+  home.circuits[0].parts[low_outlet].work[0].not_before = minute(0)
+  home.circuits[0].readings[0].not_after = minute(3)
   expect decode(encode([home, cottage(none)])) == [home, cottage(none)]
 }
 

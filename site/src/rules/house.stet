@@ -36,8 +36,11 @@ pub table Action | label: Str     | is_repair: Bool {
   checked        | "Checked dry"  | false
 }
 
-// The time is when the work was done, which may be well before it was entered.
-pub data Work { action: Action, at: Moment }
+// The time is when the work was done, which may be well before it was entered. If it was
+// typed, `at` is the latest that it can have been, and `not_before` is the earliest.
+pub data Work { action: Action, at: Moment, not_before: Moment? = none }
+
+pub fn Work.earliest(self) -> Moment { min(@at, @not_before else @at) }
 
 // The depth is the number of parts between this one and its breaker. See wiring.stet.
 pub data Part {
@@ -58,8 +61,11 @@ pub table Test | label: Str              | unit: Str | has_minimum: Bool {
 
 pub type Amount = Decimal(3) where 0 <= it <= 1_000_000, "Enter a number from 0 to 1000000."
 
-// The time is when the meter was read.
-pub data Reading { test: Test, value: Amount, at: Moment }
+// The time is when the meter was read. If it was typed, `at` is the earliest that it can have been,
+// and `not_after` is the latest.
+pub data Reading { test: Test, value: Amount, at: Moment, not_after: Moment? = none }
+
+pub fn Reading.latest(self) -> Moment { max(@at, @not_after else @at) }
 
 // There are no defaults, since only the inspector can say what passes.
 pub data Limits {

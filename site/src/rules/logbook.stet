@@ -1,47 +1,11 @@
-// Recording work and readings. Their times decide which tests count, so where a reading might have
-// come before a repair, it's taken to have.
-import ./house { Action, House, Reading, Refusal, Work }
+// Recording work and readings. Their times decide what counts, so where two entries might have come
+// in either order, they're taken in the one that keeps the power off.
+import ./history
+import ./house { Action, Amount, Circuit, House, Part, Reading, Refusal, Test, Work }
 import ./readiness
+import ./readings
 import ./repairs
-
-// Returns the time for something that has just been done. It's never before an earlier entry, even
-// if the device's clock has been put back.
-pub fn just_now(home: House, clock: Moment) -> Moment {
-  claim result >= clock
-  claim every circuit in home.circuits {
-    every reading in circuit.readings { result >= reading.at }
-  }
-
-  var now = clock
-  for circuit in home.circuits {
-    for reading in circuit.readings { now = max(now, reading.at + 1ms) }
-    if repairs.latest_repair(home, circuit) is some(at) { now = max(now, at + 1ms) }
-  }
-
-  now
-}
-
-// A typed time gives only the minute. A reading is dated at its start.
-pub fn time_of_reading(home: House, clock: Moment, typed: Moment?) -> Moment {
-  claim if succeeds and typed is some(minute) { result == minute and minute <= clock }
-
-  minute = typed else return just_now(home, clock)
-  if minute > clock { fail Refusal.in_the_future }
-  minute
-}
-
-// Work is dated at the end of its minute, so that a reading from the same minute doesn't count.
-pub fn time_of_work(home: House, clock: Moment, typed: Moment?) -> Moment {
-  minute = typed else return just_now(home, clock)
-  if minute > clock { fail Refusal.in_the_future }
-  min(minute + 59_999ms, just_now(home, clock))
-}
-
-pub fn add_work(edit home: House, circuit_id: Int, part_id: Int, work: Work) {
-  edit circuit = home.circuit(circuit_id) else fail Refusal.gone
-  at = circuit.position_of(part_id) else fail Refusal.gone
-  circuit.parts[at].work.push(work)
-}
+import ./timing { Span, is_dated, is_surely_later, is_to_come }
 
 // Records work that was done at the typed time, or else just now.
 pub fn record_work(
@@ -52,19 +16,80 @@ pub fn record_work(
   clock: Moment,
   typed: Moment? = none,
 ) {
+  claim succeeds
+    == (part_in(old home, circuit_id, part_id) is not none and not is_to_come(typed, clock))
+  claim if fails { identical(home, old home) }
+  claim if succeeds {
+    part_in(home, circuit_id, part_id)?.work.last() is some(work)
+      and work.action == action
+      and is_dated(Span { earliest: work.earliest(), latest: work.at }, old home, clock, typed)
+      and history.lacks_entry(old home, home, circuit_id, :work(part_id, work))
+  }
+
   // Straight after a repair, a circuit is never ready, whatever the clock says.
   claim if succeeds and action.is_repair and typed is none {
     home.circuit(circuit_id) is some(circuit) and not readiness.is_ready(home, circuit)
   }
 
-  work = Work { action, at: time_of_work(home, clock, typed) }
-  add_work(edit home, circuit_id, part_id, work)
+  claim if succeeds and action != :checked and home.circuit(circuit_id) is some(circuit) {
+    counts_only_later_readings(home, circuit, clock, typed)
+  }
+
+  // A part that's reconnected stays cut off only by a disconnection that surely came afterward.
+  claim if succeeds
+      and action == :reconnected
+      and part_in(home, circuit_id, part_id) is some(part) {
+    not repairs.is_disconnected(part)
+      or (any cut in part.work {
+        cut.action == :disconnected and is_surely_later(cut.earliest(), clock, typed)
+      })
+  }
+
+  // A typed disconnection cuts a part off just if every reconnection was before its minute began.
+  claim if succeeds
+      and action == :disconnected
+      and typed is some(minute)
+      and part_in(old home, circuit_id, part_id) is some(was)
+      and part_in(home, circuit_id, part_id) is some(part) {
+    repairs.is_disconnected(part)
+      == (repairs.is_disconnected(was)
+        or (every work in was.work { work.action != :reconnected or work.at < minute }))
+  }
+
+  span = timing.span_of(home, clock, typed)
+  edit circuit = home.circuit(circuit_id) else fail Refusal.gone
+  at = circuit.position_of(part_id) else fail Refusal.gone
+  add_work(edit circuit.parts[at], Work { action, at: span.latest, not_before: typed })
+}
+
+fn add_work(edit part: Part, work: Work) {
+  claim if work.action == :disconnected {
+    repairs.is_disconnected(part)
+      == (repairs.is_disconnected(old part)
+        or (every other in old part.work {
+          other.action != :reconnected or other.at < work.earliest()
+        }))
+  }
+
+  part.work.push(work)
 }
 
 // Every new panel is kept, so that striking out one leaves the others to count.
 pub fn record_new_panel(edit home: House, clock: Moment, typed: Moment?) {
+  claim fails == is_to_come(typed, clock)
+  claim if fails { identical(home, old home) }
+  claim if succeeds {
+    home.panel_replacements.last() is some(at)
+      and is_dated(Span { earliest: typed else at, latest: at }, old home, clock, typed)
+      and history.lacks_entry(old home, home, 0, :new_panel(at))
+  }
+
   claim if succeeds and typed is none {
     every circuit in home.circuits { not readiness.is_ready(home, circuit) }
+  }
+
+  claim if succeeds {
+    every circuit in home.circuits { counts_only_later_readings(home, circuit, clock, typed) }
   }
 
   // Whatever order panels are entered in, a reading that had stopped counting never counts again.
@@ -76,10 +101,85 @@ pub fn record_new_panel(edit home: House, clock: Moment, typed: Moment?) {
     }
   }
 
-  home.panel_replacements.push(time_of_work(home, clock, typed))
+  home.panel_replacements.push(timing.span_of(home, clock, typed).latest)
 }
 
-pub fn record_readings(edit home: House, circuit_id: Int, readings: [Reading]) {
+// What the meter showed in one test.
+pub data Measurement { test: Test, value: Amount }
+
+// Records readings that were taken together, at the typed time or else just now.
+pub fn record_readings(
+  edit home: House,
+  circuit_id: Int,
+  measurements: [Measurement],
+  clock: Moment,
+  typed: Moment? = none,
+) {
+  claim succeeds == ((old home).circuit(circuit_id) is not none and not is_to_come(typed, clock))
+  claim if fails { identical(home, old home) }
+  claim if succeeds and (old home).circuit(circuit_id) is some(was) {
+    home.circuit(circuit_id) is some(circuit)
+      and identical(circuit, Circuit { ..was, readings: circuit.readings })
+      and circuit.readings.size == was.readings.size + measurements.size
+      and circuit.readings[..was.readings.size] == was.readings
+      and (every at, measured in measurements {
+        reading = circuit.readings[was.readings.size + at]
+        reading.test == measured.test
+          and reading.value == measured.value
+          and is_dated(
+            Span { earliest: reading.at, latest: reading.latest() },
+            old home,
+            clock,
+            typed,
+          )
+      })
+  }
+
+  claim identical(home, House { ..old home, circuits: home.circuits })
+  claim home.circuits.size == old home.circuits.size
+  claim every at, was in old home.circuits {
+    was.id == circuit_id or identical(home.circuits[at], was)
+  }
+
+  // A reading that misses its limit keeps the circuit off, unless that test surely passed
+  // afterward.
+  claim if succeeds
+      and home.circuit(circuit_id) is some(circuit)
+      and readiness.is_ready(home, circuit) {
+    every measured in measurements {
+      readings.meets_limit(home, Reading { test: measured.test, value: measured.value, at: clock })
+        or (any later in circuit.readings {
+          later.test == measured.test
+            and readings.meets_limit(home, later)
+            and is_surely_later(later.at, clock, typed)
+        })
+    }
+  }
+
+  span = timing.span_of(home, clock, typed)
+  not_after = if typed is none { none } else { some(span.latest) }
   edit circuit = home.circuit(circuit_id) else fail Refusal.gone
-  circuit.readings.extend(readings)
+  circuit.readings.append(measurements.map(it => Reading {
+    test: it.test,
+    value: it.value,
+    at: span.earliest,
+    not_after,
+  }))
+}
+
+spec fn part_in(home: House, circuit_id: Int, part_id: Int) -> Part? {
+  circuit = try home.circuit(circuit_id)
+  circuit.parts[try circuit.position_of(part_id)]
+}
+
+// Whether the only readings that count are those that surely came after what has been entered.
+spec fn counts_only_later_readings(
+  home: House,
+  circuit: Circuit,
+  clock: Moment,
+  typed: Moment?,
+) -> Bool {
+  every reading in circuit.readings {
+    readings.is_outdated(home, circuit, reading) or is_surely_later(reading.at, clock, typed)
+  }
 }

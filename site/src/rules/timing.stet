@@ -1,0 +1,74 @@
+// When something happened, going by the time that was typed for it or else by the device's clock.
+import ./house { House, Refusal }
+import ./repairs
+
+// It happened somewhere between these two times.
+pub data Span { earliest: Moment, latest: Moment }
+
+// Returns the time of the newest repair or reading on any circuit.
+fn newest_entry(home: House) -> Moment? {
+  claim every time: Moment {
+    (result is not some(at) or at <= time) == is_all_by(home, time)
+  }
+
+  var newest: Moment? = none
+  for circuit in home.circuits {
+    for reading in circuit.readings { newest = max(newest else reading.latest(), reading.latest()) }
+    if repairs.latest_repair(home, circuit) is some(at) { newest = max(newest else at, at) }
+  }
+
+  newest
+}
+
+// Returns the time for something that has just been done. It's never before an earlier entry, even
+// if the device's clock has been put back.
+pub fn just_now(home: House, clock: Moment) -> Moment {
+  claim result >= clock and is_all_by(home, result)
+  claim if is_all_by(home, clock) { result <= clock + 1ms }
+
+  max(clock, (newest_entry(home) else return clock) + 1ms)
+}
+
+// A typed time gives only the minute, so it stands for as much of that minute as has passed.
+pub fn span_of(home: House, clock: Moment, typed: Moment?) -> Span {
+  claim fails == is_to_come(typed, clock)
+  claim if succeeds { is_dated(result, home, clock, typed) }
+
+  now = just_now(home, clock)
+  minute = typed else return Span { earliest: now, latest: now }
+  if minute > clock { fail Refusal.in_the_future }
+
+  // An entry that's dated after the clock shows that one of them is wrong, and then a typed time
+  // might be later than anything on the form.
+  if newest_entry(home) is some(at) and at > clock { return Span { earliest: minute, latest: now } }
+  Span { earliest: minute, latest: min(minute + 59_999ms, now) }
+}
+
+// Whether a new entry's span covers every time at which it might have happened, and no more.
+pub spec fn is_dated(span: Span, home: House, clock: Moment, typed: Moment?) -> Bool {
+  now = just_now(home, clock)
+  minute = typed else return span.earliest == now and span.latest == now
+  span.earliest == minute
+    and span.latest == if is_all_by(home, clock) { min(minute + 59_999ms, now) } else { now }
+}
+
+pub spec fn is_to_come(typed: Moment?, clock: Moment) -> Bool {
+  typed is some(minute) and minute > clock
+}
+
+// Whether a recorded time is certainly later than what's being entered. It has to be past the whole
+// of the typed minute, and not still to come. Nothing is later than an entry for just now.
+pub spec fn is_surely_later(time: Moment, clock: Moment, typed: Moment?) -> Bool {
+  typed is some(minute) and minute + 59_999ms < time <= clock
+}
+
+// Whether every circuit's repairs and readings were over by this time.
+pub spec fn is_all_by(home: House, time: Moment) -> Bool {
+  every circuit in home.circuits {
+    (every reading in circuit.readings { reading.at <= time and reading.latest() <= time })
+      and (every at in home.panel_replacements { at <= time })
+      and (every part in circuit.parts {
+        every work in part.work { work.action == :checked or work.at <= time }
+      })
+  }
+}
