@@ -1,0 +1,105 @@
+// Compares the form with what really happened to one circuit, whose only part was under water.
+// Some of that is entered on the spot, and some is typed in later, to the minute.
+import ./fixtures { cottage, kitchen, minute }
+import ./history
+import ./house { House, Spot }
+import ./logbook { Measurement }
+import ./readiness
+
+type Deed = replace | disconnect | reconnect | rewire | check | new_panel | pass | failure
+
+// A mistake never happened. It's typed in, and struck out at the end.
+type Entering = on_the_spot | typed_at_once | typed_at_the_end | by_mistake
+
+data Event { deed: Deed, entering: Entering, starts_a_minute: Bool }
+type Events = List<Event> where it.size <= 5
+
+fn is_really_safe(events: [Event]) -> Bool {
+  var is_new = false, is_connected = true, has_passed = false
+  for event in events {
+    if event.entering == :by_mistake { continue }
+    if event.deed == :replace { is_new = true }
+    if event.deed is :disconnect | :reconnect { is_connected = event.deed == :reconnect }
+    if event.deed != :check { has_passed = event.deed == :pass }
+  }
+
+  (is_new or not is_connected) and has_passed
+}
+
+fn enter(edit home: House, deed: Deed, clock: Moment, typed: Moment?) {
+  match deed {
+    :replace => logbook.record_work(edit home, 1, 10, :replaced, clock, typed: typed)
+    :disconnect => logbook.record_work(edit home, 1, 10, :disconnected, clock, typed: typed)
+    :reconnect => logbook.record_work(edit home, 1, 10, :reconnected, clock, typed: typed)
+    :rewire => logbook.record_work(edit home, 1, 10, :rewired, clock, typed: typed)
+    :check => logbook.record_work(edit home, 1, 10, :checked, clock, typed: typed)
+    :new_panel => logbook.record_new_panel(edit home, clock, typed)
+    :pass | :failure => {
+      measurements = [
+        Measurement { test: :insulation, value: if deed == :pass { 50.0 } else { 0.1 } },
+        Measurement { test: :continuity, value: 0.2 },
+      ]
+      logbook.record_readings(edit home, 1, measurements, clock, typed: typed)
+    }
+  }
+}
+
+fn is_ready_on_the_form(events: [Event]) -> Bool {
+  var home = cottage(40)
+  home.circuits[0].parts.truncate(1)
+  home.circuits[0].parts[0].spot = Spot { room: kitchen, height: 30 }
+
+  var clock = minute(0), late = List<(Deed, Moment)>(), mistakes = List<history.Entry>()
+  for event in events {
+    clock += if event.starts_a_minute { 1m } else { 7s }
+    typed = clock.round_down(1m)
+    match event.entering {
+      :on_the_spot => enter(edit home, event.deed, clock, none)
+      :typed_at_once => enter(edit home, event.deed, clock, typed)
+      :typed_at_the_end => late.push((event.deed, typed))
+      :by_mistake => {
+        before = history.of(home, home.circuits[0])
+        enter(edit home, event.deed, clock, typed)
+        mistakes += history.of(home, home.circuits[0]).filter(entry => not before.has(entry))
+      }
+    }
+  }
+
+  for _, (deed, typed) in reverse late { enter(edit home, deed, clock + 1h, typed) }
+  for mistake in mistakes { history.strike_out(edit home, 1, mistake) }
+  readiness.is_ready(home, home.circuits[0])
+}
+
+// Most jobs end with a pass, and one that doesn't is seldom ready.
+fn with_and_without_a_retest(events: [Event]) -> List<List<Event>> {
+  [events.list(), events + [Event { deed: :pass, entering: :on_the_spot, starts_a_minute: true }]]
+}
+
+test "a circuit that isn't really safe is never ready" (events: Events) {
+  for job in with_and_without_a_retest(events) {
+    expect is_really_safe(job) or not is_ready_on_the_form(job)
+  }
+}
+
+test "the form is exactly right if no two things happened in one minute" (events: Events) {
+  for job in with_and_without_a_retest(events.map(it => Event { ..it, starts_a_minute: true })) {
+    expect is_ready_on_the_form(job) == is_really_safe(job)
+  }
+}
+
+test "no three things that happen in one minute make an unsafe circuit ready" {
+  set_time_limit(120s)
+  choices = Deed.all.flat_map(deed => {
+    Entering.all.map(entering => Event { deed, entering, starts_a_minute: false })
+  })
+
+  for first in choices {
+    for second in choices {
+      for third in choices {
+        for job in with_and_without_a_retest([first, second, third]) {
+          expect is_really_safe(job) or not is_ready_on_the_form(job)
+        }
+      }
+    }
+  }
+}
