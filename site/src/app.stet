@@ -1,11 +1,20 @@
 // Floodline, an electrician's form for getting a flooded house reconnected.
 import site
+import widgets/dialog
 import ./circuits_screen
 import ./flood_screen
 import ./house_list
+import ./houses
 import ./job_screen
 import ./labels_screen
 import ./request_screen
+import ./rules/history
+import ./rules/survey
+
+// On any screen, an entry is struck out, or a circuit or a house is removed, only after a yes.
+claim before history.strike_out { dialog.confirm returned true }
+claim before survey.remove_circuit { dialog.confirm returned true }
+claim before houses.remove { dialog.confirm returned true }
 
 // A flooded street may have no signal, so the page opens without one after its first visit.
 const config = site.Config { offline: site.Offline {} }

@@ -71,7 +71,7 @@ fn remove(house_key: Text, circuit: Circuit) {
     houses.change_aloud(
       house_key,
       "Removed {circuit.name}",
-      it => it.circuits.retain(other => other.id != circuit.id),
+      it => survey.remove_circuit(edit it, circuit.id),
     )
   }
 }

@@ -16,6 +16,13 @@ pub fn decode(text: Str) -> List<House>? {
 // Nothing is ever replaced, since either copy of a house might have the later readings. One that
 // differs from the saved copy is added beside it, with an address that tells them apart.
 pub fn houses_to_add(found: [House], saved: [House]) -> List<House> {
+  claim every home in found {
+    renamed = House { ..home, address: "{home.address} (from a backup)" }
+    saved.has(home) or saved.has(renamed) or result.has(home) or result.has(renamed)
+  }
+
+  claim every home in result { not saved.has(home) }
+
   var fresh = List<House>()
   for home in found {
     renamed = House { ..home, address: "{home.address} (from a backup)" }

@@ -30,6 +30,10 @@ test "a file that has been damaged is refused whole" {
     (`"id":11`, `"id":10`),
     (`"depth":2`, `"depth":3`),
     (`"room":2`, `"room":9`),
+    (`"panel":{"room":1`, `"panel":{"room":9`),
+    (`"id":2,"name":"Bedroom"`, `"id":1,"name":"Hall","floor":"ground"},{"id":2,"name":"Bedroom"`),
+    (`"circuits":[`, `"circuits":[{"id":1,"breaker":2,"name":"Lights"},`),
+    (`"circuits":[`, `"circuits":[{"id":2,"breaker":1,"name":"Lights"},`),
     (`"houses"`, `"homes"`),
   ] {
     expect text.contains(sound) and decode(text.replace(sound, damaged)) is none

@@ -14,6 +14,12 @@ fn unused_id(ids: [Int]) -> Int { (ids.max() else 0) + 1 }
 
 // Changes the room with this id, or adds one if there's no id.
 pub fn save_room(edit home: House, id: Int?, fields: RoomFields) {
+  claim identical(home, House { ..old home, rooms: home.rooms })
+  claim if succeeds and id is some(edited) { flood.water_in(home, edited) == fields.water }
+  claim every room in old home.rooms {
+    room.id == id or flood.water_in(home, room.id) == flood.water_in(old home, room.id)
+  }
+
   name_key = unicode.name_key(fields.name)
   if home.rooms.any(it => it.id != id and unicode.name_key(it.name) == name_key) {
     fail Refusal.room_name_taken
@@ -30,18 +36,40 @@ pub fn save_room(edit home: House, id: Int?, fields: RoomFields) {
 }
 
 pub fn remove_room(edit home: House, id: Int) {
+  claim identical(home, House { ..old home, rooms: home.rooms })
+
+  // No part loses its flood line, and nor does the panel.
+  claim every circuit in home.circuits {
+    every part in circuit.parts {
+      flood.water_in(home, part.spot.room) == flood.water_in(old home, part.spot.room)
+    }
+  }
+
+  claim if home.panel is some(spot) {
+    flood.water_in(home, spot.room) == flood.water_in(old home, spot.room)
+  }
+
   has_wiring = home.circuits.any(circuit => circuit.parts.any(part => part.spot.room == id))
   if has_wiring or home.panel?.room == id { fail Refusal.room_in_use }
   home.rooms.retain(room => room.id != id)
 }
 
 pub fn place_panel(edit home: House, spot: Spot) {
+  claim identical(home, if fails { old home } else { House { ..old home, panel: spot } })
+
   if home.room(spot.room) is none { fail Refusal.gone }
   home.panel = spot
 }
 
 // Changes a circuit or adds one, and returns its id. Circuits stay in the order of their breakers.
 pub fn save_circuit(edit home: House, id: Int?, fields: CircuitFields) -> Int {
+  claim identical(home, House { ..old home, circuits: home.circuits })
+  claim every was in old home.circuits {
+    any circuit in home.circuits {
+      circuit.id == was.id and circuit.parts == was.parts and circuit.readings == was.readings
+    }
+  }
+
   CircuitFields { breaker, name, has_rcd, is_kept_off } = fields
   if home.circuits.any(it => it.id != id and it.breaker == breaker) { fail Refusal.breaker_taken }
 
@@ -56,8 +84,12 @@ pub fn save_circuit(edit home: House, id: Int?, fields: CircuitFields) -> Int {
   circuit_id
 }
 
+pub fn remove_circuit(edit home: House, id: Int) { home.circuits.retain(it => it.id != id) }
+
 // Returns the new part's id.
 pub fn add_part(edit home: House, circuit_id: Int, fields: PartFields) -> Int {
+  claim keeps_the_record(home, old home)
+
   room = copy (home.room(fields.room) else fail Refusal.gone)
   edit circuit = home.circuit(circuit_id) else fail Refusal.gone
   id = unused_id(circuit.parts.map(it => it.id))
@@ -73,6 +105,8 @@ pub fn add_part(edit home: House, circuit_id: Int, fields: PartFields) -> Int {
 }
 
 pub fn change_part(edit home: House, circuit_id: Int, id: Int, fields: PartFields) {
+  claim keeps_the_record(home, old home)
+
   room = copy (home.room(fields.room) else fail Refusal.gone)
   edit circuit = home.circuit(circuit_id) else fail Refusal.gone
   at = circuit.position_of(id) else fail Refusal.gone
@@ -89,10 +123,23 @@ pub fn change_part(edit home: House, circuit_id: Int, id: Int, fields: PartField
 
 // A part that has been worked on stays, since losing its repairs would make old tests count again.
 pub fn remove_part(edit home: House, circuit_id: Int, id: Int) {
+  claim keeps_the_record(home, old home)
+
   edit circuit = home.circuit(circuit_id) else fail Refusal.gone
   at = circuit.position_of(id) else fail Refusal.gone
   if not circuit.parts[at].work.is_empty() { fail Refusal.part_has_work }
   wiring.remove(edit circuit.parts, at)
+}
+
+// Whether an edit to the wiring has lost no reading or work, so that no old test counts again.
+spec fn keeps_the_record(home: House, before: House) -> Bool {
+  identical(home, House { ..before, circuits: home.circuits })
+    and home.circuits.size == before.circuits.size
+    and (every at, was in before.circuits {
+      circuit = home.circuits[at]
+      identical(circuit, Circuit { ..was, parts: circuit.parts })
+        and wiring.has_work_of(circuit.parts, was.parts)
+    })
 }
 
 fn feeder_position(circuit: Circuit, fields: PartFields) -> Int? {

@@ -53,8 +53,17 @@ pub fn branch_end(parts: [Part], at: Int) -> Int {
   end
 }
 
+// Whether every one of `others` that has been worked on is among `parts`, with the same work.
+pub spec fn has_work_of(parts: [Part], others: [Part]) -> Bool {
+  every other in others {
+    other.work.is_empty() or (any part in parts { part.id == other.id and part.work == other.work })
+  }
+}
+
 // Adds a part, and any that it feeds, as the last branch of `source`, or of the breaker.
 pub fn attach(edit parts: List<Part>, branch: [Part], source: Int?) {
+  claim has_work_of(parts, old parts) and has_work_of(parts, branch)
+
   (start, depth) = match source {
     some(at) => (branch_end(parts, at), parts[at].depth + 1)
     none => (parts.size, 0)
@@ -67,6 +76,8 @@ pub fn attach(edit parts: List<Part>, branch: [Part], source: Int?) {
 
 // Removes one part. Whatever it fed is then fed by its own feeder.
 pub fn remove(edit parts: List<Part>, at: Int) {
+  claim if (old parts)[at].work.is_empty() { has_work_of(parts, old parts) }
+
   for fed in at + 1..branch_end(parts, at) { parts[fed].depth -= 1 }
   _ = parts.remove(at)
 }
@@ -79,6 +90,7 @@ pub fn can_feed(parts: [Part], source: Int, at: Int) -> Bool {
 // Moves a part to another feeder, along with everything that it feeds.
 pub fn move(edit parts: List<Part>, at: Int, source: Int?) {
   require source is not some(from) or can_feed(parts, from, at)
+  claim has_work_of(parts, old parts)
 
   end = branch_end(parts, at)
   branch = parts[at..end].list()
