@@ -13,6 +13,7 @@ test "each circuit that must stay off has a label, with its first reasons" {
     "Insulation resistance hasn't been measured.",
     "The request gives 1 more.",
   ]
+  expect tab.texts(css(".tag .signed strong")) == List<Text>.filled(3, "14 Ferry Lane (example)")
   expect tab.is_visible("Print 3 labels")
 }
 

@@ -75,6 +75,21 @@ test "a stricter limit is applied to readings that were already taken" {
   expect reasons(tab) == ["Ground continuity is 0.82 Ω, and must be at most 0.8 Ω."]
 }
 
+test "each limit that's typed is applied to its own test" {
+  tab = open_circuit("Kitchen outlets")
+  tab.click("Job")
+  tab.type("Limit for Insulation resistance", "181")
+  tab.type("Limit for Ground continuity", "0.41")
+  tab.type("Limit for RCD trip time", "27")
+  tab.click("Circuits")
+  tab.click(css(".breaker .name", text: "Kitchen outlets"))
+  expect meters(tab) == [
+    "180 MΩ, Fails, at least 181 MΩ",
+    "0.41 Ω, Passes, at most 0.41 Ω",
+    "28 ms, Fails, at most 27 ms",
+  ]
+}
+
 // A test's clock starts just after nine, UTC.
 test "a typed failure keeps a circuit off if it might have come after the retest" {
   tab = open_circuit("Lights")

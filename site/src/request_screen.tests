@@ -51,6 +51,7 @@ test "finishing the last circuits makes it a full request" {
   pass_tests(tab)
   tab.click("Request")
   expect tab.is_visible("Request for full reconnection") and tab.count(css(".off-circuit")) == 0
+  expect tab.texts(css(".summary")) == ["Please restore the supply to every circuit."]
 }
 
 test "there's nothing to print or sign without a license number, or with no circuit ready" {
@@ -64,4 +65,14 @@ test "there's nothing to print or sign without a license number, or with no circ
   tab.click("Request")
   expect tab.is_disabled("Print the request") and tab.is_visible("Not ready for reconnection")
   expect not tab.is_visible("Electrician's signature and date")
+  expect tab.texts(css(".summary")) == ["No circuit is ready, so the supply must stay off."]
+}
+
+test "a request can't be signed without the electrician's and the inspector's names" {
+  tab = open_example("Job")
+  for label in ["Electrician", "Inspector"] { tab.type(label, "") }
+  tab.click("Request")
+  expect tab.is_visible("enter the electrician's name and the inspector's name")
+  expect tab.is_disabled("Print the request")
+    and not tab.is_visible("Electrician's signature and date")
 }

@@ -1,4 +1,4 @@
-import test_tabs { BrowserTab, css }
+import test_tabs { BrowserTab, css, open_tab }
 import ./steps { open_circuit, open_part, reasons }
 
 with test_tabs
@@ -74,4 +74,16 @@ test "a branch folds and unfolds" {
   expect standings(tab) == ["Dry", "Submerged"]
   tab.click(css("[aria-level=\"2\"] .tree-arrow"))
   expect standings(tab).size == 3
+}
+
+test "renaming a part keeps the lower height that another tab has just given it" {
+  tab = open_circuit("Lights")
+  other = open_tab("/houses/example/circuits?circuit=1")
+  correct(tab, "Kitchen light")
+  tab.type("Name Leave this blank to name it after its room.", "Plinth light")
+  correct(other, "Kitchen light")
+  other.type("Lowest point in cm", "10")
+  other.click("Save")
+  tab.click("Save")
+  expect reasons(tab) == ["Plinth light was under water, and is still connected."]
 }
