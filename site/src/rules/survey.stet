@@ -84,7 +84,12 @@ pub fn save_circuit(edit home: House, id: Int?, fields: CircuitFields) -> Int {
   circuit_id
 }
 
-pub fn remove_circuit(edit home: House, id: Int) { home.circuits.retain(it => it.id != id) }
+pub fn remove_circuit(edit home: House, id: Int) {
+  claim identical(home, House { ..old home, circuits: home.circuits })
+  claim every circuit in old home.circuits { home.circuits.has(circuit) == (circuit.id != id) }
+
+  home.circuits.retain(it => it.id != id)
+}
 
 // Returns the new part's id.
 pub fn add_part(edit home: House, circuit_id: Int, fields: PartFields) -> Int {
