@@ -1,5 +1,5 @@
 import test_tabs { BrowserTab, css, open_tab }
-import ./steps { open_circuit, open_part, reasons }
+import ./steps { open_circuit, open_part, pass_tests, reasons }
 
 with test_tabs
 
@@ -42,6 +42,27 @@ test "feeding a part from somewhere else is a repair, unless it only corrects th
   tab.type("Fed from", "Kitchen light")
   tab.click("Save")
   expect reasons(tab)[0] == "Insulation resistance hasn't been measured since the latest repair."
+}
+
+test "a disconnected part that's fed from somewhere else is connected again" {
+  tab = open_circuit("Porch and cellar")
+  correct(tab, "Cellar junction")
+  tab.type("Fed from", "The breaker")
+  tab.click("Save")
+  pass_tests(tab)
+  expect reasons(tab) == [
+    "Cellar junction was under water, and is still connected.",
+    "Freezer outlet was under water, and is still connected.",
+  ]
+}
+
+test "so is one on a circuit that has no readings yet" {
+  tab = open_circuit("Water heater")
+  tab.click("Mark disconnected: Water heater")
+  correct(tab, "Water heater")
+  tab.type("Fed from", "The breaker")
+  tab.click("Save")
+  expect standings(tab) == ["Submerged", "Submerged"]
 }
 
 test "a part can be removed, unless work is recorded on it" {
