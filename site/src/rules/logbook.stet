@@ -35,9 +35,9 @@ pub fn record_work(
     counts_only_later_readings(home, circuit, clock, typed)
   }
 
-  // A part that's reconnected stays cut off only by a disconnection that surely came afterward.
+  // A part that's given a supply stays cut off only by a disconnection that surely came afterward.
   claim if succeeds
-      and action == :reconnected
+      and action is :reconnected | :rewired
       and part_in(home, circuit_id, part_id) is some(part) {
     not repairs.is_disconnected(part)
       or (any cut in part.work {

@@ -19,7 +19,8 @@ fn is_really_safe(events: [Event]) -> Bool {
   for event in events {
     if event.entering == :by_mistake { continue }
     if event.deed == :replace { is_new = true }
-    if event.deed is :disconnect | :reconnect { is_connected = event.deed == :reconnect }
+    if event.deed == :disconnect { is_connected = false }
+    if event.deed is :reconnect | :rewire { is_connected = true }
     if event.deed != :check { has_passed = event.deed == :pass }
   }
 
