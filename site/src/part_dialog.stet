@@ -4,6 +4,7 @@ import widgets/dialog
 import ./houses
 import ./rules/house { Circuit, House, Kind, Part }
 import ./rules/logbook
+import ./rules/repairs
 import ./rules/survey { PartFields }
 import ./rules/wiring
 
@@ -64,7 +65,9 @@ view ChangeForm(house_key: Str, home: House, circuit: Circuit, at: Int, on.close
 
   // allow(unchecked-edit): The draft takes in another tab's changes, and a save is never late.
   var draft = Draft.of(@saved)
-  var was_rewired = not circuit.readings.is_empty()
+
+  // A new feeder is taken to be real work wherever that keeps the power off.
+  var was_rewired = not circuit.readings.is_empty() or repairs.is_disconnected(@part)
 
   fn save(fields: PartFields) {
     (id, clock) = (@part.id, Clock.now())

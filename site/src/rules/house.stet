@@ -28,12 +28,13 @@ pub table Kind | label: Str {
 }
 
 // Looking inside a part changes nothing, so a check isn't a repair and earlier tests still count.
-pub table Action | label: Str     | is_repair: Bool {
-  replaced       | "Replaced"     | true
-  disconnected   | "Disconnected" | true
-  reconnected    | "Reconnected"  | true
-  rewired        | "Rewired"      | true
-  checked        | "Checked dry"  | false
+// Work that `connects` gives a part a supply, and so ends a disconnection.
+pub table Action | label: Str     | is_repair: Bool | connects: Bool {
+  replaced       | "Replaced"     | true            | false
+  disconnected   | "Disconnected" | true            | false
+  reconnected    | "Reconnected"  | true            | true
+  rewired        | "Rewired"      | true            | true
+  checked        | "Checked dry"  | false           | false
 }
 
 // The time is when the work was done, which may be well before it was entered. If it was

@@ -45,7 +45,7 @@ pub fn record_work(
       })
   }
 
-  // A typed disconnection cuts a part off just if every reconnection was before its minute began.
+  // A typed disconnection cuts a part off just if it was last connected before that minute began.
   claim if succeeds
       and action == :disconnected
       and typed is some(minute)
@@ -53,7 +53,7 @@ pub fn record_work(
       and part_in(home, circuit_id, part_id) is some(part) {
     repairs.is_disconnected(part)
       == (repairs.is_disconnected(was)
-        or (every work in was.work { work.action != :reconnected or work.at < minute }))
+        or (every work in was.work { not work.action.connects or work.at < minute }))
   }
 
   span = timing.span_of(home, clock, typed)
@@ -67,7 +67,7 @@ fn add_work(edit part: Part, work: Work) {
     repairs.is_disconnected(part)
       == (repairs.is_disconnected(old part)
         or (every other in old part.work {
-          other.action != :reconnected or other.at < work.earliest()
+          not other.action.connects or other.at < work.earliest()
         }))
   }
 

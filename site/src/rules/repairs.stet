@@ -15,13 +15,13 @@ pub table Standing | label: Str      | is_settled: Bool {
 
 pub fn has_had(part: Part, action: Action) -> Bool { part.work.any(work => work.action == action) }
 
-// Whether this part's own supply has been cut. If a reconnection might have come since, it hasn't.
+// Whether this part's own supply has been cut. If a new one might have come since, it hasn't.
 pub fn is_disconnected(part: Part) -> Bool {
   claim result == was_left_disconnected(part)
 
   part.work.any(cut => {
     cut.action == :disconnected
-      and not part.work.any(joined => joined.action == :reconnected and joined.at >= cut.earliest())
+      and not part.work.any(joined => joined.action.connects and joined.at >= cut.earliest())
   })
 }
 
@@ -72,7 +72,7 @@ spec fn was_left_disconnected(part: Part) -> Bool {
   any cut in part.work {
     cut.action == :disconnected
       and (every work in part.work {
-        if work.action == :reconnected {
+        if work.action is :reconnected | :rewired {
           work.at < cut.at and work.at < (cut.not_before else cut.at)
         }
       })
