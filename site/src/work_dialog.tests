@@ -62,3 +62,18 @@ test "a typed disconnection counts only if its minute began after the reconnecti
     expect tab.texts(css(".part .badge")) == ["Dry", standing, standing]
   }
 }
+
+test "a reconnection that's typed for before the disconnection is refused, and says what to do" {
+  tab = open_circuit("Water heater")
+  tab.click("Mark disconnected: Heater switch")
+  open_part(tab, "Heater switch")
+  tab.click("Connected it again")
+  tab.type("Done at", "2027-03-01T08:30")
+  tab.click("Record it")
+  expect tab.texts(css(".form-error")) == [
+    "It's recorded as disconnected after that time. If it's connected now, leave the time blank.",
+  ]
+  tab.type("Done at", "")
+  tab.click("Record it")
+  expect tab.texts(css(".part .badge")) == ["Submerged", "Submerged"]
+}
