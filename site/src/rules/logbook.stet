@@ -35,14 +35,11 @@ pub fn record_work(
     counts_only_later_readings(home, circuit, clock, typed)
   }
 
-  // A part that's given a supply stays cut off only by a disconnection that surely came afterward.
+  // Once the form has accepted that a part was given a supply, it doesn't treat it as disconnected.
   claim if succeeds
       and action is :reconnected | :rewired
       and part_in(home, circuit_id, part_id) is some(part) {
     not repairs.is_disconnected(part)
-      or (any cut in part.work {
-        cut.action == :disconnected and is_surely_later(cut.earliest(), clock, typed)
-      })
   }
 
   // A typed disconnection cuts a part off just if it was last connected before that minute began.
