@@ -158,6 +158,7 @@ pub HouseV1 is Json
 pub table Refusal | message: Str {
   gone            | "That's no longer on the form."
   in_the_future   | "That time hasn't come yet."
+  cut_off_since   | "It's recorded as disconnected after that time. If it's connected now, leave the time blank."
   room_name_taken | "Another room has that name."
   breaker_taken   | "Another circuit has that number."
   room_in_use     | "This room has wiring or the panel in it. Move or remove those first."

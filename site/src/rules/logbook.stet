@@ -16,8 +16,21 @@ pub fn record_work(
   clock: Moment,
   typed: Moment? = none,
 ) {
-  claim succeeds
-    == (part_in(old home, circuit_id, part_id) is not none and not is_to_come(typed, clock))
+  claim if succeeds {
+    part_in(old home, circuit_id, part_id) is not none and not is_to_come(typed, clock)
+  }
+
+  // The only other refusal is of a supply that was surely cut afterward.
+  claim if fails
+      and part_in(old home, circuit_id, part_id) is some(was)
+      and not is_to_come(typed, clock) {
+    action.connects
+      and repairs.is_disconnected(was)
+      and (any cut in was.work {
+        cut.action == :disconnected and is_surely_later(cut.earliest(), clock, typed)
+      })
+  }
+
   claim if fails { identical(home, old home) }
   claim if succeeds {
     part_in(home, circuit_id, part_id)?.work.last() is some(work)
@@ -59,6 +72,7 @@ pub fn record_work(
   add_work(edit circuit.parts[at], Work { action, at: span.latest, not_before: typed })
 }
 
+// A reconnection that left its part cut off would seem to have counted, so it's refused.
 fn add_work(edit part: Part, work: Work) {
   claim if work.action == :disconnected {
     repairs.is_disconnected(part)
@@ -68,7 +82,9 @@ fn add_work(edit part: Part, work: Work) {
         }))
   }
 
-  part.work.push(work)
+  worked_on = Part { ..part, work: part.work + [work] }
+  if work.action.connects and repairs.is_disconnected(worked_on) { fail Refusal.cut_off_since }
+  part = worked_on
 }
 
 // Every new panel is kept, so that striking out one leaves the others to count.

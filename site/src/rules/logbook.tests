@@ -85,10 +85,17 @@ test "a typed disconnection doesn't undo a reconnection from its own minute" {
   expect is_cut_off(home)
 }
 
-test "a typed reconnection undoes a disconnection from its own minute, but not a later one" {
+test "a typed reconnection undoes a disconnection from its own minute, and is refused before it" {
   var home = cottage(0)
   record_work(edit home, 1, junction_id, :disconnected, minute(5) + 50s)
-  record_work(edit home, 1, junction_id, :reconnected, minute(20), typed: minute(4))
+  expect record_work(
+    edit home,
+    1,
+    junction_id,
+    :reconnected,
+    minute(20),
+    typed: minute(4),
+  ) fails :cut_off_since
   expect is_cut_off(home)
   record_work(edit home, 1, junction_id, :reconnected, minute(20), typed: minute(5))
   expect not is_cut_off(home)

@@ -66,8 +66,17 @@ fn is_ready_on_the_form(events: [Event]) -> Bool {
     }
   }
 
-  for _, (deed, typed) in reverse late { enter(edit home, deed, clock + 1h, typed) }
+  // A reconnection that's refused is tried again, in case a mistake was in its way.
+  var refused = List<(Deed, Moment)>()
+  for _, (deed, typed) in reverse late {
+    enter(edit home, deed, clock + 1h, typed) catch :cut_off_since { refused.push((deed, typed)) }
+  }
+
   for mistake in mistakes { history.strike_out(edit home, 1, mistake) }
+  for (deed, typed) in refused {
+    enter(edit home, deed, clock + 1h, typed) catch :cut_off_since {}
+  }
+
   readiness.is_ready(home, home.circuits[0])
 }
 
