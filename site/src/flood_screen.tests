@@ -93,3 +93,14 @@ test "renaming a room doesn't lower a flood line that another tab has just raise
   tab.click("Save")
   expect tab.value("Water in Lounge") == "120" and tab.is_visible("12 affected, 5 still to resolve")
 }
+
+test "Back doesn't drop a flood line that has just been typed" {
+  tab = open_example("Request")
+  tab.click("Flood")
+  tab.type("Water in Hall", "150")
+  tab.back()
+  expect tab.browser_messages() == ["A flood line hasn't been saved. Leave anyway?"]
+  tab.press("enter")
+  tab.back()
+  expect tab.browser_messages().size == 1 and tab.is_visible("Not ready for reconnection")
+}

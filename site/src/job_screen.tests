@@ -54,3 +54,16 @@ test "a limit that isn't a number is pointed out, and the old one stands" {
   tab.reload()
   expect tab.value("Limit for RCD trip time") == "300"
 }
+
+test "a limit that can't be read isn't left behind without a question" {
+  tab = open_tab("/")
+  tab.click("Try the example")
+  tab.click("Job")
+  tab.type("Limit for Insulation resistance", "200 MΩ")
+  tab.click("Request")
+  expect tab.browser_messages() == ["A limit hasn't been saved. Leave anyway?"]
+  tab.type("Limit for Insulation resistance", "200")
+  tab.click("Request")
+  expect tab.browser_messages().size == 1
+  expect tab.has_text(css(".paper"), "Insulation resistance: at least 200 MΩ")
+}
