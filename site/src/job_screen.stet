@@ -3,7 +3,8 @@ import router
 import widgets/dialog
 import ./house_frame { HouseFrame }
 import ./houses
-import ./rules/house { Amount, House, Test }
+import ./rules/house { Address, Amount, House, Test }
+import ./unsaved { AskIfUnsaved }
 import ./wording
 
 pub view JobScreen(house_key: Text) at "/houses/{house_key}/job" {
@@ -33,13 +34,10 @@ fn delete(house_key: Text, address: Text) {
 view Details(house_key: Str, home: House) {
   <section class="card stack">
     <hgroup><h2>"House and electrician"</h2><p>"These go at the top of the request."</p></hgroup>
-    <label>
-      "Address"
-      <input
-        value={home.address}
-        on.change={houses.change(house_key, it => it.address = copy value)}
-      />
-    </label>
+    <AddressField
+      address={home.address}
+      on.save={houses.change(house_key, it => it.address = copy value)}
+    />
     <label>
       "Meter number"
       <input value={home.meter} on.input={houses.change(house_key, it => it.meter = copy value)}/>
@@ -59,6 +57,22 @@ view Details(house_key: Str, home: House) {
       />
     </label>
   </section>
+}
+
+view AddressField(address: Address, on.save: Address) {
+  var is_typing = false
+
+  <label on.input={@is_typing = true} on.focusout={@is_typing = false}>
+    "Address"
+    <input
+      value={address}
+      on.change={
+        on.save(value)
+        @is_typing = false
+      }
+    />
+  </label>
+  <AskIfUnsaved is_unsaved={@is_typing} what="The address"/>
 }
 
 view LimitFields(house_key: Str, home: House) {
@@ -85,7 +99,13 @@ view LimitFields(house_key: Str, home: House) {
 
 // A named field is used because one that's tied to an Amount would show 300 as "300.000".
 view LimitField(test: Test, limit: Amount?, on.save: Amount?) {
-  fn save(amount: Amount?) { on.save(amount) }
+  live saved = limit.map(wording.number) else ""
+  var typed: Text? = none
+
+  fn save(amount: Amount?) {
+    on.save(amount)
+    @typed = none
+  }
 
   // allow(form-timing): The form has just this field.
   // allow(unchecked-edit): It replaces only the limit that has just been typed over.
@@ -97,10 +117,12 @@ view LimitField(test: Test, limit: Amount?, on.save: Amount?) {
           name="amount"
           inputmode="decimal"
           aria-label="Limit for {test.label}"
-          value={limit.map(wording.number) else ""}
+          value={@saved}
+          on.input={@typed = value}
         />
         <span>{test.unit}</span>
       </span>
     </label>
   </form>
+  <AskIfUnsaved is_unsaved={@typed is some(text) and text != @saved} what="A limit"/>
 }

@@ -6,6 +6,7 @@ import ./houses
 import ./rules/flood
 import ./rules/house { Floor, Height, House, Room }
 import ./rules/survey { RoomFields }
+import ./unsaved { AskIfUnsaved }
 import ./wording
 
 pub fn set_water(house_key: Str, room: Room, water: Height?) {
@@ -55,21 +56,27 @@ pub view Rooms(house_key: Str, home: House) {
 }
 
 view RoomRow(house_key: Str, room: Room, on.edit) {
+  var is_typing = false
+
   <li>
     <button class="plain" aria-label="Edit {room.name}" on.click={on.edit()}>
       <strong>{room.name}</strong>
       <small class="muted">{room.floor.label}</small>
     </button>
-    <span class="input">
+    <span class="input" on.input={@is_typing = true} on.focusout={@is_typing = false}>
       <input
         inputmode="numeric"
         placeholder="?"
         aria-label="Water in {room.name}"
         value={room.water}
-        on.change={set_water(house_key, room, value)}
+        on.change={
+          set_water(house_key, room, value)
+          @is_typing = false
+        }
       />
       <span>"cm"</span>
     </span>
+    <AskIfUnsaved is_unsaved={@is_typing} what="A flood line"/>
   </li>
 }
 
