@@ -1,9 +1,9 @@
 import json
-import test_tabs { BrowserTab, css, open_blank_tab }
+import test_tabs { BrowserTab, css, open_blank_tab, wait }
 import time
 import ./rules/fixtures { cottage }
 import ./rules/house { House, Reading }
-import ./steps { open_part }
+import ./steps { open_part, pass_tests }
 
 with test_tabs
 
@@ -40,4 +40,35 @@ test "a repair that's typed for the hour that came twice outdates readings from 
   expect tab.texts(css(".verdict h3")) == ["Ready for power"]
   replace_part(tab, "2026-11-01T01:30")
   expect tab.texts(css(".verdict h3")) == ["Must stay off"]
+}
+
+// Each row has a typed time, and the first and last minutes, in UTC, when a clock there showed it.
+const cases: List<(Text, Text, Text, Text)> = [
+  ("America/New_York", "2026-11-01T00:59", "2026-11-01T04:59", "2026-11-01T04:59"),
+  ("America/New_York", "2026-11-01T01:00", "2026-11-01T05:00", "2026-11-01T06:00"),
+  ("America/New_York", "2026-11-01T02:00", "2026-11-01T07:00", "2026-11-01T07:00"),
+  ("America/New_York", "2026-03-08T01:59", "2026-03-08T06:59", "2026-03-08T06:59"),
+  ("Europe/Berlin", "2026-10-25T02:59", "2026-10-25T00:59", "2026-10-25T01:59"),
+  ("Australia/Lord_Howe", "2026-04-05T01:40", "2026-04-04T14:40", "2026-04-04T15:10"),
+]
+
+test "every form saves a typed time as all the moments that it might mean" {
+  set_time_limit(120s)
+  (zone, typed, first, last) = cases[each(0..cases.size)]
+  tab = open_in_zone(cottage(0), zone)
+  replace_part(tab, typed)
+  tab.type("Measured at", typed)
+  pass_tests(tab)
+  tab.click("Flood")
+  tab.click("Replaced…")
+  tab.type("Replaced at", typed)
+  tab.click("Record it")
+  wait(1s)
+
+  home = json.decode<House>(tab.stored_file("houses/test")?.text() else "")
+  (work, reading) = (home.circuits[0].parts[0].work[0], home.circuits[0].readings[0])
+  (earliest, latest) = (utc(first), utc(last) + 59_999ms)
+  expect (work.earliest(), work.at) == (earliest, latest)
+  expect (reading.at, reading.latest()) == (earliest, latest)
+  expect home.panel_replacements == [latest]
 }
