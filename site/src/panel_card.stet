@@ -77,11 +77,11 @@ view PlaceDialog(house_key: Str, home: House, on.close) {
 
 view ReplaceDialog(house_key: Str, on.close) {
   fn save(typed: Moment?) {
-    clock = Clock.now()
+    (clock, meant) = (Clock.now(), typed.map(when_field.read_time))
     houses.change_aloud(
       house_key,
       "Replaced: Panel",
-      it => logbook.record_new_panel(edit it, clock, typed),
+      it => logbook.record_new_panel(edit it, clock, meant),
     )
     on.close()
   }

@@ -29,8 +29,9 @@ pub view ReadingsCard(house_key: Str, home: House, circuit: Circuit) {
       fail calls.invalid(advice, field: "trip_time")
     }
 
+    typed = entered.typed.map(when_field.read_time)
     houses.change_aloud(house_key, "Recorded {count.with_noun("reading", "readings")}", it => {
-      logbook.record_readings(edit it, circuit.id, measurements, clock, typed: entered.typed)
+      logbook.record_readings(edit it, circuit.id, measurements, clock, typed: typed)
     })
   }
 

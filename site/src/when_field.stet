@@ -1,4 +1,20 @@
 // Readings and repairs are often copied in from a notebook, so each form can say when they were.
+import locale
+import ./rules/timing { Span }
+
+// Returns all that a typed time might mean. It gives only the minute, and when the clocks go back
+// that minute comes twice. The field is read as the first.
+pub fn read_time(first: Moment) -> Span {
+  later_offset = offset_at(first + 24h)
+  again = first + (offset_at(first) - later_offset)
+  last = if again > first and offset_at(again) == later_offset { again } else { first }
+  Span { earliest: first, latest: last + 59_999ms }
+}
+
+fn offset_at(at: Moment) -> Duration {
+  locale.utc_offset(at) else panic("the device knows its own time zone")
+}
+
 pub view WhenField(label: Str) {
   <label>
     {label}

@@ -6,10 +6,11 @@ import ./rules/flood
 import ./rules/house { Action, Circuit, House, Part }
 import ./rules/logbook
 import ./rules/repairs
+import ./rules/timing { Span }
 import ./when_field { WhenField }
 import ./wording
 
-pub fn record(house_key: Str, circuit_id: Int, part: Part, action: Action, typed: Moment?) {
+pub fn record(house_key: Str, circuit_id: Int, part: Part, action: Action, typed: Span?) {
   clock = Clock.now()
   houses.change_aloud(house_key, "{action.label}: {part.name}", it => {
     logbook.record_work(edit it, circuit_id, part.id, action, clock, typed: typed)
@@ -20,7 +21,7 @@ pub view WorkDialog(house_key: Str, home: House, circuit: Circuit, at: Int, on.c
   live part = circuit.parts[at]
 
   fn save(action: Action, typed: Moment?) {
-    record(house_key, circuit.id, @part, action, typed)
+    record(house_key, circuit.id, @part, action, typed.map(when_field.read_time))
     on.close()
   }
 

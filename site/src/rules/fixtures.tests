@@ -2,6 +2,7 @@
 import ./house {
   Action, Amount, Circuit, Height, House, Limits, Part, Reading, Room, Spot, Test, Work,
 }
+import ./timing { Span }
 
 pub const kitchen = 1
 pub const bedroom = 2
@@ -51,6 +52,11 @@ pub const first_version = """
   """
 
 pub fn minute(number: u8) -> Moment { Moment.from_seconds(1_800_000_000 + Int(number) * 60) }
+
+// What a time that's typed as this minute means.
+pub fn during(number: u8) -> Span {
+  Span { earliest: minute(number), latest: minute(number) + 59_999ms }
+}
 
 pub fn work_on(edit home: House, position: Int, action: Action, at: u8) {
   home.circuits[0].parts[position].work.push(Work { action, at: minute(at) })

@@ -1,4 +1,4 @@
-import ./fixtures { cottage, junction, measure, minute, reading, work_on }
+import ./fixtures { cottage, during, junction, measure, minute, reading, work_on }
 import ./logbook { record_new_panel }
 import ./readings
 
@@ -20,16 +20,16 @@ test "the history is newest first, and striking out takes just one entry" {
 }
 
 test "striking out one new panel leaves the other, whichever was the mistake" {
-  for mistake in [minute(2), minute(9)] {
+  for mistake in [during(2), during(9)] {
     var home = cottage(0)
     measure(edit home, :insulation, 50.0, 5)
-    record_new_panel(edit home, minute(20), minute(8))
+    record_new_panel(edit home, minute(20), during(8))
     before = copy home
     record_new_panel(edit home, minute(20), mistake)
-    strike_out(edit home, 1, :new_panel(mistake + 59_999ms))
+    strike_out(edit home, 1, :new_panel(mistake.latest))
     expect readings.outcome(home, home.circuits[0], :insulation) is :outdated(_) and home == before
 
     // Another tab may still be asking about the one that has gone.
-    expect strike_out(edit home, 1, :new_panel(mistake + 59_999ms)) fails :gone
+    expect strike_out(edit home, 1, :new_panel(mistake.latest)) fails :gone
   }
 }

@@ -14,7 +14,7 @@ pub fn record_work(
   part_id: Int,
   action: Action,
   clock: Moment,
-  typed: Moment? = none,
+  typed: Span? = none,
 ) {
   claim if succeeds {
     part_in(old home, circuit_id, part_id) is not none and not is_to_come(typed, clock)
@@ -58,18 +58,18 @@ pub fn record_work(
   // A typed disconnection cuts a part off just if it was last connected before that minute began.
   claim if succeeds
       and action == :disconnected
-      and typed is some(minute)
+      and typed is some(meant)
       and part_in(old home, circuit_id, part_id) is some(was)
       and part_in(home, circuit_id, part_id) is some(part) {
     repairs.is_disconnected(part)
       == (repairs.is_disconnected(was)
-        or (every work in was.work { not work.action.connects or work.at < minute }))
+        or (every work in was.work { not work.action.connects or work.at < meant.earliest }))
   }
 
   span = timing.span_of(home, clock, typed)
   edit circuit = home.circuit(circuit_id) else fail Refusal.gone
   at = circuit.position_of(part_id) else fail Refusal.gone
-  add_work(edit circuit.parts[at], Work { action, at: span.latest, not_before: typed })
+  add_work(edit circuit.parts[at], Work { action, at: span.latest, not_before: typed?.earliest })
 }
 
 // A reconnection that left its part cut off would seem to have counted, so it's refused.
@@ -88,12 +88,12 @@ fn add_work(edit part: Part, work: Work) {
 }
 
 // Every new panel is kept, so that striking out one leaves the others to count.
-pub fn record_new_panel(edit home: House, clock: Moment, typed: Moment?) {
+pub fn record_new_panel(edit home: House, clock: Moment, typed: Span?) {
   claim fails == is_to_come(typed, clock)
   claim if fails { identical(home, old home) }
   claim if succeeds {
     home.panel_replacements.last() is some(at)
-      and is_dated(Span { earliest: typed else at, latest: at }, old home, clock, typed)
+      and is_dated(Span { earliest: typed?.earliest else at, latest: at }, old home, clock, typed)
       and history.lacks_entry(old home, home, 0, :new_panel(at))
   }
 
@@ -126,7 +126,7 @@ pub fn record_readings(
   circuit_id: Int,
   measurements: [Measurement],
   clock: Moment,
-  typed: Moment? = none,
+  typed: Span? = none,
 ) {
   claim succeeds == ((old home).circuit(circuit_id) is not none and not is_to_come(typed, clock))
   claim if fails { identical(home, old home) }
@@ -190,7 +190,7 @@ spec fn counts_only_later_readings(
   home: House,
   circuit: Circuit,
   clock: Moment,
-  typed: Moment?,
+  typed: Span?,
 ) -> Bool {
   every reading in circuit.readings {
     readings.is_outdated(home, circuit, reading) or is_surely_later(reading.at, clock, typed)

@@ -1,4 +1,4 @@
-import ./fixtures { cottage, junction, measure, minute }
+import ./fixtures { cottage, during, junction, measure, minute }
 
 const junction_id = 10
 
@@ -6,7 +6,7 @@ fn insulation(home: House) -> readings.Outcome {
   readings.outcome(home, home.circuits[0], :insulation)
 }
 
-fn read_meter(edit home: House, value: Amount, clock: Moment, typed: Moment? = none) {
+fn read_meter(edit home: House, value: Amount, clock: Moment, typed: Span? = none) {
   record_readings(edit home, 1, [Measurement { test: :insulation, value }], clock, typed: typed)
 }
 
@@ -25,50 +25,50 @@ test "a repair outdates a reading even if the clock has gone back, and the retes
 test "a repair that's typed in outdates a reading from late in the same minute" {
   var home = cottage(0)
   read_meter(edit home, 60.0, minute(5) + 50s)
-  record_work(edit home, 1, junction_id, :replaced, minute(20), typed: minute(4))
+  record_work(edit home, 1, junction_id, :replaced, minute(20), typed: during(4))
   expect insulation(home) is :passed(_)
-  record_work(edit home, 1, junction_id, :replaced, minute(20), typed: minute(5))
+  record_work(edit home, 1, junction_id, :replaced, minute(20), typed: during(5))
   expect insulation(home) is :outdated(_)
 }
 
 test "a time that hasn't come is refused, since that reading would outlast later repairs" {
   var home = cottage(0)
-  expect read_meter(edit home, 60.0, minute(5), typed: minute(6)) fails :in_the_future
+  expect read_meter(edit home, 60.0, minute(5), typed: during(6)) fails :in_the_future
   expect record_work(
     edit home,
     1,
     junction_id,
     :replaced,
     minute(5),
-    typed: minute(6),
+    typed: during(6),
   ) fails :in_the_future
-  record_work(edit home, 1, junction_id, :replaced, minute(5) + 9s, typed: minute(5))
+  record_work(edit home, 1, junction_id, :replaced, minute(5) + 9s, typed: during(5))
   expect repairs.latest_repair(home, home.circuits[0]) == minute(5) + 9s
 }
 
 test "an older panel that's entered late doesn't bring back readings from before the newest" {
   var home = cottage(0)
   measure(edit home, :insulation, 50.0, 5)
-  record_new_panel(edit home, minute(20), minute(8))
-  record_new_panel(edit home, minute(20), minute(2))
+  record_new_panel(edit home, minute(20), during(8))
+  record_new_panel(edit home, minute(20), during(2))
   expect insulation(home) is :outdated(_)
 }
 
 test "a typed failure outweighs a pass from its own minute, but not one from the next" {
   var home = cottage(0)
   read_meter(edit home, 60.0, minute(5) + 10s)
-  read_meter(edit home, 0.1, minute(20), typed: minute(4))
+  read_meter(edit home, 0.1, minute(20), typed: during(4))
   expect insulation(home) is :passed(_)
-  read_meter(edit home, 0.1, minute(20), typed: minute(5))
+  read_meter(edit home, 0.1, minute(20), typed: during(5))
   expect insulation(home) is :failed(_)
-  read_meter(edit home, 60.0, minute(20), typed: minute(6))
+  read_meter(edit home, 60.0, minute(20), typed: during(6))
   expect insulation(home) is :passed(_)
 }
 
 test "a typed reading is judged by the limit of the day, and a retest just now settles it" {
   var home = cottage(0)
   read_meter(edit home, 60.0, minute(5) + 10s)
-  read_meter(edit home, 2.0, minute(5) + 20s, typed: minute(5))
+  read_meter(edit home, 2.0, minute(5) + 20s, typed: during(5))
   expect insulation(home) is :passed(_)
   home.limits.insulation = 5.0
   expect insulation(home) is :failed(_)
@@ -79,9 +79,9 @@ test "a typed reading is judged by the limit of the day, and a retest just now s
 test "a typed disconnection doesn't undo a reconnection from its own minute" {
   var home = cottage(0)
   record_work(edit home, 1, junction_id, :reconnected, minute(5) + 50s)
-  record_work(edit home, 1, junction_id, :disconnected, minute(20), typed: minute(5))
+  record_work(edit home, 1, junction_id, :disconnected, minute(20), typed: during(5))
   expect not is_cut_off(home)
-  record_work(edit home, 1, junction_id, :disconnected, minute(20), typed: minute(6))
+  record_work(edit home, 1, junction_id, :disconnected, minute(20), typed: during(6))
   expect is_cut_off(home)
 }
 
@@ -94,10 +94,10 @@ test "a typed reconnection undoes a disconnection from its own minute, and is re
     junction_id,
     :reconnected,
     minute(20),
-    typed: minute(4),
+    typed: during(4),
   ) fails :cut_off_since
   expect is_cut_off(home)
-  record_work(edit home, 1, junction_id, :reconnected, minute(20), typed: minute(5))
+  record_work(edit home, 1, junction_id, :reconnected, minute(20), typed: during(5))
   expect not is_cut_off(home)
 }
 
@@ -106,9 +106,9 @@ test "what's typed after the clock has gone back isn't put before what's on the 
   record_work(edit home, 1, junction_id, :disconnected, minute(70))
   read_meter(edit home, 60.0, minute(71))
   var retested = copy home
-  read_meter(edit retested, 0.1, minute(20), typed: minute(19))
+  read_meter(edit retested, 0.1, minute(20), typed: during(19))
   expect insulation(retested) is :failed(_)
 
-  record_work(edit home, 1, junction_id, :reconnected, minute(20), typed: minute(19))
+  record_work(edit home, 1, junction_id, :reconnected, minute(20), typed: during(19))
   expect not is_cut_off(home) and insulation(home) is :outdated(_)
 }

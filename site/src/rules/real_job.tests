@@ -5,6 +5,7 @@ import ./history
 import ./house { House, Spot }
 import ./logbook { Measurement }
 import ./readiness
+import ./timing { Span }
 
 type Deed = replace | disconnect | reconnect | rewire | check | new_panel | pass | failure
 
@@ -27,7 +28,7 @@ fn is_really_safe(events: [Event]) -> Bool {
   (is_new or not is_connected) and has_passed
 }
 
-fn enter(edit home: House, deed: Deed, clock: Moment, typed: Moment?) {
+fn enter(edit home: House, deed: Deed, clock: Moment, typed: Span?) {
   match deed {
     :replace => logbook.record_work(edit home, 1, 10, :replaced, clock, typed: typed)
     :disconnect => logbook.record_work(edit home, 1, 10, :disconnected, clock, typed: typed)
@@ -50,10 +51,10 @@ fn is_ready_on_the_form(events: [Event]) -> Bool {
   home.circuits[0].parts.truncate(1)
   home.circuits[0].parts[0].spot = Spot { room: kitchen, height: 30 }
 
-  var clock = minute(0), late = List<(Deed, Moment)>(), mistakes = List<history.Entry>()
+  var clock = minute(0), late = List<(Deed, Span)>(), mistakes = List<history.Entry>()
   for event in events {
     clock += if event.starts_a_minute { 1m } else { 7s }
-    typed = clock.round_down(1m)
+    typed = Span { earliest: clock.round_down(1m), latest: clock.round_down(1m) + 59_999ms }
     match event.entering {
       :on_the_spot => enter(edit home, event.deed, clock, none)
       :typed_at_once => enter(edit home, event.deed, clock, typed)
@@ -67,7 +68,7 @@ fn is_ready_on_the_form(events: [Event]) -> Bool {
   }
 
   // A reconnection that's refused is tried again, in case a mistake was in its way.
-  var refused = List<(Deed, Moment)>()
+  var refused = List<(Deed, Span)>()
   for _, (deed, typed) in reverse late {
     enter(edit home, deed, clock + 1h, typed) catch :cut_off_since { refused.push((deed, typed)) }
   }

@@ -3,7 +3,7 @@ import ./house { House, Refusal }
 import ./repairs
 
 // It happened somewhere between these two times.
-pub data Span { earliest: Moment, latest: Moment }
+pub data Span { earliest: Moment, latest: Moment } where @earliest <= @latest
 
 // Returns the time of the newest repair or reading on any circuit.
 fn newest_entry(home: House) -> Moment? {
@@ -29,37 +29,40 @@ pub fn just_now(home: House, clock: Moment) -> Moment {
   max(clock, (newest_entry(home) else return clock) + 1ms)
 }
 
-// A typed time gives only the minute, so it stands for as much of that minute as has passed.
-pub fn span_of(home: House, clock: Moment, typed: Moment?) -> Span {
+// `typed` is all that a typed time might mean, and it stands for as much of that as has passed.
+pub fn span_of(home: House, clock: Moment, typed: Span?) -> Span {
   claim fails == is_to_come(typed, clock)
   claim if succeeds { is_dated(result, home, clock, typed) }
 
   now = just_now(home, clock)
-  minute = typed else return Span { earliest: now, latest: now }
-  if minute > clock { fail Refusal.in_the_future }
+  meant = typed else return Span { earliest: now, latest: now }
+  if meant.earliest > clock { fail Refusal.in_the_future }
 
   // An entry that's dated after the clock shows that one of them is wrong, and then a typed time
   // might be later than anything on the form.
-  if newest_entry(home) is some(at) and at > clock { return Span { earliest: minute, latest: now } }
-  Span { earliest: minute, latest: min(minute + 59_999ms, now) }
+  if newest_entry(home) is some(at) and at > clock {
+    return Span { earliest: meant.earliest, latest: now }
+  }
+
+  Span { earliest: meant.earliest, latest: min(meant.latest, now) }
 }
 
 // Whether a new entry's span covers every time at which it might have happened, and no more.
-pub spec fn is_dated(span: Span, home: House, clock: Moment, typed: Moment?) -> Bool {
+pub spec fn is_dated(span: Span, home: House, clock: Moment, typed: Span?) -> Bool {
   now = just_now(home, clock)
-  minute = typed else return span.earliest == now and span.latest == now
-  span.earliest == minute
-    and span.latest == if is_all_by(home, clock) { min(minute + 59_999ms, now) } else { now }
+  meant = typed else return span.earliest == now and span.latest == now
+  span.earliest == meant.earliest
+    and span.latest == if is_all_by(home, clock) { min(meant.latest, now) } else { now }
 }
 
-pub spec fn is_to_come(typed: Moment?, clock: Moment) -> Bool {
-  typed is some(minute) and minute > clock
+pub spec fn is_to_come(typed: Span?, clock: Moment) -> Bool {
+  typed is some(meant) and meant.earliest > clock
 }
 
-// Whether a recorded time is certainly later than what's being entered. It has to be past the whole
-// of the typed minute, and not still to come. Nothing is later than an entry for just now.
-pub spec fn is_surely_later(time: Moment, clock: Moment, typed: Moment?) -> Bool {
-  typed is some(minute) and minute + 59_999ms < time <= clock
+// Whether a recorded time is certainly later than what's being entered. It has to be past all that
+// the typed time might mean, and not still to come. Nothing is later than an entry for just now.
+pub spec fn is_surely_later(time: Moment, clock: Moment, typed: Span?) -> Bool {
+  typed is some(meant) and meant.latest < time <= clock
 }
 
 // Whether every circuit's repairs and readings were over by this time.
