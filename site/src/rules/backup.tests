@@ -35,8 +35,25 @@ test "a file that has been damaged is refused whole" {
     (`"circuits":[`, `"circuits":[{"id":1,"breaker":2,"name":"Lights"},`),
     (`"circuits":[`, `"circuits":[{"id":2,"breaker":1,"name":"Lights"},`),
     (`"houses"`, `"homes"`),
+    (`"depth":2`, `"depht":2`),
   ] {
     expect text.contains(sound) and decode(text.replace(sound, damaged)) is none
+  }
+}
+
+test "a file in which any one name has been damaged is refused" {
+  var home = cottage(40)
+  work_on(edit home, low_outlet, :replaced, 1)
+  measure(edit home, :insulation, 0.125, 2)
+  home.circuits[0].parts[low_outlet].work[0].not_before = minute(0)
+  home.circuits[0].readings[0].not_after = minute(3)
+  for text in [encode([home]), "\{\"houses\":[{first_version}]}"] {
+    expect decode(text) is not none
+    for at in 0..text.size {
+      if text.bytes[at..].starts_with(`":`) {
+        expect decode("{text[..at - 1]}X{text[at..]}") is none
+      }
+    }
   }
 }
 
