@@ -7,9 +7,10 @@ Backup is Json { is_saved = true }
 
 pub fn encode(houses: [House]) -> Text { json.encode(Backup { houses: houses.list() }) }
 
-// Returns none unless the whole file is one that this page could have written.
+// Returns none unless the whole file is one that this page could have written. A name that isn't
+// known is refused too, since skipping it could drop a repair.
 pub fn decode(text: Str) -> List<House>? {
-  backup = try json.try_decode<Backup>(text)
+  backup = json.decode_strict<Backup>(text) catch _ { return none }
   if backup.houses.all(is_sound) { backup.houses } else { none }
 }
 
