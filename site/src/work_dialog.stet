@@ -35,7 +35,10 @@ pub view WorkDialog(house_key: Str, home: House, circuit: Circuit, at: Int, on.c
       <fieldset name="action">
         <legend>"What did you do?"</legend>
         for action in possible_actions(home, circuit, at) {
-          <label><input type="radio" name="action" value={action.name}/>{meaning(action)}</label>
+          <label>
+            <input type="radio" name="action" value={action.name}/>
+            {meaning(action, repairs.is_disconnected(@part))}
+          </label>
         }
       </fieldset>
       <WhenField label="Done at"/>
@@ -71,10 +74,11 @@ fn possible_actions(home: House, circuit: Circuit, at: Int) -> List<Action> {
   actions
 }
 
-table meaning(action: Action) -> Str {
-  :replaced     => "Replaced it"
-  :checked      => "Opened it, and found it dry and sound"
-  :disconnected => "Disconnected it, with all that it feeds"
-  :reconnected  => "Connected it again"
-  :rewired      => "Fed it from somewhere else"
+table meaning(action: Action, is_disconnected: Bool) -> Str {
+  :replaced     | true => "Replaced it, and left it disconnected"
+  :replaced     | _    => "Replaced it"
+  :checked      | _    => "Opened it, and found it dry and sound"
+  :disconnected | _    => "Disconnected it, with all that it feeds"
+  :reconnected  | _    => "Connected it again"
+  :rewired      | _    => "Fed it from somewhere else"
 }
