@@ -75,6 +75,31 @@ test "a part can be removed, unless work is recorded on it" {
   expect tab.is_visible("Work is recorded on this part. If it was taken out, mark it disconnected.")
 }
 
+test "a flooded part is removed only after a yes, to a question that names it" {
+  tab = open_circuit("Living room outlets")
+  tab.type("New Insulation resistance", "200")
+  tab.type("New RCD trip time", "25")
+  tab.click("Record readings")
+  correct(tab, "Sofa outlet")
+  tab.click("Remove")
+  expect tab.is_visible("Remove Sofa outlet from the form?")
+  expect tab.is_visible(
+    "Remove is only for a part that was entered by mistake. If it was really taken out, mark it disconnected."
+  )
+  tab.click("Cancel")
+  expect reasons(tab) == [
+    "Sofa outlet was under water, and is still connected.",
+    "Wall light is fed through a submerged part, and needs a check.",
+  ]
+
+  tab.click("Remove")
+  tab.click("Remove it")
+  expect tab.texts(css(".part-name")) == ["TV outlet", "Wall light"]
+  expect tab.is_visible("Ready for power")
+  tab.click("Undo")
+  expect standings(tab) == ["Dry", "Submerged", "Needs a check"]
+}
+
 test "a correction changes only what was typed, and a new height is judged at once" {
   tab = open_circuit("Living room outlets")
   correct(tab, "Sofa outlet")
