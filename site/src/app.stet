@@ -10,9 +10,11 @@ import ./labels_screen
 import ./request_screen
 import ./rules/history
 import ./rules/survey
+import ./rules/wiring
 
-// On any screen, an entry is struck out, or a circuit or a house is removed, only after a yes.
+// On any screen, an entry is struck out, or a part, circuit or house is removed, only after a yes.
 claim before history.strike_out { dialog.confirm returned true }
+claim before wiring.remove { dialog.confirm returned true }
 claim before survey.remove_circuit { dialog.confirm returned true }
 claim before houses.remove { dialog.confirm returned true }
 

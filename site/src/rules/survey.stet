@@ -93,7 +93,7 @@ pub fn remove_circuit(edit home: House, id: Int) {
 
 // Returns the new part's id.
 pub fn add_part(edit home: House, circuit_id: Int, fields: PartFields) -> Int {
-  claim keeps_the_record(home, old home)
+  claim keeps_the_record(home, old home) and keeps_every_part(home, old home)
 
   room = copy (home.room(fields.room) else fail Refusal.gone)
   edit circuit = home.circuit(circuit_id) else fail Refusal.gone
@@ -110,7 +110,7 @@ pub fn add_part(edit home: House, circuit_id: Int, fields: PartFields) -> Int {
 }
 
 pub fn change_part(edit home: House, circuit_id: Int, id: Int, fields: PartFields) {
-  claim keeps_the_record(home, old home)
+  claim keeps_the_record(home, old home) and keeps_every_part(home, old home)
 
   room = copy (home.room(fields.room) else fail Refusal.gone)
   edit circuit = home.circuit(circuit_id) else fail Refusal.gone
@@ -145,6 +145,11 @@ spec fn keeps_the_record(home: House, before: House) -> Bool {
       identical(circuit, Circuit { ..was, parts: circuit.parts })
         and wiring.has_work_of(circuit.parts, was.parts)
     })
+}
+
+spec fn keeps_every_part(home: House, before: House) -> Bool {
+  home.circuits.size == before.circuits.size
+    and (every at, was in before.circuits { wiring.has_all_of(home.circuits[at].parts, was.parts) })
 }
 
 fn feeder_position(circuit: Circuit, fields: PartFields) -> Int? {

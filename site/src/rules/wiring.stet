@@ -60,9 +60,16 @@ pub spec fn has_work_of(parts: [Part], others: [Part]) -> Bool {
   }
 }
 
+pub spec fn has_all_of(parts: [Part], others: [Part]) -> Bool {
+  every other in others {
+    any part in parts { part.id == other.id }
+  }
+}
+
 // Adds a part, and any that it feeds, as the last branch of `source`, or of the breaker.
 pub fn attach(edit parts: List<Part>, branch: [Part], source: Int?) {
   claim has_work_of(parts, old parts) and has_work_of(parts, branch)
+  claim has_all_of(parts, old parts) and has_all_of(parts, branch)
 
   (start, depth) = match source {
     some(at) => (branch_end(parts, at), parts[at].depth + 1)
@@ -90,7 +97,7 @@ pub fn can_feed(parts: [Part], source: Int, at: Int) -> Bool {
 // Moves a part to another feeder, along with everything that it feeds.
 pub fn move(edit parts: List<Part>, at: Int, source: Int?) {
   require source is not some(from) or can_feed(parts, from, at)
-  claim has_work_of(parts, old parts)
+  claim has_work_of(parts, old parts) and has_all_of(parts, old parts)
 
   end = branch_end(parts, at)
   branch = parts[at..end].list()
