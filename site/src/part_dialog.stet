@@ -1,8 +1,9 @@
 // Adding a part to a circuit, correcting one, or taking one off the form.
+import calls
 import editing { Draft }
 import widgets/dialog
 import ./houses
-import ./rules/house { Circuit, House, Kind, Part }
+import ./rules/house { Circuit, House, Kind, Part, Refusal }
 import ./rules/logbook
 import ./rules/repairs
 import ./rules/survey { PartFields }
@@ -83,13 +84,20 @@ view ChangeForm(house_key: Str, home: House, circuit: Circuit, at: Int, on.close
   }
 
   fn remove() {
-    id = @part.id
-    houses.change_aloud(
-      house_key,
-      "Removed {@part.name}",
-      it => survey.remove_part(edit it, circuit.id, id),
-    )
-    on.close()
+    // There's no point in asking about a part that would be refused.
+    if not @part.work.is_empty() { fail calls.invalid(Refusal.part_has_work.message) }
+
+    (id, name) = (@part.id, copy @part.name)
+    question = "Remove {name} from the form?"
+    detail = "Remove is only for a part that was entered by mistake. If it was really taken out, mark it disconnected."
+    if await dialog.confirm(question, detail, accept: "Remove it", is_destructive: true) {
+      houses.change_aloud(
+        house_key,
+        "Removed {name}",
+        it => survey.remove_part(edit it, circuit.id, id),
+      )
+      await on.close()
+    }
   }
 
   <form edits={edit @draft} key={@part.id} on.submit={save(form)}>
@@ -101,7 +109,7 @@ view ChangeForm(house_key: Str, home: House, circuit: Circuit, at: Int, on.close
       </label>
     }
     <footer>
-      <button type="button" class="ghost danger" on.click={remove()}>"Remove"</button>
+      <button type="button" class="ghost danger" on.click={await remove()}>"Remove"</button>
       <button type="button" on.click={on.close()}>"Cancel"</button>
       <button class="primary">"Save"</button>
     </footer>

@@ -60,6 +60,7 @@ test "a form that's open on a part closes if another tab removes that part" {
   open_part(other, "Wall light")
   other.click("Correct this part")
   other.click("Remove")
+  other.click("Remove it")
   expect tab.count(css("dialog")) == 0 and tab.count(css(".part")) == 2
 }
 

@@ -69,6 +69,7 @@ test "a part can be removed, unless work is recorded on it" {
   tab = open_circuit("Porch and cellar")
   correct(tab, "Freezer outlet")
   tab.click("Remove")
+  tab.click("Remove it")
   expect standings(tab) == ["Dry", "Disconnected"]
   correct(tab, "Cellar junction")
   tab.click("Remove")
@@ -98,6 +99,18 @@ test "a flooded part is removed only after a yes, to a question that names it" {
   expect tab.is_visible("Ready for power")
   tab.click("Undo")
   expect standings(tab) == ["Dry", "Submerged", "Needs a check"]
+  expect tab.count(css("dialog")) == 0
+}
+
+test "a part that another tab works on while the question is open isn't removed" {
+  tab = open_circuit("Living room outlets")
+  other = open_tab("/houses/example/circuits?circuit=3")
+  correct(tab, "Sofa outlet")
+  tab.click("Remove")
+  other.click("Mark replaced: Sofa outlet")
+  tab.click("Remove it")
+  expect tab.is_visible("Work is recorded on this part. If it was taken out, mark it disconnected.")
+  expect standings(other) == ["Dry", "Replaced", "Needs a check"]
 }
 
 test "a correction changes only what was typed, and a new height is judged at once" {
