@@ -1,9 +1,22 @@
-import test_tabs { css, wait }
+import test_tabs { BrowserTab, css, wait }
 import ./steps { open_circuit, open_part, reasons }
 
 with test_tabs
 
 const retest = "Insulation resistance hasn't been measured since the latest repair."
+
+fn record_on_junction(tab: BrowserTab, choice: Str, typed: Str = "") {
+  open_part(tab, "Cellar junction")
+  tab.click(choice)
+  tab.type("Done at", typed)
+  tab.click("Record it")
+}
+
+fn retest_porch(tab: BrowserTab) {
+  tab.type("New Insulation resistance", "200")
+  tab.type("New Ground continuity", "0.2")
+  tab.click("Record readings")
+}
 
 test "reconnecting a flooded branch takes its circuit off the ready list" {
   tab = open_circuit("Porch and cellar")
@@ -77,4 +90,38 @@ test "a reconnection that's typed for before the disconnection is refused, and s
   tab.type("Done at", "")
   tab.click("Record it")
   expect tab.texts(css(".part .badge")) == ["Submerged", "Submerged"]
+}
+
+test "a new part that's wired in feeds the flooded part beyond it" {
+  tab = open_circuit("Porch and cellar")
+  record_on_junction(tab, "Replaced it, and connected it again")
+  retest_porch(tab)
+  expect tab.texts(css(".part .badge")) == ["Dry", "Replaced", "Submerged"]
+  expect reasons(tab) == ["Freezer outlet was under water, and is still connected."]
+}
+
+test "a new part that's left disconnected still cuts off the flooded part beyond it" {
+  tab = open_circuit("Porch and cellar")
+  record_on_junction(tab, "Replaced it, and left it disconnected")
+  retest_porch(tab)
+  expect tab.is_visible("Ready for power")
+}
+
+test "if a new part's reconnection is refused, its replacement isn't recorded either" {
+  tab = open_circuit("Porch and cellar")
+  entries = tab.texts(css(".entry"))
+  record_on_junction(tab, "Replaced it, and connected it again", typed: "2027-03-01T06:30")
+  expect tab.has_text(css(".form-error"), "It's recorded as disconnected after that time.")
+  tab.click("Cancel")
+  expect tab.texts(css(".entry")) == entries and tab.is_visible("Ready for power")
+}
+
+test "Undo takes back both a replacement and its reconnection" {
+  tab = open_circuit("Porch and cellar")
+  entries = tab.texts(css(".entry"))
+  record_on_junction(tab, "Replaced it, and connected it again")
+  expect tab.texts(css(".entry"))
+    == ["Reconnected: Cellar junction", "Replaced: Cellar junction"] + entries
+  tab.click("Undo")
+  expect tab.texts(css(".entry")) == entries and tab.is_visible("Ready for power")
 }
