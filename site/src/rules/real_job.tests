@@ -1,5 +1,6 @@
-// Compares the form with what really happened to one circuit, whose only part was under water.
-// Some of that is entered on the spot, and some is typed in later, to the minute.
+// Compares the form with what really happened to one circuit, whose first part was under water.
+// It may feed another that was, which nobody replaces.
+// Some of the job is entered on the spot, and some is typed in later, to the minute.
 import ./fixtures { cottage, kitchen, minute }
 import ./history
 import ./house { House, Spot }
@@ -7,7 +8,16 @@ import ./logbook { Measurement }
 import ./readiness
 import ./timing { Span }
 
-type Deed = replace | disconnect | reconnect | rewire | check | new_panel | pass | failure
+type Deed =
+  | replace
+  | wire_in_new
+  | disconnect
+  | reconnect
+  | rewire
+  | check
+  | new_panel
+  | pass
+  | failure
 
 // A mistake never happened. It's typed in, and struck out at the end.
 type Entering = on_the_spot | typed_at_once | typed_at_the_end | by_mistake
@@ -15,22 +25,23 @@ type Entering = on_the_spot | typed_at_once | typed_at_the_end | by_mistake
 data Event { deed: Deed, entering: Entering, starts_a_minute: Bool }
 type Events = List<Event> where it.size <= 5
 
-fn is_really_safe(events: [Event]) -> Bool {
+fn is_really_safe(events: [Event], feeds_wet_part: Bool) -> Bool {
   var is_new = false, is_connected = true, has_passed = false
   for event in events {
     if event.entering == :by_mistake { continue }
-    if event.deed == :replace { is_new = true }
+    if event.deed is :replace | :wire_in_new { is_new = true }
     if event.deed == :disconnect { is_connected = false }
-    if event.deed is :reconnect | :rewire { is_connected = true }
+    if event.deed is :wire_in_new | :reconnect | :rewire { is_connected = true }
     if event.deed != :check { has_passed = event.deed == :pass }
   }
 
-  (is_new or not is_connected) and has_passed
+  ((is_new and not feeds_wet_part) or not is_connected) and has_passed
 }
 
 fn enter(edit home: House, deed: Deed, clock: Moment, typed: Span?) {
   match deed {
     :replace => logbook.record_work(edit home, 1, 10, :replaced, clock, typed: typed)
+    :wire_in_new => logbook.record_work(edit home, 1, 10, :replaced, clock, typed: typed)
     :disconnect => logbook.record_work(edit home, 1, 10, :disconnected, clock, typed: typed)
     :reconnect => logbook.record_work(edit home, 1, 10, :reconnected, clock, typed: typed)
     :rewire => logbook.record_work(edit home, 1, 10, :rewired, clock, typed: typed)
@@ -46,9 +57,9 @@ fn enter(edit home: House, deed: Deed, clock: Moment, typed: Span?) {
   }
 }
 
-fn is_ready_on_the_form(events: [Event]) -> Bool {
+fn is_ready_on_the_form(events: [Event], feeds_wet_part: Bool) -> Bool {
   var home = cottage(40)
-  home.circuits[0].parts.truncate(1)
+  home.circuits[0].parts.truncate(if feeds_wet_part { 2 } else { 1 })
   home.circuits[0].parts[0].spot = Spot { room: kitchen, height: 30 }
 
   var clock = minute(0), late = List<(Deed, Span)>(), mistakes = List<history.Entry>()
@@ -86,20 +97,24 @@ fn with_and_without_a_retest(events: [Event]) -> List<List<Event>> {
   [events.list(), events + [Event { deed: :pass, entering: :on_the_spot, starts_a_minute: true }]]
 }
 
-test "a circuit that isn't really safe is never ready" (events: Events) {
+test "a circuit that isn't really safe is never ready" (events: Events, feeds_wet_part: Bool) {
   for job in with_and_without_a_retest(events) {
-    expect is_really_safe(job) or not is_ready_on_the_form(job)
+    expect is_really_safe(job, feeds_wet_part) or not is_ready_on_the_form(job, feeds_wet_part)
   }
 }
 
-test "the form is exactly right if no two things happened in one minute" (events: Events) {
+test "the form is exactly right if no two things happened in one minute" (
+  events: Events,
+  feeds_wet_part: Bool,
+) {
   for job in with_and_without_a_retest(events.map(it => Event { ..it, starts_a_minute: true })) {
-    expect is_ready_on_the_form(job) == is_really_safe(job)
+    expect is_ready_on_the_form(job, feeds_wet_part) == is_really_safe(job, feeds_wet_part)
   }
 }
 
 test "no three things that happen in one minute make an unsafe circuit ready" {
   set_time_limit(120s)
+  feeds_wet_part = each(false, true)
   choices = Deed.all.flat_map(deed => {
     Entering.all.map(entering => Event { deed, entering, starts_a_minute: false })
   })
@@ -108,7 +123,8 @@ test "no three things that happen in one minute make an unsafe circuit ready" {
     for second in choices {
       for third in choices {
         for job in with_and_without_a_retest([first, second, third]) {
-          expect is_really_safe(job) or not is_ready_on_the_form(job)
+          expect is_really_safe(job, feeds_wet_part)
+            or not is_ready_on_the_form(job, feeds_wet_part)
         }
       }
     }
