@@ -10,6 +10,15 @@ import ./rules/timing { Span }
 import ./when_field { WhenField }
 import ./wording
 
+// What the form offers. Each choice is one action, apart from wiring in a new part, which is two.
+table Choice   | action: Action? {
+  replaced     | :replaced
+  wired_in     | none
+  checked      | :checked
+  disconnected | :disconnected
+  reconnected  | :reconnected
+}
+
 pub fn record(house_key: Str, circuit_id: Int, part: Part, action: Action, typed: Span?) {
   clock = Clock.now()
   houses.change_aloud(house_key, "{action.label}: {part.name}", it => {
@@ -17,11 +26,23 @@ pub fn record(house_key: Str, circuit_id: Int, part: Part, action: Action, typed
   })
 }
 
+fn record_wired_in(house_key: Str, circuit_id: Int, part: Part, typed: Span?) {
+  clock = Clock.now()
+  houses.change_aloud(house_key, "Replaced and reconnected: {part.name}", it => {
+    logbook.record_wired_in(edit it, circuit_id, part.id, clock, typed)
+  })
+}
+
 pub view WorkDialog(house_key: Str, home: House, circuit: Circuit, at: Int, on.correct, on.close) {
   live part = circuit.parts[at]
 
-  fn save(action: Action, typed: Moment?) {
-    record(house_key, circuit.id, @part, action, typed.map(when_field.read_time))
+  fn save(choice: Choice, typed: Moment?) {
+    meant = typed.map(when_field.read_time)
+    match choice.action {
+      some(action) => record(house_key, circuit.id, @part, action, meant)
+      none => record_wired_in(house_key, circuit.id, @part, meant)
+    }
+
     on.close()
   }
 
@@ -32,12 +53,12 @@ pub view WorkDialog(house_key: Str, home: House, circuit: Circuit, at: Int, on.c
       <span class="facts">{facts(home, circuit, at).join(" · ")}</span>
     </p>
     <form on.submit={save(form)}>
-      <fieldset name="action">
+      <fieldset name="choice">
         <legend>"What did you do?"</legend>
-        for action in possible_actions(home, circuit, at) {
+        for choice in possible_choices(home, circuit, at) {
           <label>
-            <input type="radio" name="action" value={action.name}/>
-            {meaning(action, repairs.is_disconnected(@part))}
+            <input type="radio" name="choice" value={choice.name}/>
+            {meaning(choice, repairs.is_disconnected(@part))}
           </label>
         }
       </fieldset>
@@ -62,23 +83,23 @@ fn facts(home: House, circuit: Circuit, at: Int) -> List<Text> {
 }
 
 // A check isn't offered for a submerged part, since it wouldn't resolve it.
-fn possible_actions(home: House, circuit: Circuit, at: Int) -> List<Action> {
-  var actions: List<Action> = [:replaced]
+fn possible_choices(home: House, circuit: Circuit, at: Int) -> List<Choice> {
+  is_disconnected = repairs.is_disconnected(circuit.parts[at])
+  var choices: List<Choice> = [:replaced]
+  if is_disconnected { choices.push(:wired_in) }
   if flood.cause(home, circuit, at) is some(cause) and cause != :submerged {
-    actions.push(:checked)
+    choices.push(:checked)
   }
 
-  actions.push(
-    if repairs.is_disconnected(circuit.parts[at]) { :reconnected } else { :disconnected }
-  )
-  actions
+  choices.push(if is_disconnected { :reconnected } else { :disconnected })
+  choices
 }
 
-table meaning(action: Action, is_disconnected: Bool) -> Str {
+table meaning(choice: Choice, is_disconnected: Bool) -> Str {
   :replaced     | true => "Replaced it, and left it disconnected"
   :replaced     | _    => "Replaced it"
+  :wired_in     | _    => "Replaced it, and connected it again"
   :checked      | _    => "Opened it, and found it dry and sound"
   :disconnected | _    => "Disconnected it, with all that it feeds"
   :reconnected  | _    => "Connected it again"
-  :rewired      | _    => "Fed it from somewhere else"
 }

@@ -25,8 +25,11 @@ test "reconnecting a flooded branch takes its circuit off the ready list" {
     == ["Cellar, 60 cm up · 155 cm under water · Cut off at Cellar junction"]
   tab.click("Cancel")
   open_part(tab, "Cellar junction")
-  expect tab.texts(css("fieldset label"))
-    == ["Replaced it, and left it disconnected", "Connected it again"]
+  expect tab.texts(css("fieldset label")) == [
+    "Replaced it, and left it disconnected",
+    "Replaced it, and connected it again",
+    "Connected it again",
+  ]
   tab.click("Record it")
   expect tab.count(css(".field-error")) == 1
   tab.click("Connected it again")

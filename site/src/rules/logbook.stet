@@ -24,11 +24,7 @@ pub fn record_work(
   claim if fails
       and part_in(old home, circuit_id, part_id) is some(was)
       and not is_to_come(typed, clock) {
-    action.connects
-      and repairs.is_disconnected(was)
-      and (any cut in was.work {
-        cut.action == :disconnected and is_surely_later(cut.earliest(), clock, typed)
-      })
+    action.connects and was_cut_off_since(was, clock, typed)
   }
 
   claim if fails { identical(home, old home) }
@@ -70,6 +66,46 @@ pub fn record_work(
   edit circuit = home.circuit(circuit_id) else fail Refusal.gone
   at = circuit.position_of(part_id) else fail Refusal.gone
   add_work(edit circuit.parts[at], Work { action, at: span.latest, not_before: typed?.earliest })
+}
+
+// Records that a disconnected part was replaced, and that the new one was connected.
+pub fn record_wired_in(
+  edit home: House,
+  circuit_id: Int,
+  part_id: Int,
+  clock: Moment,
+  typed: Span?,
+) {
+  claim if succeeds { not is_to_come(typed, clock) }
+  claim if fails
+      and part_in(old home, circuit_id, part_id) is some(was)
+      and not is_to_come(typed, clock) {
+    was_cut_off_since(was, clock, typed)
+  }
+
+  // It records both entries at the one time, or neither.
+  claim if fails { identical(home, old home) }
+  claim if succeeds {
+    part_in(old home, circuit_id, part_id) is some(was)
+      and part_in(home, circuit_id, part_id) is some(part)
+      and part.work.last() is some(work)
+      and work.action == :replaced
+      and part.work == was.work + [Work { ..work, action: :reconnected }, work]
+      and is_dated(Span { earliest: work.earliest(), latest: work.at }, old home, clock, typed)
+      and not repairs.is_disconnected(part)
+  }
+
+  claim if succeeds and home.circuit(circuit_id) is some(circuit) {
+    counts_only_later_readings(home, circuit, clock, typed)
+      and (typed is not none or not readiness.is_ready(home, circuit))
+  }
+
+  span = timing.span_of(home, clock, typed)
+  edit circuit = home.circuit(circuit_id) else fail Refusal.gone
+  at = circuit.position_of(part_id) else fail Refusal.gone
+  reconnection = Work { action: :reconnected, at: span.latest, not_before: typed?.earliest }
+  add_work(edit circuit.parts[at], reconnection)
+  add_work(edit circuit.parts[at], Work { ..reconnection, action: :replaced })
 }
 
 // A reconnection that left its part cut off would seem to have counted, so it's refused.
@@ -183,6 +219,13 @@ pub fn record_readings(
 spec fn part_in(home: House, circuit_id: Int, part_id: Int) -> Part? {
   circuit = try home.circuit(circuit_id)
   circuit.parts[try circuit.position_of(part_id)]
+}
+
+spec fn was_cut_off_since(part: Part, clock: Moment, typed: Span?) -> Bool {
+  repairs.is_disconnected(part)
+    and (any cut in part.work {
+      cut.action == :disconnected and is_surely_later(cut.earliest(), clock, typed)
+    })
 }
 
 // Whether the only readings that count are those that surely came after what has been entered.

@@ -41,7 +41,7 @@ fn is_really_safe(events: [Event], feeds_wet_part: Bool) -> Bool {
 fn enter(edit home: House, deed: Deed, clock: Moment, typed: Span?) {
   match deed {
     :replace => logbook.record_work(edit home, 1, 10, :replaced, clock, typed: typed)
-    :wire_in_new => logbook.record_work(edit home, 1, 10, :replaced, clock, typed: typed)
+    :wire_in_new => logbook.record_wired_in(edit home, 1, 10, clock, typed)
     :disconnect => logbook.record_work(edit home, 1, 10, :disconnected, clock, typed: typed)
     :reconnect => logbook.record_work(edit home, 1, 10, :reconnected, clock, typed: typed)
     :rewire => logbook.record_work(edit home, 1, 10, :rewired, clock, typed: typed)
