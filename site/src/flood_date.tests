@@ -1,6 +1,6 @@
 // Nothing on a house's form can be from before its flood. A test's clock starts at nine, UTC, on
 // 1 March 2027, so the example's flood was on 26 February.
-import test_tabs { BrowserTab, css }
+import test_tabs { BrowserTab, css, open_blank_tab, wait }
 import ./steps { open_circuit, open_part, pass_tests }
 
 with test_tabs
@@ -25,4 +25,64 @@ test "repairs that are typed with last year's date don't let older readings coun
 
   expect tab.texts(css(".part .badge")) == ["Submerged", "Submerged"]
   expect tab.is_visible("Must stay off")
+}
+
+type Form = work | wired_in | readings | new_panel
+
+// Fills in a form on the example's circuit 5, and sends it.
+fn enter(tab: BrowserTab, form: Form, typed: Str) {
+  tab.visit("/houses/example/circuits?circuit=5")
+  match form {
+    :work => replace_part(tab, "Freezer outlet", typed)
+    :wired_in => {
+      open_part(tab, "Cellar junction")
+      tab.click("Replaced it, and connected it again")
+      tab.type("Done at", typed)
+      tab.click("Record it")
+    }
+    :readings => {
+      tab.type("Measured at", typed)
+      pass_tests(tab)
+    }
+    :new_panel => {
+      tab.click("Flood")
+      tab.click("Replaced…")
+      tab.type("Replaced at", typed)
+      tab.click("Record it")
+    }
+  }
+}
+
+// Each row has a zone, and there the day before the example's flood, and the flood's own.
+const zones: List<(Text, Int, Int)> = [
+  ("UTC", 25, 26),
+  ("Pacific/Auckland", 25, 26),
+  ("Pacific/Honolulu", 24, 25),
+]
+
+test "every form refuses the last minute before the flood's day, in the device's zone, and not the first of it" {
+  set_time_limit(120s)
+  (zone, eve, day) = zones[each(0..zones.size)]
+  tab = open_blank_tab()
+  tab.set_time_zone(zone)
+  tab.visit("/")
+  tab.click("Try the example")
+  for form in Form.all {
+    wait(1s)
+    saved = tab.stored_file("houses/example")
+    enter(tab, form, "2027-02-{eve}T23:59")
+    expect tab.texts(css(".form-error"))
+      == ["That's before the flood, which was on Feb {day}, 2027."]
+    wait(1s)
+    expect tab.stored_file("houses/example") == saved
+
+    // The junction was disconnected today, so a reconnection is still refused, for that reason.
+    enter(tab, form, "2027-02-{day}T00:00")
+    if form == :wired_in {
+      expect tab.has_text(css(".form-error"), "It's recorded as disconnected after that time.")
+    } else {
+      wait(1s)
+      expect tab.stored_file("houses/example") != saved
+    }
+  }
 }
