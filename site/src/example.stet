@@ -4,6 +4,8 @@ import ./rules/house {
   Work,
 }
 
+pub const days_since_flood = 3
+
 const hall = 1
 const kitchen = 2
 const living_room = 3

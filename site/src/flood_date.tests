@@ -1,7 +1,10 @@
 // Nothing on a house's form can be from before its flood. A test's clock starts at nine, UTC, on
 // 1 March 2027, so the example's flood was on 26 February.
 import test_tabs { BrowserTab, css, open_blank_tab, wait }
-import ./steps { open_circuit, open_part, pass_tests }
+import time { Date }
+import ./rules/fixtures { cottage }
+import ./rules/house { House }
+import ./steps { open_circuit, open_house, open_part, pass_tests }
 
 with test_tabs
 
@@ -85,4 +88,18 @@ test "every form refuses the last minute before the flood's day, in the device's
       expect tab.stored_file("houses/example") != saved
     }
   }
+}
+
+test "work for just now is refused too, on a device whose clock is set before the flood" {
+  refusal = "That's before the flood, which was on Mar 2, 2027."
+  tab = open_house(House { ..cottage(40), flood_date: Date.of(2027, 3, 2) }, "circuits")
+  tab.click("Mark replaced: Part 11")
+  expect tab.is_visible(refusal)
+  tab.reload()
+  open_part(tab, "Part 13")
+  tab.click("Correct this part")
+  tab.type("Fed from", "The breaker")
+  tab.click("I changed the wiring itself, so it needs new tests")
+  tab.click("Save")
+  expect tab.texts(css(".form-error")) == [refusal] and tab.count(css(".entry")) == 0
 }

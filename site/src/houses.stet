@@ -5,6 +5,8 @@ import storage
 import widgets/toasts
 import ./example
 import ./rules/house { House, Refusal }
+import ./when_field
+import ./wording
 
 pub const example_key = "example"
 
@@ -22,15 +24,18 @@ pub fn add(home: House) -> Text {
 }
 
 pub fn add_example() {
-  if not @all.has(example_key) { @saved.set(example_key, example.house(Clock.now())) }
+  if @all.has(example_key) { return }
+  now = Clock.now()
+  flood_date = when_field.date_at(now).plus_days(-example.days_since_flood)
+  @saved.set(example_key, House { ..example.house(now), flood_date })
 }
 
 pub fn remove(key: Str) { @saved.remove(key) }
 
 // Saves a change. One that's refused leaves the house as it was, and its message is shown.
 pub fn change<R: Owned>(key: Str, make_change: fn(edit House) -> R fails Refusal) -> R {
-  var home = copy (@all.get(key) else fail calls.invalid(Refusal.gone.message))
-  answer = make_change(edit home) catch refusal { fail calls.invalid(refusal.message) }
+  var home = copy (@all.get(key) else fail calls.invalid(wording.refusal(:gone)))
+  answer = make_change(edit home) catch refusal { fail calls.invalid(wording.refusal(refusal)) }
   @saved.set(key, home)
   answer
 }

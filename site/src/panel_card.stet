@@ -81,7 +81,7 @@ view ReplaceDialog(house_key: Str, on.close) {
     houses.change_aloud(
       house_key,
       "Replaced: Panel",
-      it => logbook.record_new_panel(edit it, clock, meant),
+      it => logbook.record_new_panel(edit it, clock, meant, flood: when_field.flood_day(it)),
     )
     on.close()
   }

@@ -3,11 +3,13 @@ import calls
 import editing { Draft }
 import widgets/dialog
 import ./houses
-import ./rules/house { Circuit, House, Kind, Part, Refusal }
+import ./rules/house { Circuit, House, Kind, Part }
 import ./rules/logbook
 import ./rules/repairs
 import ./rules/survey { PartFields }
 import ./rules/wiring
+import ./when_field
+import ./wording
 
 // `at` is the part's position, or none for a new one.
 pub view PartDialog(house_key: Str, home: House, circuit: Circuit, at: Int?, on.close) {
@@ -76,7 +78,14 @@ view ChangeForm(house_key: Str, home: House, circuit: Circuit, at: Int, on.close
     houses.change(house_key, it => {
       survey.change_part(edit it, circuit.id, id, fields)
       if is_repair {
-        logbook.record_work(edit it, circuit.id, id, :rewired, clock)
+        logbook.record_work(
+          edit it,
+          circuit.id,
+          id,
+          :rewired,
+          clock,
+          flood: when_field.flood_day(it),
+        )
       }
     })
 
@@ -85,7 +94,7 @@ view ChangeForm(house_key: Str, home: House, circuit: Circuit, at: Int, on.close
 
   fn remove() {
     // There's no point in asking about a part that would be refused.
-    if not @part.work.is_empty() { fail calls.invalid(Refusal.part_has_work.message) }
+    if not @part.work.is_empty() { fail calls.invalid(wording.refusal(:part_has_work)) }
 
     (id, name) = (@part.id, copy @part.name)
     question = "Remove {name} from the form?"

@@ -31,7 +31,14 @@ pub view ReadingsCard(house_key: Str, home: House, circuit: Circuit) {
 
     typed = entered.typed.map(when_field.read_time)
     houses.change_aloud(house_key, "Recorded {count.with_noun("reading", "readings")}", it => {
-      logbook.record_readings(edit it, circuit.id, measurements, clock, typed: typed)
+      logbook.record_readings(
+        edit it,
+        circuit.id,
+        measurements,
+        clock,
+        typed: typed,
+        flood: when_field.flood_day(it),
+      )
     })
   }
 

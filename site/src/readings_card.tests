@@ -27,7 +27,7 @@ test "a retest makes a repaired circuit ready, and a later failure takes that ba
 
 test "readings that are entered after a repair don't count if they were taken before it" {
   tab = open_circuit("Upstairs outlets")
-  tab.type("Measured at", "2001-01-01T09:00")
+  tab.type("Measured at", "2027-02-27T09:00")
   pass_tests(tab)
   expect tab.is_visible("Recorded 2 readings") and reasons(tab).size == 2
 }

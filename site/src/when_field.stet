@@ -1,6 +1,8 @@
 // Readings and repairs are often copied in from a notebook, so each form can say when they were.
 import locale
-import ./rules/timing { Span }
+import time { Date, TimeOfDay }
+import ./rules/house { House }
+import ./rules/timing { Day, Span }
 
 // Returns all that a typed time might mean. It gives only the minute, and when the clocks go back
 // that minute comes twice. The field is read as the first.
@@ -9,6 +11,18 @@ pub fn read_time(first: Moment) -> Span {
   again = first + (offset_at(first) - later_offset)
   last = if again > first and offset_at(again) == later_offset { again } else { first }
   Span { earliest: first, latest: last + 59_999ms }
+}
+
+pub fn flood_day(home: House) -> Day? { home.flood_date.map(read_date) }
+
+pub fn read_date(date: Date) -> Day {
+  midnight = TimeOfDay.from_ms_since_midnight(0)
+  began = locale.moment_at(date, midnight) else panic("the device knows its own time zone")
+  Day { date, began }
+}
+
+pub fn date_at(at: Moment) -> Date {
+  locale.local_date(at) else panic("the device knows its own time zone")
 }
 
 fn offset_at(at: Moment) -> Duration {

@@ -1,7 +1,7 @@
 // How the form puts its findings into words. The screens, the request and the labels share these.
 import locale
 import ./rules/flood
-import ./rules/house { Amount, Circuit, Height, House, Reading, Spot, Test }
+import ./rules/house { Amount, Circuit, Height, House, Reading, Refusal, Spot, Test }
 import ./rules/readiness { Blocker }
 
 pub fn number(amount: Amount) -> Text { amount.text().without_trailing_zeros() }
@@ -58,6 +58,21 @@ pub fn reason(home: House, circuit: Circuit, blocker: Blocker) -> Text {
     :test(test, :outdated(_)) => "{test.label} hasn't been measured since the latest repair."
     :test(test, :no_limit(_)) => "{test.label} has no limit from the inspector."
     :test(test, _) => "{test.label} hasn't been measured."
+  }
+}
+
+pub fn refusal(why: Refusal) -> Text {
+  match why {
+    :gone => "That's no longer on the form."
+    :in_the_future => "That time hasn't come yet."
+    :before_the_flood(date) => "That's before the flood, which was on {locale.date(date)}."
+    :cut_off_since =>
+      "It's recorded as disconnected after that time. If it's connected now, leave the time blank."
+    :room_name_taken => "Another room has that name."
+    :breaker_taken => "Another circuit has that number."
+    :room_in_use => "This room has wiring or the panel in it. Move or remove those first."
+    :part_has_work => "Work is recorded on this part. If it was taken out, mark it disconnected."
+    :feeds_itself => "A part can't be fed by something that it feeds."
   }
 }
 

@@ -22,14 +22,29 @@ table Choice   | action: Action? {
 pub fn record(house_key: Str, circuit_id: Int, part: Part, action: Action, typed: Span?) {
   clock = Clock.now()
   houses.change_aloud(house_key, "{action.label}: {part.name}", it => {
-    logbook.record_work(edit it, circuit_id, part.id, action, clock, typed: typed)
+    logbook.record_work(
+      edit it,
+      circuit_id,
+      part.id,
+      action,
+      clock,
+      typed: typed,
+      flood: when_field.flood_day(it),
+    )
   })
 }
 
 fn record_wired_in(house_key: Str, circuit_id: Int, part: Part, typed: Span?) {
   clock = Clock.now()
   houses.change_aloud(house_key, "Replaced and reconnected: {part.name}", it => {
-    logbook.record_wired_in(edit it, circuit_id, part.id, clock, typed)
+    logbook.record_wired_in(
+      edit it,
+      circuit_id,
+      part.id,
+      clock,
+      typed,
+      flood: when_field.flood_day(it),
+    )
   })
 }
 

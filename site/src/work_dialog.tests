@@ -45,7 +45,7 @@ test "a repair that's entered late outdates only the readings from before it was
   tab = open_circuit("Lights")
   open_part(tab, "Kitchen light")
   tab.click("Replaced it")
-  tab.type("Done at", "2001-01-01T09:00")
+  tab.type("Done at", "2027-02-27T09:00")
   tab.click("Record it")
   expect tab.is_visible("Ready for power")
   open_part(tab, "Kitchen light")

@@ -1,9 +1,11 @@
+import time
 import ./fixtures { cottage, first_version, low_outlet, measure, minute, work_on }
 
 test "a backup reads back as it was" {
   var home = cottage(40)
   work_on(edit home, low_outlet, :replaced, 1)
   measure(edit home, :insulation, 0.125, 2)
+  home.flood_date = time.date(minute(0))
   home.panel_replacements = [minute(4), minute(3)]
   home.circuits[0].parts[low_outlet].work[0].not_before = minute(0)
   home.circuits[0].readings[0].not_after = minute(3)

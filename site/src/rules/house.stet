@@ -1,5 +1,6 @@
 // What an electrician records about one house. Everything else is worked out from this.
 import json { Json }
+import time { Date }
 
 pub const max_height = 1000
 
@@ -115,6 +116,7 @@ pub type Address = Text where not it.is_blank(), "Enter the address."
 pub data House {
   address: Address,
   meter: Text = "",
+  flood_date: Date? = none,
   crew: Crew = Crew {},
   limits: Limits = Limits {},
   rooms: List<Room> = [],
@@ -155,16 +157,16 @@ data HouseV1 {
 pub HouseV1 is Json
 
 // Why a change wasn't made. Something is `gone` if another tab has just removed it.
-pub table Refusal | message: Str {
-  gone            | "That's no longer on the form."
-  in_the_future   | "That time hasn't come yet."
-  cut_off_since   | "It's recorded as disconnected after that time. If it's connected now, leave the time blank."
-  room_name_taken | "Another room has that name."
-  breaker_taken   | "Another circuit has that number."
-  room_in_use     | "This room has wiring or the panel in it. Move or remove those first."
-  part_has_work   | "Work is recorded on this part. If it was taken out, mark it disconnected."
-  feeds_itself    | "A part can't be fed by something that it feeds."
-}
+pub type Refusal =
+  | gone
+  | in_the_future
+  | before_the_flood(Date)
+  | cut_off_since
+  | room_name_taken
+  | breaker_taken
+  | room_in_use
+  | part_has_work
+  | feeds_itself
 
 pub fn House.circuit(self, id: Int) -> edit Circuit? { @circuits.first_where(it => it.id == id) }
 

@@ -1,11 +1,12 @@
 // Recording work and readings. Their times decide what counts, so where two entries might have come
-// in either order, they're taken in the one that keeps the power off.
+// in either order, they're taken in the one that keeps the power off. The rules don't know the
+// device's zone, so if a house has a flood date, they have to be told when that day began.
 import ./history
 import ./house { Action, Amount, Circuit, House, Part, Reading, Refusal, Test, Work }
 import ./readiness
 import ./readings
 import ./repairs
-import ./timing { Span, is_dated, is_surely_later, is_to_come }
+import ./timing { Day, Span, is_all_since, is_dated, is_impossible, is_surely_later }
 
 // Records work that was done at the typed time, or else just now.
 pub fn record_work(
@@ -15,15 +16,19 @@ pub fn record_work(
   action: Action,
   clock: Moment,
   typed: Span? = none,
+  flood: Day? = none,
 ) {
+  proved require flood?.date == home.flood_date
+  claim adds_nothing_before(flood, home, old home)
   claim if succeeds {
-    part_in(old home, circuit_id, part_id) is not none and not is_to_come(typed, clock)
+    part_in(old home, circuit_id, part_id) is not none
+      and not is_impossible(old home, clock, typed, flood)
   }
 
   // The only other refusal is of a supply that was surely cut afterward.
   claim if fails
       and part_in(old home, circuit_id, part_id) is some(was)
-      and not is_to_come(typed, clock) {
+      and not is_impossible(old home, clock, typed, flood) {
     action.connects and was_cut_off_since(was, clock, typed)
   }
 
@@ -62,7 +67,7 @@ pub fn record_work(
         or (every work in was.work { not work.action.connects or work.at < meant.earliest }))
   }
 
-  span = timing.span_of(home, clock, typed)
+  span = timing.span_of(home, clock, typed, flood)
   edit circuit = home.circuit(circuit_id) else fail Refusal.gone
   at = circuit.position_of(part_id) else fail Refusal.gone
   add_work(edit circuit.parts[at], Work { action, at: span.latest, not_before: typed?.earliest })
@@ -75,11 +80,14 @@ pub fn record_wired_in(
   part_id: Int,
   clock: Moment,
   typed: Span?,
+  flood: Day? = none,
 ) {
-  claim if succeeds { not is_to_come(typed, clock) }
+  proved require flood?.date == home.flood_date
+  claim adds_nothing_before(flood, home, old home)
+  claim if succeeds { not is_impossible(old home, clock, typed, flood) }
   claim if fails
       and part_in(old home, circuit_id, part_id) is some(was)
-      and not is_to_come(typed, clock) {
+      and not is_impossible(old home, clock, typed, flood) {
     was_cut_off_since(was, clock, typed)
   }
 
@@ -100,7 +108,7 @@ pub fn record_wired_in(
       and (typed is not none or not readiness.is_ready(home, circuit))
   }
 
-  span = timing.span_of(home, clock, typed)
+  span = timing.span_of(home, clock, typed, flood)
   edit circuit = home.circuit(circuit_id) else fail Refusal.gone
   at = circuit.position_of(part_id) else fail Refusal.gone
   reconnection = Work { action: :reconnected, at: span.latest, not_before: typed?.earliest }
@@ -124,8 +132,10 @@ fn add_work(edit part: Part, work: Work) {
 }
 
 // Every new panel is kept, so that striking out one leaves the others to count.
-pub fn record_new_panel(edit home: House, clock: Moment, typed: Span?) {
-  claim fails == is_to_come(typed, clock)
+pub fn record_new_panel(edit home: House, clock: Moment, typed: Span?, flood: Day? = none) {
+  proved require flood?.date == home.flood_date
+  claim adds_nothing_before(flood, home, old home)
+  claim fails == is_impossible(old home, clock, typed, flood)
   claim if fails { identical(home, old home) }
   claim if succeeds {
     home.panel_replacements.last() is some(at)
@@ -150,7 +160,7 @@ pub fn record_new_panel(edit home: House, clock: Moment, typed: Span?) {
     }
   }
 
-  home.panel_replacements.push(timing.span_of(home, clock, typed).latest)
+  home.panel_replacements.push(timing.span_of(home, clock, typed, flood).latest)
 }
 
 // What the meter showed in one test.
@@ -163,8 +173,13 @@ pub fn record_readings(
   measurements: [Measurement],
   clock: Moment,
   typed: Span? = none,
+  flood: Day? = none,
 ) {
-  claim succeeds == ((old home).circuit(circuit_id) is not none and not is_to_come(typed, clock))
+  proved require flood?.date == home.flood_date
+  claim adds_nothing_before(flood, home, old home)
+  claim succeeds
+    == ((old home).circuit(circuit_id) is not none
+      and not is_impossible(old home, clock, typed, flood))
   claim if fails { identical(home, old home) }
   claim if succeeds and (old home).circuit(circuit_id) is some(was) {
     home.circuit(circuit_id) is some(circuit)
@@ -205,7 +220,7 @@ pub fn record_readings(
     }
   }
 
-  span = timing.span_of(home, clock, typed)
+  span = timing.span_of(home, clock, typed, flood)
   not_after = if typed is none { none } else { some(span.latest) }
   edit circuit = home.circuit(circuit_id) else fail Refusal.gone
   circuit.readings.append(measurements.map(it => Reading {
@@ -219,6 +234,11 @@ pub fn record_readings(
 spec fn part_in(home: House, circuit_id: Int, part_id: Int) -> Part? {
   circuit = try home.circuit(circuit_id)
   circuit.parts[try circuit.position_of(part_id)]
+}
+
+// Whether a form that had nothing from before the flood still has nothing.
+spec fn adds_nothing_before(flood: Day?, home: House, before: House) -> Bool {
+  flood is not some(day) or not is_all_since(before, day.began) or is_all_since(home, day.began)
 }
 
 spec fn was_cut_off_since(part: Part, clock: Moment, typed: Span?) -> Bool {

@@ -1,3 +1,4 @@
+import time
 import ./fixtures { cottage, during, junction, measure, minute }
 
 const junction_id = 10
@@ -111,4 +112,20 @@ test "what's typed after the clock has gone back isn't put before what's on the 
 
   record_work(edit home, 1, junction_id, :reconnected, minute(20), typed: during(19))
   expect not is_cut_off(home) and insulation(home) is :outdated(_)
+}
+
+test "if the clock is set before the flood, an entry for just now is never dated before it" {
+  flood = Day { date: time.date(minute(10)), began: minute(10) }
+  var home = House { ..cottage(0), flood_date: flood.date }
+  expect record_work(
+    edit home,
+    1,
+    junction_id,
+    :checked,
+    minute(9),
+    flood: flood,
+  ) fails :before_the_flood(_)
+  measure(edit home, :insulation, 50.0, 30)
+  record_work(edit home, 1, junction_id, :replaced, minute(9), flood: flood)
+  expect insulation(home) is :outdated(_)
 }

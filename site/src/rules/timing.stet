@@ -1,9 +1,13 @@
 // When something happened, going by the time that was typed for it or else by the device's clock.
+import time { Date }
 import ./house { House, Refusal }
 import ./repairs
 
 // It happened somewhere between these two times.
 pub data Span { earliest: Moment, latest: Moment } where @earliest <= @latest
+
+// A date, and the moment when it began in the device's zone.
+pub data Day { date: Date, began: Moment }
 
 // Returns the time of the newest repair or reading on any circuit.
 fn newest_entry(home: House) -> Moment? {
@@ -30,11 +34,16 @@ pub fn just_now(home: House, clock: Moment) -> Moment {
 }
 
 // `typed` is all that a typed time might mean, and it stands for as much of that as has passed.
-pub fn span_of(home: House, clock: Moment, typed: Span?) -> Span {
-  claim fails == is_to_come(typed, clock)
+pub fn span_of(home: House, clock: Moment, typed: Span?, flood: Day?) -> Span {
+  proved require flood?.date == home.flood_date
+  claim fails == is_impossible(home, clock, typed, flood)
   claim if succeeds { is_dated(result, home, clock, typed) }
 
   now = just_now(home, clock)
+  if flood is some(day) and (typed?.earliest else now) < day.began {
+    fail Refusal.before_the_flood(day.date)
+  }
+
   meant = typed else return Span { earliest: now, latest: now }
   if meant.earliest > clock { fail Refusal.in_the_future }
 
@@ -55,8 +64,10 @@ pub spec fn is_dated(span: Span, home: House, clock: Moment, typed: Span?) -> Bo
     and span.latest == if is_all_by(home, clock) { min(meant.latest, now) } else { now }
 }
 
-pub spec fn is_to_come(typed: Span?, clock: Moment) -> Bool {
-  typed is some(meant) and meant.earliest > clock
+// Whether a new entry's time is still to come, or is before the day of the flood.
+pub spec fn is_impossible(home: House, clock: Moment, typed: Span?, flood: Day?) -> Bool {
+  (typed is some(meant) and meant.earliest > clock)
+    or (flood is some(day) and (typed?.earliest else just_now(home, clock)) < day.began)
 }
 
 // Whether a recorded time is certainly later than what's being entered. It has to be past all that
@@ -74,4 +85,15 @@ pub spec fn is_all_by(home: House, time: Moment) -> Bool {
         every work in part.work { work.action == :checked or work.at <= time }
       })
   }
+}
+
+// Whether nothing on the form can have happened before this time.
+pub spec fn is_all_since(home: House, start: Moment) -> Bool {
+  (every at in home.panel_replacements { at >= start })
+    and (every circuit in home.circuits {
+      (every reading in circuit.readings { reading.at >= start })
+        and (every part in circuit.parts {
+          every work in part.work { work.at >= start and (work.not_before else work.at) >= start }
+        })
+    })
 }
