@@ -1,10 +1,10 @@
 // Nothing on a house's form can be from before its flood. A test's clock starts at nine, UTC, on
 // 1 March 2027, so the example's flood was on 26 February.
-import test_tabs { BrowserTab, css, open_blank_tab, wait }
+import test_tabs { BrowserTab, css, open_blank_tab, open_tab, wait }
 import time { Date }
-import ./rules/fixtures { cottage }
-import ./rules/house { House }
-import ./steps { open_circuit, open_house, open_part, pass_tests }
+import ./rules/fixtures { bedroom_light, cottage, low_outlet, utc }
+import ./rules/house { Crew, House, Reading, Work }
+import ./steps { open_circuit, open_example, open_house, open_part, pass_tests }
 
 with test_tabs
 
@@ -102,4 +102,86 @@ test "work for just now is refused too, on a device whose clock is set before th
   tab.click("I changed the wiring itself, so it needs new tests")
   tab.click("Save")
   expect tab.texts(css(".form-error")) == [refusal] and tab.count(css(".entry")) == 0
+}
+
+const field = "Date of the flood"
+
+fn set_date(tab: BrowserTab, date: Str) {
+  tab.type(field, date)
+  tab.focus("Inspector")
+}
+
+fn saved_date(tab: BrowserTab) -> Text {
+  wait(1s)
+  other = open_tab(tab.address())
+  date = other.value(field)
+  other.close()
+  date
+}
+
+// It was saved with no flood date. Its circuit is ready, but one repair has last year's date.
+fn older_house() -> House {
+  var home = House {
+    ..cottage(40),
+    crew: Crew { electrician: "Sam", license: "E-1", inspector: "Ida" },
+  }
+
+  edit circuit = home.circuits[0]
+  circuit.parts[low_outlet].work = [Work { action: :replaced, at: utc("2026-03-01T09:20") }]
+  circuit.parts[bedroom_light].work = [Work { action: :checked, at: utc("2027-03-01T07:00") }]
+  circuit.readings = [
+    Reading { test: :insulation, value: 200.0, at: utc("2027-03-01T08:00") },
+    Reading { test: :continuity, value: 0.2, at: utc("2027-03-01T08:00") },
+  ]
+  home
+}
+
+test "an older house keeps its verdict, and takes a date once no entry is from before it" {
+  tab = open_house(older_house(), "circuits")
+  expect tab.is_visible("Ready for power")
+  tab.click("Job")
+  expect tab.value(field) == ""
+  set_date(tab, "2027-02-26")
+  expect tab.has_text(
+    css("form [class$=error]"),
+    "That's after “Replaced: Part 11” on circuit 1, at Mar 1, 2026, 9:20",
+  )
+  expect saved_date(tab) == ""
+
+  set_date(tab, "")
+  tab.click("Circuits")
+  tab.click("Strike out Replaced: Part 11")
+  tab.click("Strike it out")
+  tab.click("Job")
+  set_date(tab, "2027-02-26")
+  expect saved_date(tab) == "2027-02-26" and tab.count(css("form [class$=error]")) == 0
+  set_date(tab, "2027-03-02")
+  expect tab.is_visible("That time hasn't come yet.") and saved_date(tab) == "2027-02-26"
+}
+
+test "the flood can be today, even with entries from today, and its date can be cleared" {
+  tab = open_example("Job")
+  expect tab.value(field) == "2027-02-26"
+  set_date(tab, "2027-03-01")
+  expect saved_date(tab) == "2027-03-01"
+  set_date(tab, "")
+  expect saved_date(tab) == ""
+}
+
+test "a date that's refused leaves nothing saved from the keys on the way to it" {
+  tab = open_example("Job")
+  tab.focus(field)
+  for key in ["1", "2"] { tab.press(key) }
+  tab.press("enter")
+  expect tab.value(field) == "2027-12-26" and tab.is_visible("That time hasn't come yet.")
+  expect saved_date(tab) == "2027-02-26"
+}
+
+test "a date that's half erased isn't taken to be blank" {
+  tab = open_example("Job")
+  tab.press_in(field, "backspace")
+  tab.focus("Inspector")
+  expect tab.count(css(".field-error")) == 1 and saved_date(tab) == "2027-02-26"
+  tab.click("Request")
+  expect tab.browser_messages() == ["The flood's date hasn't been saved. Leave anyway?"]
 }

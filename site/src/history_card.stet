@@ -17,7 +17,7 @@ pub view HistoryCard(house_key: Str, home: House, circuit: Circuit) {
     }
     <ol tabindex="-1">
       for i, entry in @entries key (i, entry) {
-        description = describe(circuit, entry)
+        description = wording.describe(circuit, entry)
         is_outdated = entry is :reading(reading) and has_stopped_counting(home, circuit, reading)
         <li class.repair={is_repair(entry)} class.outdated={is_outdated}>
           <div>
@@ -52,15 +52,6 @@ fn is_repair(entry: Entry) -> Bool {
     :work(_, work) => work.action.is_repair
     :reading(_) => false
     :new_panel(_) => true
-  }
-}
-
-fn describe(circuit: Circuit, entry: Entry) -> Text {
-  match entry {
-    :work(id, work) =>
-      "{work.action.label}: {circuit.parts.first_where(part => part.id == id)?.name else ""}"
-    :reading(reading) => "{reading.test.label}: {wording.measurement(reading)}"
-    :new_panel(_) => "Replaced: Panel"
   }
 }
 

@@ -1,10 +1,13 @@
 // Who is doing the job, and the limits that the inspector has set. Each field saves itself.
 import router
+import time { Date }
 import widgets/dialog
 import ./house_frame { HouseFrame }
 import ./houses
 import ./rules/house { Address, Amount, House, Test }
+import ./rules/logbook
 import ./unsaved { AskIfUnsaved }
+import ./when_field
 import ./wording
 
 pub view JobScreen(house_key: Text) at "/houses/{house_key}/job" {
@@ -42,6 +45,7 @@ view Details(house_key: Str, home: House) {
       "Meter number"
       <input value={home.meter} on.input={houses.change(house_key, it => it.meter = copy value)}/>
     </label>
+    <FloodDateField house_key={house_key} date={home.flood_date}/>
     <label>
       "Electrician"
       <input
@@ -73,6 +77,26 @@ view AddressField(address: Address, on.save: Address) {
     />
   </label>
   <AskIfUnsaved is_unsaved={@is_typing} what="The address"/>
+}
+
+// A date field reports a change at each key, such as January on the way to typing 12. So this one
+// saves only when it's left, or at Enter.
+view FloodDateField(house_key: Str, date: Date?) {
+  var is_typing = false
+
+  fn save(typed: Date?) {
+    (clock, flood) = (Clock.now(), typed.map(when_field.read_date))
+    houses.change(house_key, it => logbook.set_flood_date(edit it, flood, clock))
+    @is_typing = false
+  }
+
+  <form on.focusout={save(form)} on.keydown.enter={save(form)} on.submit={save(form)}>
+    <label>
+      "Date of the flood"
+      <input type="date" name="typed" value={date} on.input={@is_typing = true}/>
+    </label>
+  </form>
+  <AskIfUnsaved is_unsaved={@is_typing} what="The flood's date"/>
 }
 
 view LimitFields(house_key: Str, home: House) {

@@ -8,7 +8,7 @@ with test_tabs
 type Way = link | back | reload
 
 const job_fields: List<Text> = [
-  "Address", "Meter number", "Electrician", "License number", "Inspector",
+  "Address", "Meter number", "Date of the flood", "Electrician", "License number", "Inspector",
   "Limit for Insulation resistance", "Limit for Ground continuity", "Limit for RCD trip time",
 ]
 
@@ -33,7 +33,13 @@ fn try_fields(step: Str, fields: [Text], way: Way) {
   tab.click(step)
   expect tab.count(css("main input:not([type=range])")) == fields.size
   for field in fields {
-    for text in ["150", "160 or so"] {
+    texts = if field == "Date of the flood" {
+      ["2027-02-26", "2027-03-02"]
+    } else {
+      ["150", "160 or so"]
+    }
+
+    for text in texts {
       was_warned = type_and_leave(tab, field, text, way)
       tab.click("Labels")
       tab.click(step)

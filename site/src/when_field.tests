@@ -1,15 +1,10 @@
 import json
 import test_tabs { BrowserTab, css, open_blank_tab, wait }
-import time
-import ./rules/fixtures { cottage }
+import ./rules/fixtures { cottage, utc }
 import ./rules/house { House, Reading }
 import ./steps { open_part, pass_tests }
 
 with test_tabs
-
-fn utc(minute: Str) -> Moment {
-  time.parse("{minute}:00Z") else panic("a test's time is valid")
-}
 
 fn open_in_zone(home: House, zone: Str) -> BrowserTab {
   tab = open_blank_tab()

@@ -1,6 +1,7 @@
 // How the form puts its findings into words. The screens, the request and the labels share these.
 import locale
 import ./rules/flood
+import ./rules/history { Entry }
 import ./rules/house { Amount, Circuit, Height, House, Reading, Refusal, Spot, Test }
 import ./rules/readiness { Blocker }
 
@@ -61,11 +62,23 @@ pub fn reason(home: House, circuit: Circuit, blocker: Blocker) -> Text {
   }
 }
 
+pub fn describe(circuit: Circuit, entry: Entry) -> Text {
+  match entry {
+    :work(id, work) =>
+      "{work.action.label}: {circuit.parts.first_where(part => part.id == id)?.name else ""}"
+    :reading(reading) => "{reading.test.label}: {measurement(reading)}"
+    :new_panel(_) => "Replaced: Panel"
+  }
+}
+
 pub fn refusal(why: Refusal) -> Text {
   match why {
     :gone => "That's no longer on the form."
     :in_the_future => "That time hasn't come yet."
     :before_the_flood(date) => "That's before the flood, which was on {locale.date(date)}."
+    :after_entry(circuit, entry) =>
+      after_entry("“{describe(circuit, entry)}” on circuit {circuit.breaker}", entry.earliest())
+    :after_new_panel(at) => after_entry("“Replaced: Panel”", at)
     :cut_off_since =>
       "It's recorded as disconnected after that time. If it's connected now, leave the time blank."
     :room_name_taken => "Another room has that name."
@@ -74,6 +87,10 @@ pub fn refusal(why: Refusal) -> Text {
     :part_has_work => "Work is recorded on this part. If it was taken out, mark it disconnected."
     :feeds_itself => "A part can't be fed by something that it feeds."
   }
+}
+
+fn after_entry(name: Str, at: Moment) -> Text {
+  "That's after {name}, at {time(at)}. If that entry is a mistake, strike it out first."
 }
 
 pub fn time(at: Moment) -> Text { locale.date_time(at) }

@@ -1,4 +1,5 @@
 // A small house that the rules' tests share.
+import time
 import ./house {
   Action, Amount, Circuit, Height, House, Limits, Part, Reading, Room, Spot, Test, Work,
 }
@@ -52,6 +53,10 @@ pub const first_version = """
   """
 
 pub fn minute(number: u8) -> Moment { Moment.from_seconds(1_800_000_000 + Int(number) * 60) }
+
+pub fn utc(text: Str) -> Moment {
+  time.parse("{text}:00Z") else panic("a test's time is valid")
+}
 
 // What a time that's typed as this minute means.
 pub fn during(number: u8) -> Span {

@@ -12,6 +12,11 @@ pub fn Entry.time(self) -> Moment {
   }
 }
 
+// A typed time for work is listed as the latest that it can have been, and this is the earliest.
+pub fn Entry.earliest(self) -> Moment {
+  if self is :work(_, work) { work.earliest() } else { @time() }
+}
+
 // Returns what has happened to a circuit, newest first. A repair comes above the readings that it
 // has outdated.
 pub fn of(home: House, circuit: Circuit) -> List<Entry> {
@@ -21,6 +26,7 @@ pub fn of(home: House, circuit: Circuit) -> List<Entry> {
 
   claim every reading in circuit.readings { result.has(:reading(reading)) }
   claim every at in home.panel_replacements { result.has(:new_panel(at)) }
+  claim every entry in result { is_entry_of(home, circuit, entry) }
   claim every later in 1..result.size { result[later - 1].time() >= result[later].time() }
 
   var entries = circuit.parts.flat_map(part => part.work.map(work => Entry.work(part.id, work)))
@@ -63,6 +69,14 @@ pub fn strike_out(edit home: House, circuit_id: Int, entry: Entry) {
       _ = circuit.readings.remove(circuit.readings.find(reading) else fail Refusal.gone)
     :new_panel(at) =>
       _ = home.panel_replacements.remove(home.panel_replacements.find(at) else fail Refusal.gone)
+  }
+}
+
+spec fn is_entry_of(home: House, circuit: Circuit, entry: Entry) -> Bool {
+  match entry {
+    :work(part_id, work) => any part in circuit.parts { part.id == part_id and part.work.has(work) }
+    :reading(reading) => circuit.readings.has(reading)
+    :new_panel(at) => home.panel_replacements.has(at)
   }
 }
 

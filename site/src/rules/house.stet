@@ -1,6 +1,7 @@
 // What an electrician records about one house. Everything else is worked out from this.
 import json { Json }
 import time { Date }
+import ./history { Entry }
 
 pub const max_height = 1000
 
@@ -161,6 +162,8 @@ pub type Refusal =
   | gone
   | in_the_future
   | before_the_flood(Date)
+  | after_entry(Circuit, Entry)
+  | after_new_panel(Moment)
   | cut_off_since
   | room_name_taken
   | breaker_taken

@@ -231,6 +231,34 @@ pub fn record_readings(
   }))
 }
 
+// Sets or clears the date of the flood.
+pub fn set_flood_date(edit home: House, flood: Day?, clock: Moment) {
+  claim succeeds
+    == (flood is not some(day) or (day.began <= clock and is_all_since(old home, day.began)))
+  claim identical(
+    home,
+    if fails { old home } else { House { ..old home, flood_date: flood?.date } },
+  )
+
+  if flood is some(day) {
+    if day.began > clock { fail Refusal.in_the_future }
+    refuse_entries_before(home, day.began)
+  }
+
+  home.flood_date = flood?.date
+}
+
+fn refuse_entries_before(home: House, start: Moment) {
+  claim succeeds == is_all_since(home, start)
+
+  if home.panel_replacements.min() is some(at) and at < start { fail Refusal.after_new_panel(at) }
+  for circuit in home.circuits {
+    if history.of(home, circuit).last_where(it => it.earliest() < start) is some(entry) {
+      fail Refusal.after_entry(circuit, entry)
+    }
+  }
+}
+
 spec fn part_in(home: House, circuit_id: Int, part_id: Int) -> Part? {
   circuit = try home.circuit(circuit_id)
   circuit.parts[try circuit.position_of(part_id)]

@@ -129,3 +129,15 @@ test "if the clock is set before the flood, an entry for just now is never dated
   record_work(edit home, 1, junction_id, :replaced, minute(9), flood: flood)
   expect insulation(home) is :outdated(_)
 }
+
+test "a flood date is refused if a new panel, or the start of some typed work, is before it" {
+  flood = Day { date: time.date(minute(10)), began: minute(10) }
+  var home = House { ..cottage(0), circuits: [], panel_replacements: [minute(12), minute(9)] }
+  expect set_flood_date(edit home, flood, minute(20)) fails :after_new_panel(_)
+
+  home = cottage(0)
+  home.circuits[0].parts[junction].work = [
+    Work { action: :checked, at: minute(11), not_before: minute(9) },
+  ]
+  expect set_flood_date(edit home, flood, minute(20)) fails :after_entry(_, _)
+}
