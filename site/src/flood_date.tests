@@ -28,6 +28,8 @@ test "repairs that are typed with last year's date don't let older readings coun
 
   expect tab.texts(css(".part .badge")) == ["Submerged", "Submerged"]
   expect tab.is_visible("Must stay off")
+  replace_part(tab, "Water heater", "2027-02-26T00:00")
+  expect tab.texts(css(".part .badge")) == ["Submerged", "Replaced"]
 }
 
 type Form = work | wired_in | readings | new_panel
@@ -136,10 +138,13 @@ fn older_house() -> House {
   home
 }
 
-test "an older house keeps its verdict, and takes a date once no entry is from before it" {
+test "an older house keeps its verdict, is a draft, and takes a date once no entry is from before it" {
   tab = open_house(older_house(), "circuits")
   expect tab.is_visible("Ready for power")
-  tab.click("Job")
+  tab.click("Request")
+  expect tab.is_disabled("Print the request") and tab.is_visible("Draft, not to be signed")
+  expect not tab.is_visible("Electrician's signature and date")
+  tab.click("enter the flood's date")
   expect tab.value(field) == ""
   set_date(tab, "2027-02-26")
   expect tab.has_text(

@@ -15,12 +15,13 @@ test "a house needs an address, and starts with no limits, even after the exampl
   expect tab.value("Limit for Insulation resistance") == ""
 }
 
-test "the next house begins with the last one's names and limits, but not its meter" {
+test "the next house begins with the last one's names, limits and flood date, but not its meter" {
   tab = open_tab("/")
   tab.click("Start a house")
   tab.type("Address", "2 Mill Road")
   tab.click("Start")
   tab.type("Limit for Ground continuity", "0.5")
+  tab.type("Date of the flood", "2027-02-20")
   tab.type("Meter number", "77")
   tab.type("Electrician", "Sam Reyes")
   tab.click("All houses")
@@ -29,6 +30,14 @@ test "the next house begins with the last one's names and limits, but not its me
   tab.click("Start")
   expect tab.value("Electrician") == "Sam Reyes" and tab.value("Meter number") == ""
   expect tab.value("Limit for Ground continuity") == "0.5"
+  expect tab.value("Date of the flood") == "2027-02-20"
+
+  tab.click("All houses")
+  tab.click("Start a house")
+  tab.type("Address", "9 High Street")
+  tab.click("Use the same names and limits as 4 Mill Road, and its flood date of Feb 20, 2027")
+  tab.click("Start")
+  expect tab.value("Electrician") == "" and tab.value("Date of the flood") == ""
 }
 
 test "a house is deleted only after a yes" {

@@ -1,4 +1,5 @@
 // Starting a house. A crew does dozens under one inspector, so it can begin from the last one.
+import locale
 import router
 import widgets/dialog
 import ./houses
@@ -12,7 +13,7 @@ pub view NewHouseDialog(on.close) {
   fn start(address: Address) {
     var home = House { address: address.trim() }
     if @copies_previous and @previous is some(last) {
-      (home.crew, home.limits) = (last.crew, last.limits)
+      (home.crew, home.limits, home.flood_date) = (last.crew, last.limits, last.flood_date)
     }
 
     router.push("/houses/{houses.add(home)}/job")
@@ -26,6 +27,7 @@ pub view NewHouseDialog(on.close) {
         <label>
           <input type="checkbox" checked={edit @copies_previous}/>
           "Use the same names and limits as {last.address}"
+          if last.flood_date is some(date) { ", and its flood date of {locale.date(date)}" }
         </label>
       }
       <footer>

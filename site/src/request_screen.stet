@@ -38,6 +38,7 @@ pub view RequestScreen(house_key: Text) at "/houses/{house_key}/request" {
 
 fn missing_details(home: House) -> List<Text> {
   var missing = List<Text>()
+  if home.flood_date is none { missing.push("the flood's date") }
   if home.crew.electrician.is_blank() { missing.push("the electrician's name") }
   if home.crew.license.is_blank() { missing.push("the license number") }
   if home.crew.inspector.is_blank() { missing.push("the inspector's name") }
@@ -100,6 +101,7 @@ view Particulars(home: House) {
     <Fact label="Electrician" text={home.crew.electrician}/>
     <Fact label="License" text={home.crew.license}/>
     <Fact label="Inspector" text={home.crew.inspector}/>
+    <Fact label="Date of the flood" text={home.flood_date.map(day => locale.date(day)) else ""}/>
     <Fact label="Flood lines" text={@flood_lines.join(" · ")} class="whole-row"/>
     <Fact label="The inspector's limits" text={@limits.join(" · ")} class="whole-row"/>
   </dl>

@@ -29,6 +29,7 @@ test "the request carries the house's particulars, and when each circuit was rep
     "Dana Okafor",
     "E-20417",
     "M. Lindqvist",
+    "Feb 26, 2027",
     "Hall: 55 cm · Kitchen: 62 cm · Living room: 48 cm · Bedroom: Dry · Bathroom: Dry · Cellar: 215 cm",
     "Insulation resistance: at least 1 MΩ · Ground continuity: at most 1.5 Ω · RCD trip time: at most 300 ms",
   ]

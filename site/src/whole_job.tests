@@ -20,6 +20,7 @@ test "a house is taken from a blank form to a full request" {
   tab.click("Start a house")
   tab.type("Address", "2 Mill Road")
   tab.click("Start")
+  tab.type("Date of the flood", "2027-02-26")
   tab.type("Limit for Insulation resistance", "1")
   tab.type("Limit for Ground continuity", "0.5")
   for label in ["Electrician", "License number", "Inspector"] { tab.type(label, "Someone") }
