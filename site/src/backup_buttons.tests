@@ -1,4 +1,4 @@
-import test_tabs { BrowserTab, css, open_tab }
+import test_tabs { BrowserTab, css, open_tab, wait }
 import ./steps { open_example, rows }
 
 with test_tabs
@@ -39,4 +39,74 @@ test "a file that isn't a backup is refused" {
   tab = open_tab("/")
   load_file(tab, "name,height")
   expect tab.is_visible("That file isn't a Floodline backup, or it's damaged.")
+}
+
+const ferry_lanes: List<Text> = [
+  "14 Ferry Lane (example)",
+  "14 Ferry Lane (example) (from a backup)",
+  "14 Ferry Lane (example) (from a backup 2)",
+]
+
+fn start_house(tab: BrowserTab, address: Str) {
+  tab.click("Start a house")
+  tab.type("Address", address)
+  tab.click("Start")
+}
+
+// Loads two old backups of the example, twice each, after another house has been started.
+fn load_old_backups() -> BrowserTab {
+  tab = open_example("All houses")
+  for water in ["60", "150"] {
+    tab.click("Save a backup")
+    tab.click(ferry_lanes[0])
+    tab.type("Water in Hall", water)
+    tab.press("enter")
+    tab.click("All houses")
+  }
+
+  start_house(tab, "2 Mill Road")
+  tab.type("Limit for Insulation resistance", "2")
+  tab.click("All houses")
+  wait(2s)
+  for number in [0, 1, 0, 1] { load_file(tab, tab.downloads()[number].body) }
+  tab.reload()
+  tab
+}
+
+test "each copy that differs gets an ending of its own, and loading it again adds nothing" {
+  expect load_old_backups().texts(css(".row-link")).sorted()
+    == (ferry_lanes + ["2 Mill Road"]).sorted()
+}
+
+test "the request and the labels of each copy warn of the others, but not on paper" {
+  set_time_limit(120s)
+  tab = load_old_backups()
+  for address in ferry_lanes + ["2 Mill Road"] {
+    tab.click(address)
+    for step in ["Request", "Labels"] {
+      tab.click(step)
+      expect tab.has_text(css("main"), "Another house on this device has the same address")
+        == (address != "2 Mill Road")
+    }
+
+    tab.click("All houses")
+  }
+
+  tab.click(ferry_lanes[1])
+  for (step, button) in [("Request", "Print the request"), ("Labels", "Print 3 labels")] {
+    tab.click(step)
+    expect tab.is_enabled(button) and tab.is_visible(css(".copy-warning"))
+    tab.set_printing(true)
+    expect not tab.is_visible(css(".copy-warning"))
+    tab.set_printing(false)
+  }
+}
+
+test "a new house isn't offered the limits of a copy" {
+  tab = load_old_backups()
+  tab.click("Start a house")
+  expect tab.is_visible("Use the same names and limits as 2 Mill Road")
+  tab.type("Address", "4 Mill Road")
+  tab.click("Start")
+  expect tab.value("Limit for Insulation resistance") == "2"
 }
