@@ -1,4 +1,6 @@
 import test_tabs { BrowserTab, css, open_tab, wait }
+import ./rules/backup
+import ./rules/fixtures { cottage }
 import ./steps { open_example, rows }
 
 with test_tabs
@@ -109,4 +111,33 @@ test "a new house isn't offered the limits of a copy" {
   tab.type("Address", "4 Mill Road")
   tab.click("Start")
   expect tab.value("Limit for Insulation resistance") == "2"
+}
+
+type Arrival = started | loaded | example
+
+// Each way comes straight after each, and several houses are started within a second.
+const arrivals: List<Arrival> = [
+  :loaded, :loaded, :example, :example, :loaded, :started, :started, :started, :started, :loaded,
+  :started, :example, :started,
+]
+
+test "however houses arrive, a new one is offered just the last that was started here" {
+  set_time_limit(120s)
+  tab = open_tab("/")
+  var offers = List<Text>()
+  for number, arrival in arrivals {
+    match arrival {
+      :started => {
+        start_house(tab, "{number} Mill Road")
+        offers = ["Use the same names and limits as {number} Mill Road"]
+      }
+      :loaded => load_file(tab, backup.encode([cottage(number)]))
+      :example => tab.click("Try the example")
+    }
+
+    if tab.address() != "/" { tab.click("All houses") }
+    tab.click("Start a house")
+    expect tab.texts(css("dialog label:has([type=checkbox])")) == offers
+    tab.click("Cancel")
+  }
 }

@@ -24,6 +24,12 @@ pub fn houses_to_add(found: [House], saved: [House]) -> List<House> {
 
   claim every home in result { not saved.has(home) }
 
+  // Loading never gives two houses the same address.
+  claim every at, home in result {
+    (every other in saved { other.address != home.address })
+      and (every earlier in 0..at { result[earlier].address != home.address })
+  }
+
   var fresh = List<House>()
   for home in found {
     renamed = House { ..home, address: "{home.address} (from a backup)" }
