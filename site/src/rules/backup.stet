@@ -1,5 +1,7 @@
 // The file in which houses are backed up, or handed to another device.
 import json { Json }
+import unicode
+import ./addresses
 import ./house { Circuit, House }
 
 data Backup { houses: List<House> }
@@ -15,14 +17,13 @@ pub fn decode(text: Str) -> List<House>? {
 }
 
 // Nothing is ever replaced, since either copy of a house might have the later readings. One that
-// differs from the saved copy is added beside it, with an address that tells them apart.
+// differs from every copy here is added beside them, with an address that tells them apart.
 pub fn houses_to_add(found: [House], saved: [House]) -> List<House> {
-  claim every home in found {
-    renamed = House { ..home, address: "{home.address} (from a backup)" }
-    saved.has(home) or saved.has(renamed) or result.has(home) or result.has(renamed)
-  }
+  claim every home in found { is_among(home, saved) or is_among(home, result) }
+  claim every home in result { not is_among(home, saved) }
 
-  claim every home in result { not saved.has(home) }
+  // So loading the same file again adds nothing.
+  claim if (every home in found { is_among(home, saved) }) { result.is_empty() }
 
   // Loading never gives two houses the same address.
   claim every at, home in result {
@@ -31,13 +32,30 @@ pub fn houses_to_add(found: [House], saved: [House]) -> List<House> {
   }
 
   var fresh = List<House>()
-  for home in found {
-    renamed = House { ..home, address: "{home.address} (from a backup)" }
-    if saved.has(home) or saved.has(renamed) { continue }
-    fresh.push(if saved.any(it => it.address == home.address) { renamed } else { home })
+  var taken = Set.of(saved.map(it => unicode.name_key(it.address)))
+  for done, home in found {
+    invariant every earlier in found[..done] {
+      is_among(earlier, saved) or is_among(earlier, fresh)
+    }
+
+    invariant every other in saved { taken.has(unicode.name_key(other.address)) }
+    invariant every other in fresh { taken.has(unicode.name_key(other.address)) }
+
+    if is_among(home, saved) or is_among(home, fresh) { continue }
+    address = addresses.first_free(home.address, taken)
+    taken.add(unicode.name_key(address))
+    fresh.push(House { ..home, address })
   }
 
   fresh
+}
+
+// Whether one of the others is this house in every way, apart from the ending of its address.
+fn is_among(home: House, others: [House]) -> Bool {
+  others.any(other => {
+    addresses.without_endings(other.address) == addresses.without_endings(home.address)
+      and other == House { ..copy home, address: other.address }
+  })
 }
 
 fn is_sound(home: House) -> Bool {

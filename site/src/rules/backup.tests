@@ -1,5 +1,6 @@
 import time
 import ./fixtures { cottage, first_version, low_outlet, measure, minute, work_on }
+import ./house { Address, Height }
 
 test "a backup reads back as it was" {
   var home = cottage(40)
@@ -63,4 +64,32 @@ test "a house that differs from the saved one is added beside it, but only once"
   fresh = houses_to_add([cottage(40), cottage(50)], [cottage(40)])
   expect fresh == [House { ..cottage(50), address: "1 Ferry Lane (from a backup)" }]
   expect houses_to_add([cottage(50)], fresh) == []
+}
+
+fn at(address: Address, water: Height) -> House { House { ..cottage(water), address } }
+
+test "a copy takes the first ending that's free, in place of any that it came with" {
+  saved = [at("1 Ferry Lane", 1), at("1 ferry lane (from a backup 2)", 2)]
+  found = [
+    at("1 Ferry Lane", 3),
+    at("1 Ferry Lane", 4),
+    at("1 Ferry Lane (from a backup)", 5),
+    at("1 Ferry Lane (from a backup 9)", 6),
+  ]
+  expect houses_to_add(found, saved) == [
+    at("1 Ferry Lane (from a backup)", 3),
+    at("1 Ferry Lane (from a backup 3)", 4),
+    at("1 Ferry Lane (from a backup 4)", 5),
+    at("1 Ferry Lane (from a backup 9)", 6),
+  ]
+}
+
+test "a device with no houses gets a backup's copies with the addresses that they had" {
+  found = [at("1 Ferry Lane (from a backup)", 2), at("1 Ferry Lane", 1)]
+  expect houses_to_add(found, []) == found
+}
+
+test "a house isn't taken to be here because one at another address is just like it" {
+  found = [at("1 Ferry Lane (flat 2)", 1), at("3 Ferry Lane (from a backup)", 1)]
+  expect houses_to_add(found, [at("1 Ferry Lane", 1)]) == found
 }
