@@ -1,5 +1,6 @@
 // A label to cut out for each circuit that must stay off.
 import icons { Icon }
+import ./copy_warning { CopyWarning }
 import ./house_frame { HouseFrame }
 import ./rules/house { Circuit, House }
 import ./rules/readiness
@@ -12,6 +13,7 @@ pub view LabelsScreen(house_key: Text) at "/houses/{house_key}/labels" {
   <HouseFrame house_key={house_key} step={:labels}>
     view screen(home) {
       off = request.of(home).off
+      <CopyWarning house_key={house_key} address={home.address}/>
       if home.circuits.is_empty() {
         <p class="empty">"There are no circuits on the form yet."</p>
       } else if off.is_empty() {

@@ -2,6 +2,7 @@
 import icons { Icon }
 import locale
 import ./affected_table { AffectedTable }
+import ./copy_warning { CopyWarning }
 import ./house_frame { HouseFrame }
 import ./ready_table { ReadyTable }
 import ./rules/house { Circuit, House, Test }
@@ -15,6 +16,7 @@ pub view RequestScreen(house_key: Text) at "/houses/{house_key}/request" {
       asked = request.of(home)
       missing = missing_details(home)
       <div class="row screen-only">
+        <CopyWarning house_key={house_key} address={home.address}/>
         if not missing.is_empty() {
           <p class="alert warning">
             <span>

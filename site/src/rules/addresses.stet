@@ -19,6 +19,11 @@ pub fn first_free(wanted: Address, taken: Set<Text>) -> Address {
   address
 }
 
+// Whether two addresses are the same, apart from their endings, capitals and outer spaces.
+pub fn are_same(left: Str, right: Str) -> Bool { plain_key(left) == plain_key(right) }
+
+fn plain_key(address: Str) -> Text { unicode.name_key(without_endings(unicode.trim(address))) }
+
 // An earlier version gave a copy of a copy a second ending.
 pub fn without_endings(address: Str) -> Str {
   claim result == stripped(address)
@@ -62,3 +67,8 @@ fn before_ending(address: Str) -> Str? {
   if (try number).to_int() is none { return none }
   start.strip_suffix(" (from a backup")
 }
+
+expect are_same("2 Mill Road ", "2 mill road (from a backup 12) ")
+expect are_same("2 Mill Road", "2 Mill Road (from a backup) (from a backup)")
+expect not are_same("2 Mill Road", "2 Mill Road (flat 2)")
+expect not are_same("2 Mill Road (from a backup)", "12 Mill Road (from a backup)")
