@@ -35,7 +35,7 @@ action load(file: File) {
   }
 
   fresh = backup.houses_to_add(found, houses.all.values())
-  for home in fresh { _ = houses.add(home) }
+  for home in fresh { houses.add_loaded(home) }
   skipped = if fresh.size < found.size {
     ", and skipped {found.size - fresh.size} already here"
   } else {

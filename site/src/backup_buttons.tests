@@ -1,3 +1,4 @@
+import json
 import test_tabs { BrowserTab, css, open_tab, wait }
 import ./rules/backup
 import ./rules/fixtures { cottage }
@@ -140,4 +141,13 @@ test "however houses arrive, a new one is offered just the last that was started
     expect tab.texts(css("dialog label:has([type=checkbox])")) == offers
     tab.click("Cancel")
   }
+}
+
+test "a house that was started before loaded ones were told apart is still offered" {
+  tab = open_tab("/")
+  tab.store_file("houses/1800000000-0a1b2c3d", json.encode(cottage(0)).bytes)
+  tab.reload()
+  load_file(tab, backup.encode([cottage(40)]))
+  tab.click("Start a house")
+  expect tab.is_visible("Use the same names and limits as 1 Ferry Lane")
 }

@@ -16,12 +16,26 @@ pub live all = @saved.all
 pub live is_loading = @saved.is_loading
 pub live unreadable_count = @saved.unreadable.size
 
-// Returns the new house's key. Keys sort in the order that their houses were started.
-pub fn add(home: House) -> Text {
-  key = "{Clock.now().seconds()}-{page.uuid().first_bytes(8)}"
+// Only a house that was started on this device has a key that begins with a number, and a later one
+// has a higher number.
+fn start_number(key: Str) -> Int? { key.cut('-').0.to_int() }
+
+live last_key = @all.keys()
+    .filter(key => start_number(key) is not none)
+    .max_by(key => start_number(key) else 0)
+  else ""
+
+pub live last_started = @all.get(@last_key)
+
+// Returns the new house's key.
+pub fn start(home: House) -> Text {
+  number = max(Clock.now().seconds(), (start_number(@last_key) else 0) + 1)
+  key = "{number}-{page.uuid().first_bytes(8)}"
   @saved.set(key, home)
   key
 }
+
+pub fn add_loaded(home: House) { @saved.set("loaded-{page.uuid()}", home) }
 
 pub fn add_example() {
   if @all.has(example_key) { return }

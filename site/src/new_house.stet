@@ -7,23 +7,21 @@ import ./rules/house { Address, House }
 
 pub view NewHouseDialog(on.close) {
   var copies_previous = true
-  live previous =
-    houses.all.get(houses.all.keys().filter(key => key != houses.example_key).max() else "")
 
   fn start(address: Address) {
     var home = House { address: address.trim() }
-    if @copies_previous and @previous is some(last) {
+    if @copies_previous and houses.last_started is some(last) {
       (home.crew, home.limits, home.flood_date) = (last.crew, last.limits, last.flood_date)
     }
 
-    router.push("/houses/{houses.add(home)}/job")
+    router.push("/houses/{houses.start(home)}/job")
   }
 
   <dialog.Dialog aria-label="Start a house" on.close={on.close()}>
     <h2>"Start a house"</h2>
     <form on.submit={start(form)}>
       <label>"Address" <input name="address" autocomplete="off" autofocus/></label>
-      if @previous is some(last) {
+      if houses.last_started is some(last) {
         <label>
           <input type="checkbox" checked={edit @copies_previous}/>
           "Use the same names and limits as {last.address}"
