@@ -27,6 +27,16 @@ test "the first visit explains the form, and the list takes over once there's a 
   })
 }
 
+test "the page opens without a signal after its first visit" {
+  tab = open_tab("/")
+  tab.click("Try the example")
+  tab.set_network(:offline)
+  tab.reload()
+  expect tab.title() == "Flood · 14 Ferry Lane (example)"
+  expect tab.texts(css(".rooms strong"))
+    == ["Hall", "Kitchen", "Living room", "Bedroom", "Bathroom", "Cellar"]
+}
+
 test "every screen fits a phone" {
   set_time_limit(120s)
   tab = open_tab("/")
