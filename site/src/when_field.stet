@@ -2,15 +2,17 @@
 import locale
 import time { Date, TimeOfDay }
 import ./rules/house { House }
-import ./rules/timing { Day, Span }
+import ./rules/timing { Day, TypedTime }
 
 // Returns all that a typed time might mean. It gives only the minute, and when the clocks go back
 // that minute comes twice. The field is read as the first.
-pub fn read_time(first: Moment) -> Span {
+pub fn read_time(first: Moment) -> TypedTime {
+  claim result.earliest == first
+
   later_offset = offset_at(first + 24h)
   again = first + (offset_at(first) - later_offset)
   last = if again > first and offset_at(again) == later_offset { again } else { first }
-  Span { earliest: first, latest: last + 59_999ms }
+  TypedTime(first, last + 59_999ms)
 }
 
 pub fn flood_day(home: House) -> Day? { home.flood_date.map(read_date) }

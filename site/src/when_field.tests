@@ -2,7 +2,7 @@ import json
 import test_tabs { BrowserTab, css, open_blank_tab, wait }
 import ./rules/fixtures { cottage, utc }
 import ./rules/house { House, Reading }
-import ./steps { open_part, pass_tests }
+import ./steps { open_circuit, open_part, pass_tests, reasons }
 
 with test_tabs
 
@@ -66,4 +66,16 @@ test "every form saves a typed time as all the moments that it might mean" {
   expect (work.earliest(), work.at) == (earliest, latest)
   expect (reading.at, reading.latest()) == (earliest, latest)
   expect home.panel_replacements == [latest]
+}
+
+test "a failure that's typed for a minute outweighs a pass from twenty seconds into it" {
+  tab = open_circuit("Lights")
+  wait(20s)
+  tab.type("New Insulation resistance", "200")
+  tab.click("Record readings")
+  wait(2m)
+  tab.type("New Insulation resistance", "0.1")
+  tab.type("Measured at", "2027-03-01T09:00")
+  tab.click("Record readings")
+  expect reasons(tab) == ["Insulation resistance is 0.1 MΩ, and must be at least 1 MΩ."]
 }

@@ -6,7 +6,7 @@ import ./rules/flood
 import ./rules/house { Action, Circuit, House, Part }
 import ./rules/logbook
 import ./rules/repairs
-import ./rules/timing { Span }
+import ./rules/timing { TypedTime }
 import ./when_field { WhenField }
 import ./wording
 
@@ -19,7 +19,7 @@ table Choice   | action: Action? {
   reconnected  | :reconnected
 }
 
-pub fn record(house_key: Str, circuit_id: Int, part: Part, action: Action, typed: Span?) {
+pub fn record(house_key: Str, circuit_id: Int, part: Part, action: Action, typed: TypedTime?) {
   clock = Clock.now()
   houses.change_aloud(house_key, "{action.label}: {part.name}", it => {
     logbook.record_work(
@@ -34,7 +34,7 @@ pub fn record(house_key: Str, circuit_id: Int, part: Part, action: Action, typed
   })
 }
 
-fn record_wired_in(house_key: Str, circuit_id: Int, part: Part, typed: Span?) {
+fn record_wired_in(house_key: Str, circuit_id: Int, part: Part, typed: TypedTime?) {
   clock = Clock.now()
   houses.change_aloud(house_key, "Replaced and reconnected: {part.name}", it => {
     logbook.record_wired_in(

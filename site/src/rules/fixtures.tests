@@ -3,7 +3,7 @@ import time
 import ./house {
   Action, Amount, Circuit, Height, House, Limits, Part, Reading, Room, Spot, Test, Work,
 }
-import ./timing { Span }
+import ./timing { TypedTime }
 
 pub const kitchen = 1
 pub const bedroom = 2
@@ -59,9 +59,7 @@ pub fn utc(text: Str) -> Moment {
 }
 
 // What a time that's typed as this minute means.
-pub fn during(number: u8) -> Span {
-  Span { earliest: minute(number), latest: minute(number) + 59_999ms }
-}
+pub fn during(number: u8) -> TypedTime { TypedTime(minute(number), minute(number) + 59_999ms) }
 
 pub fn work_on(edit home: House, position: Int, action: Action, at: u8) {
   home.circuits[0].parts[position].work.push(Work { action, at: minute(at) })

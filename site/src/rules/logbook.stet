@@ -6,7 +6,7 @@ import ./house { Action, Amount, Circuit, House, Part, Reading, Refusal, Test, W
 import ./readiness
 import ./readings
 import ./repairs
-import ./timing { Day, Span, is_all_since, is_dated, is_impossible, is_surely_later }
+import ./timing { Day, Span, TypedTime, is_all_since, is_dated, is_impossible, is_surely_later }
 
 // Records work that was done at the typed time, or else just now.
 pub fn record_work(
@@ -15,7 +15,7 @@ pub fn record_work(
   part_id: Int,
   action: Action,
   clock: Moment,
-  typed: Span? = none,
+  typed: TypedTime? = none,
   flood: Day? = none,
 ) {
   proved require flood?.date == home.flood_date
@@ -79,7 +79,7 @@ pub fn record_wired_in(
   circuit_id: Int,
   part_id: Int,
   clock: Moment,
-  typed: Span?,
+  typed: TypedTime?,
   flood: Day? = none,
 ) {
   proved require flood?.date == home.flood_date
@@ -132,7 +132,7 @@ fn add_work(edit part: Part, work: Work) {
 }
 
 // Every new panel is kept, so that striking out one leaves the others to count.
-pub fn record_new_panel(edit home: House, clock: Moment, typed: Span?, flood: Day? = none) {
+pub fn record_new_panel(edit home: House, clock: Moment, typed: TypedTime?, flood: Day? = none) {
   proved require flood?.date == home.flood_date
   claim adds_nothing_before(flood, home, old home)
   claim fails == is_impossible(old home, clock, typed, flood)
@@ -172,7 +172,7 @@ pub fn record_readings(
   circuit_id: Int,
   measurements: [Measurement],
   clock: Moment,
-  typed: Span? = none,
+  typed: TypedTime? = none,
   flood: Day? = none,
 ) {
   proved require flood?.date == home.flood_date
@@ -269,7 +269,7 @@ spec fn adds_nothing_before(flood: Day?, home: House, before: House) -> Bool {
   flood is not some(day) or not is_all_since(before, day.began) or is_all_since(home, day.began)
 }
 
-spec fn was_cut_off_since(part: Part, clock: Moment, typed: Span?) -> Bool {
+spec fn was_cut_off_since(part: Part, clock: Moment, typed: TypedTime?) -> Bool {
   repairs.is_disconnected(part)
     and (any cut in part.work {
       cut.action == :disconnected and is_surely_later(cut.earliest(), clock, typed)
@@ -281,7 +281,7 @@ spec fn counts_only_later_readings(
   home: House,
   circuit: Circuit,
   clock: Moment,
-  typed: Span?,
+  typed: TypedTime?,
 ) -> Bool {
   every reading in circuit.readings {
     readings.is_outdated(home, circuit, reading) or is_surely_later(reading.at, clock, typed)

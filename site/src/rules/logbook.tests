@@ -7,7 +7,7 @@ fn insulation(home: House) -> readings.Outcome {
   readings.outcome(home, home.circuits[0], :insulation)
 }
 
-fn read_meter(edit home: House, value: Amount, clock: Moment, typed: Span? = none) {
+fn read_meter(edit home: House, value: Amount, clock: Moment, typed: TypedTime? = none) {
   record_readings(edit home, 1, [Measurement { test: :insulation, value }], clock, typed: typed)
 }
 

@@ -6,7 +6,7 @@ import ./history
 import ./house { House, Spot }
 import ./logbook { Measurement }
 import ./readiness
-import ./timing { Span }
+import ./timing { TypedTime }
 
 type Deed =
   | replace
@@ -38,7 +38,7 @@ fn is_really_safe(events: [Event], feeds_wet_part: Bool) -> Bool {
   ((is_new and not feeds_wet_part) or not is_connected) and has_passed
 }
 
-fn enter(edit home: House, deed: Deed, clock: Moment, typed: Span?) {
+fn enter(edit home: House, deed: Deed, clock: Moment, typed: TypedTime?) {
   match deed {
     :replace => logbook.record_work(edit home, 1, 10, :replaced, clock, typed: typed)
     :wire_in_new => logbook.record_wired_in(edit home, 1, 10, clock, typed)
@@ -62,10 +62,10 @@ fn is_ready_on_the_form(events: [Event], feeds_wet_part: Bool) -> Bool {
   home.circuits[0].parts.truncate(if feeds_wet_part { 2 } else { 1 })
   home.circuits[0].parts[0].spot = Spot { room: kitchen, height: 30 }
 
-  var clock = minute(0), late = List<(Deed, Span)>(), mistakes = List<history.Entry>()
+  var clock = minute(0), late = List<(Deed, TypedTime)>(), mistakes = List<history.Entry>()
   for event in events {
     clock += if event.starts_a_minute { 1m } else { 7s }
-    typed = Span { earliest: clock.round_down(1m), latest: clock.round_down(1m) + 59_999ms }
+    typed = TypedTime(clock.round_down(1m), clock.round_down(1m) + 59_999ms)
     match event.entering {
       :on_the_spot => enter(edit home, event.deed, clock, none)
       :typed_at_once => enter(edit home, event.deed, clock, typed)
@@ -79,7 +79,7 @@ fn is_ready_on_the_form(events: [Event], feeds_wet_part: Bool) -> Bool {
   }
 
   // A reconnection that's refused is tried again, in case a mistake was in its way.
-  var refused = List<(Deed, Span)>()
+  var refused = List<(Deed, TypedTime)>()
   for _, (deed, typed) in reverse late {
     enter(edit home, deed, clock + 1h, typed) catch :cut_off_since { refused.push((deed, typed)) }
   }

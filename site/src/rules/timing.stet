@@ -6,6 +6,17 @@ import ./repairs
 // It happened somewhere between these two times.
 pub data Span { earliest: Moment, latest: Moment } where @earliest <= @latest
 
+// All that a typed time might mean. It gives only the minute, so it covers at least the whole of
+// that.
+pub type TypedTime { pub readonly earliest: Moment, pub readonly latest: Moment }
+  claim @latest >= @earliest + 59_999ms
+
+pub fn TypedTime.new(earliest: Moment, latest: Moment) -> TypedTime {
+  proved require latest >= earliest + 59_999ms
+
+  TypedTime { earliest, latest }
+}
+
 // A date, and the moment when it began in the device's zone.
 pub data Day { date: Date, began: Moment }
 
@@ -33,8 +44,8 @@ pub fn just_now(home: House, clock: Moment) -> Moment {
   max(clock, (newest_entry(home) else return clock) + 1ms)
 }
 
-// `typed` is all that a typed time might mean, and it stands for as much of that as has passed.
-pub fn span_of(home: House, clock: Moment, typed: Span?, flood: Day?) -> Span {
+// A typed time stands for as much of what it might mean as has passed.
+pub fn span_of(home: House, clock: Moment, typed: TypedTime?, flood: Day?) -> Span {
   proved require flood?.date == home.flood_date
   claim fails == is_impossible(home, clock, typed, flood)
   claim if succeeds { is_dated(result, home, clock, typed) }
@@ -57,7 +68,7 @@ pub fn span_of(home: House, clock: Moment, typed: Span?, flood: Day?) -> Span {
 }
 
 // Whether a new entry's span covers every time at which it might have happened, and no more.
-pub spec fn is_dated(span: Span, home: House, clock: Moment, typed: Span?) -> Bool {
+pub spec fn is_dated(span: Span, home: House, clock: Moment, typed: TypedTime?) -> Bool {
   now = just_now(home, clock)
   meant = typed else return span.earliest == now and span.latest == now
   span.earliest == meant.earliest
@@ -65,14 +76,14 @@ pub spec fn is_dated(span: Span, home: House, clock: Moment, typed: Span?) -> Bo
 }
 
 // Whether a new entry's time is still to come, or is before the day of the flood.
-pub spec fn is_impossible(home: House, clock: Moment, typed: Span?, flood: Day?) -> Bool {
+pub spec fn is_impossible(home: House, clock: Moment, typed: TypedTime?, flood: Day?) -> Bool {
   (typed is some(meant) and meant.earliest > clock)
     or (flood is some(day) and (typed?.earliest else just_now(home, clock)) < day.began)
 }
 
 // Whether a recorded time is certainly later than what's being entered. It has to be past all that
 // the typed time might mean, and not still to come. Nothing is later than an entry for just now.
-pub spec fn is_surely_later(time: Moment, clock: Moment, typed: Span?) -> Bool {
+pub spec fn is_surely_later(time: Moment, clock: Moment, typed: TypedTime?) -> Bool {
   typed is some(meant) and meant.latest < time <= clock
 }
 
