@@ -68,9 +68,8 @@ pub fn record_work(
   }
 
   span = timing.span_of(home, clock, typed, flood)
-  edit circuit = home.circuit(circuit_id) else fail Refusal.gone
-  at = circuit.position_of(part_id) else fail Refusal.gone
-  add_work(edit circuit.parts[at], Work { action, at: span.latest, not_before: typed?.earliest })
+  work = Work { action, at: span.latest, not_before: typed?.earliest }
+  add_work_to(edit home, circuit_id, part_id, work)
 }
 
 // Records that a disconnected part was replaced, and that the new one was connected.
@@ -103,17 +102,36 @@ pub fn record_wired_in(
       and not repairs.is_disconnected(part)
   }
 
+  claim if succeeds and part_in(home, circuit_id, part_id)?.work.last() is some(work) {
+    any between: House {
+      history.lacks_entry(old home, between, circuit_id, :work(part_id, Work {
+        ..work,
+        action: :reconnected,
+      })) and history.lacks_entry(between, home, circuit_id, :work(part_id, work))
+    }
+  }
+
   claim if succeeds and home.circuit(circuit_id) is some(circuit) {
     counts_only_later_readings(home, circuit, clock, typed)
       and (typed is not none or not readiness.is_ready(home, circuit))
   }
 
   span = timing.span_of(home, clock, typed, flood)
+  reconnection = Work { action: :reconnected, at: span.latest, not_before: typed?.earliest }
+  add_work_to(edit home, circuit_id, part_id, reconnection)
+  spec between = home
+  add_work_to(edit home, circuit_id, part_id, Work { ..reconnection, action: :replaced })
+  prove history.lacks_entry(old home, between, circuit_id, :work(part_id, reconnection))
+  prove history.lacks_entry(between, home, circuit_id, :work(part_id, Work {
+    ..reconnection,
+    action: :replaced,
+  }))
+}
+
+fn add_work_to(edit home: House, circuit_id: Int, part_id: Int, work: Work) {
   edit circuit = home.circuit(circuit_id) else fail Refusal.gone
   at = circuit.position_of(part_id) else fail Refusal.gone
-  reconnection = Work { action: :reconnected, at: span.latest, not_before: typed?.earliest }
-  add_work(edit circuit.parts[at], reconnection)
-  add_work(edit circuit.parts[at], Work { ..reconnection, action: :replaced })
+  add_work(edit circuit.parts[at], work)
 }
 
 // A reconnection that left its part cut off would seem to have counted, so it's refused.
