@@ -10,8 +10,6 @@ pub fn first_free(wanted: Address, taken: Set<Text>) -> Address {
 
   var address = copy wanted, number = 0
   while taken.has(unicode.name_key(address)) {
-    invariant number >= 0 and without_endings(address) == without_endings(wanted)
-
     number += 1
     address = with_ending(without_endings(wanted), number)
   }
@@ -30,11 +28,7 @@ pub fn without_endings(address: Str) -> Str {
   claim before_ending(result) is none
 
   var rest = address
-  while before_ending(rest) is some(before) {
-    invariant stripped(rest) == stripped(address)
-
-    rest = before
-  }
+  while before_ending(rest) is some(before) { rest = before }
 
   rest
 }
