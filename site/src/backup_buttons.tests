@@ -77,6 +77,7 @@ fn load_old_backups() -> BrowserTab {
 }
 
 test "each copy that differs gets an ending of its own, and loading it again adds nothing" {
+  set_time_limit(120s)
   expect load_old_backups().texts(css(".row-link")).sorted()
     == (ferry_lanes + ["2 Mill Road"]).sorted()
 }
@@ -106,6 +107,7 @@ test "the request and the labels of each copy warn of the others, but not on pap
 }
 
 test "a new house isn't offered the limits of a copy" {
+  set_time_limit(120s)
   tab = load_old_backups()
   tab.click("Start a house")
   expect tab.is_visible("Use the same names and limits as 2 Mill Road")

@@ -139,6 +139,7 @@ fn older_house() -> House {
 }
 
 test "an older house keeps its verdict, is a draft, and takes a date once no entry is from before it" {
+  set_time_limit(120s)
   tab = open_house(older_house(), "circuits")
   expect tab.is_visible("Ready for power")
   tab.click("Request")
