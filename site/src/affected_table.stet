@@ -1,31 +1,21 @@
 // The list of every part that the flood affected, with why, and what has been done about it.
-import fields
 import extra/data_table
 import ./badges { StandingBadge }
 import ./rules/affected_list
 import ./rules/house { House }
-import ./rules/repairs { Standing }
+import ./rules/sheet { AffectedPart }
 import ./wording
 
-// The panel's row has no circuit.
-data Row {
-  id: Text,
-  name: Text,
-  circuit_id: Int?,
-  breaker: Int?,
-  place: Text,
-  cause: Text,
-  standing: Standing,
+pub fn rows_of(home: House) -> List<AffectedPart> {
+  affected_list.of(home).map(item => row_for(home, item))
 }
 
-Row is fields.Fields
-
-fn row_for(home: House, item: affected_list.Item) -> Row {
+fn row_for(home: House, item: affected_list.Item) -> AffectedPart {
   standing = affected_list.standing(home, item)
   match item {
     :panel => {
       spot = home.panel else panic("an affected panel has been placed")
-      Row {
+      AffectedPart {
         id: "panel",
         name: "Panel",
         circuit_id: none,
@@ -38,7 +28,7 @@ fn row_for(home: House, item: affected_list.Item) -> Row {
     :part(circuit_at, at) => {
       circuit = home.circuits[circuit_at]
       part = circuit.parts[at]
-      Row {
+      AffectedPart {
         id: "{circuit.id}-{part.id}",
         name: part.name,
         circuit_id: circuit.id,
@@ -52,9 +42,8 @@ fn row_for(home: House, item: affected_list.Item) -> Row {
 }
 
 // On paper there's no `house_key`, and the rows neither sort nor link to their circuits.
-pub view AffectedTable(home: House, house_key: Str? = none) {
+pub view AffectedTable(rows: List<AffectedPart>, house_key: Str? = none) {
   live is_sortable = house_key is not none
-  live rows = affected_list.of(home).map(item => row_for(home, item))
   live columns = [
     data_table.column("name", "Part", sortable: @is_sortable),
     data_table.column("breaker", "Circuit", sortable: @is_sortable, width: 90),
@@ -62,7 +51,7 @@ pub view AffectedTable(home: House, house_key: Str? = none) {
     data_table.column("cause", "Why it's affected", sortable: false),
     data_table.column("standing", "Now", sortable: @is_sortable, width: 140),
   ]
-  live table = data_table.table(@rows, row => row.id, @columns, is_paged: false)
+  live table = data_table.table(rows, row => row.id, @columns, is_paged: false)
 
   <data_table.Table
     table={@table}

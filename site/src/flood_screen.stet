@@ -45,6 +45,6 @@ view Affected(house_key: Str, home: House) {
         "This list may grow, since there's no flood line yet for {locale.list(@unmeasured)}."
       </p>
     }
-    <AffectedTable home={home} house_key={house_key}/>
+    <AffectedTable rows={affected_table.rows_of(home)} house_key={house_key}/>
   </section>
 }

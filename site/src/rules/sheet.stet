@@ -1,0 +1,37 @@
+// A request in the words that are printed. The paper is drawn from this alone, and not the house.
+import fields
+import ./house { Test }
+import ./repairs { Standing }
+import ./request { Scope }
+
+pub data Sheet {
+  scope: Scope,
+  title: Text,
+  summary: Text,
+  particulars: List<Fact>,
+  to_restore: List<ReadyCircuit>,
+  off: List<OffCircuit>,
+  affected: List<AffectedPart>,
+}
+
+pub data Fact { label: Text, text: Text, is_long: Bool = false }
+
+// The evidence that a circuit is ready: its latest repair, and the readings since.
+pub data ReadyCircuit { circuit: Text, repaired: Text, left_out: Text, readings: List<Measured> }
+pub data Measured { test: Test, value: Text, time: Text }
+
+pub data OffCircuit { circuit: Text, reasons: List<Text> }
+
+// The panel's row has no circuit.
+pub data AffectedPart {
+  id: Text,
+  name: Text,
+  circuit_id: Int?,
+  breaker: Int?,
+  place: Text,
+  cause: Text,
+  standing: Standing,
+}
+
+pub ReadyCircuit is fields.Fields
+pub AffectedPart is fields.Fields
