@@ -4,14 +4,14 @@ import locale
 import ./copy_warning { CopyWarning }
 import ./house_frame { HouseFrame }
 import ./paper { Paper }
-import ./rules/house { House }
+import ./rules/issuing
 import ./write_up
 
 pub view RequestScreen(house_key: Text) at "/houses/{house_key}/request" {
   <HouseFrame house_key={house_key} step={:request}>
     view screen(home) {
       sheet = write_up.of(home)
-      missing = missing_details(home)
+      missing = issuing.missing_details(home).map(detail => "{detail.label}")
       <div class="row screen-only">
         <CopyWarning house_key={house_key} address={home.address}/>
         if not missing.is_empty() {
@@ -33,13 +33,4 @@ pub view RequestScreen(house_key: Text) at "/houses/{house_key}/request" {
       <Paper sheet={sheet} is_draft={not missing.is_empty()}/>
     }
   </HouseFrame>
-}
-
-fn missing_details(home: House) -> List<Text> {
-  var missing = List<Text>()
-  if home.flood_date is none { missing.push("the flood's date") }
-  if home.crew.electrician.is_blank() { missing.push("the electrician's name") }
-  if home.crew.license.is_blank() { missing.push("the license number") }
-  if home.crew.inspector.is_blank() { missing.push("the inspector's name") }
-  missing
 }

@@ -86,6 +86,8 @@ pub fn refusal(why: Refusal) -> Text {
     :room_in_use => "This room has wiring or the panel in it. Move or remove those first."
     :part_has_work => "Work is recorded on this part. If it was taken out, mark it disconnected."
     :feeds_itself => "A part can't be fed by something that it feeds."
+    :draft => "A draft can't be issued."
+    :asks_for_nothing => "This can't be issued, since it would ask for nothing."
   }
 }
 

@@ -1,9 +1,11 @@
 // A small house that the rules' tests share.
 import time
 import ./house {
-  Action, Amount, Circuit, Height, House, Limits, Part, Reading, Room, Spot, Test, Work,
+  Action, Amount, Circuit, Crew, Height, House, Limits, Part, Reading, Room, Spot, Test, Work,
 }
-import ./timing { TypedTime }
+import ./issuing
+import ./sheet { Sheet }
+import ./timing { Day, TypedTime }
 
 pub const kitchen = 1
 pub const bedroom = 2
@@ -72,3 +74,31 @@ pub fn reading(test: Test, value: Amount, at: u8) -> Reading {
 pub fn measure(edit home: House, test: Test, value: Amount, at: u8) {
   home.circuits[0].readings.push(reading(test, value, at))
 }
+
+pub fn flood_day() -> Day { Day { date: time.date(minute(0)), began: minute(0) } }
+
+// It has all that a request needs. Its first circuit is ready, and its second is only held back.
+pub fn signed_cottage() -> House {
+  var home = cottage(40)
+  home.flood_date = flood_day().date
+  home.crew = Crew { electrician: "Ada", license: "E-1", inspector: "Ida" }
+  work_on(edit home, low_outlet, :replaced, 2)
+  work_on(edit home, bedroom_light, :checked, 2)
+  measure(edit home, :insulation, 200.0, 3)
+  measure(edit home, :continuity, 0.3, 3)
+  home.circuits.push(Circuit { ..home.circuits[0], id: 2, breaker: 2, is_kept_off: true })
+  home
+}
+
+// The rules keep a request's words without reading them.
+pub const blank_sheet = Sheet {
+  scope: :partial,
+  title: "",
+  summary: "",
+  particulars: [],
+  to_restore: [],
+  off: [],
+  affected: [],
+}
+
+pub fn issue(edit home: House) { issuing.issue(edit home, minute(100), blank_sheet) }

@@ -2,6 +2,7 @@
 import json { Json }
 import time { Date }
 import ./history { Entry }
+import ./issued { Issued }
 
 pub const max_height = 1000
 
@@ -124,6 +125,7 @@ pub data House {
   panel: Spot? = none,
   panel_replacements: List<Moment> = [],
   circuits: List<Circuit> = [],
+  requests: List<Issued> = [],  // Oldest first.
 }
 
 pub House is Json {
@@ -170,6 +172,8 @@ pub type Refusal =
   | room_in_use
   | part_has_work
   | feeds_itself
+  | draft
+  | asks_for_nothing
 
 pub fn House.circuit(self, id: Int) -> edit Circuit? { @circuits.first_where(it => it.id == id) }
 

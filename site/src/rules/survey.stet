@@ -12,6 +12,12 @@ pub data PartFields { kind: Kind, room: Int, height: Height, feeder: Int?, name:
 
 fn unused_id(ids: [Int]) -> Int { (ids.max() else 0) + 1 }
 
+// A removed circuit's id isn't used again if a request has it, or the new one would get its cover.
+fn unused_circuit_id(home: House) -> Int {
+  listed = home.requests.flat_map(request => request.lines.map(line => line.circuit_id))
+  unused_id(home.circuits.map(it => it.id) + listed)
+}
+
 // Changes the room with this id, or adds one if there's no id.
 pub fn save_room(edit home: House, id: Int?, fields: RoomFields) {
   claim identical(home, House { ..old home, rooms: home.rooms })
@@ -73,7 +79,7 @@ pub fn save_circuit(edit home: House, id: Int?, fields: CircuitFields) -> Int {
   CircuitFields { breaker, name, has_rcd, is_kept_off } = fields
   if home.circuits.any(it => it.id != id and it.breaker == breaker) { fail Refusal.breaker_taken }
 
-  circuit_id = id else unused_id(home.circuits.map(it => it.id))
+  circuit_id = id else unused_circuit_id(home)
   if id is none {
     home.circuits.push(Circuit { id: circuit_id, breaker, name })
   }

@@ -1,0 +1,16 @@
+// What's kept of a request once it has been issued.
+import ./house { Breaker, Name, Work }
+import ./sheet { Sheet }
+
+// The sheet is what it says, and the lines are what its cover is judged by.
+pub data Issued { number: Int, at: Moment, lines: List<Line>, sheet: Sheet }
+
+// One circuit, as it was then.
+pub data Line { circuit_id: Int, breaker: Breaker, name: Name, listing: Listing, repairs: List<Repair> }
+
+pub type Listing = asked | already_on | kept_off
+pub type Repair = work(part_id: Int, work: Work) | new_panel(Moment)
+
+pub fn Issued.line_for(self, circuit_id: Int) -> read Line? {
+  @lines.first_where(line => line.circuit_id == circuit_id)
+}

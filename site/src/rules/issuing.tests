@@ -1,0 +1,29 @@
+import ./fixtures { blank_sheet, minute, signed_cottage }
+
+test "requests are numbered from 1, and each lists every circuit as it was then" {
+  var home = signed_cottage()
+  issue(edit home, minute(10), blank_sheet)
+  home.circuits[1].is_kept_off = false
+  issue(edit home, minute(20), blank_sheet)
+  expect home.requests.map(it => (it.number, it.at)) == [(1, minute(10)), (2, minute(20))]
+  expect home.requests.map(it => it.lines.map(line => line.listing))
+    == [[:asked, :kept_off], [:asked, :asked]]
+}
+
+test "a draft isn't issued" {
+  var home = signed_cottage()
+  home.crew.license = " "
+  expect missing_details(home) == [:license]
+  expect issue(edit home, minute(10), blank_sheet) fails :draft
+}
+
+test "a request for nothing is issued only to replace one that's out of date" {
+  var home = signed_cottage()
+  home.circuits[0].is_kept_off = true
+  expect issue(edit home, minute(10), blank_sheet) fails :asks_for_nothing
+  home.circuits[0].is_kept_off = false
+  issue(edit home, minute(10), blank_sheet)
+  home.circuits[0].is_kept_off = true
+  issue(edit home, minute(20), blank_sheet)
+  expect issue(edit home, minute(30), blank_sheet) fails :asks_for_nothing
+}
