@@ -86,7 +86,10 @@ pub fn refusal(why: Refusal) -> Text {
     :room_in_use => "This room has wiring or the panel in it. Move or remove those first."
     :part_has_work => "Work is recorded on this part. If it was taken out, mark it disconnected."
     :feeds_itself => "A part can't be fed by something that it feeds."
+    :circuit_is_live => "This circuit is live, so it can't be removed. Switch it off first."
+    :not_covered => "A circuit can be switched on only while the latest request covers it."
     :draft => "A draft can't be issued."
+    :switch_off_first => "This can't be issued while a circuit has to be switched off."
     :asks_for_nothing => "This can't be issued, since it would ask for nothing."
   }
 }

@@ -100,6 +100,9 @@ pub fn Limits.set(edit self, test: Test, limit: Amount?) {
 
 pub type Breaker = Int where 1 <= it <= 999, "Enter a number from 1 to 999."
 
+// It isn't a repair, and isn't one of the entries that can be struck out.
+pub data Switching { is_on: Bool, at: Moment }
+
 pub data Circuit {
   key id: Int,
   breaker: Breaker,
@@ -108,6 +111,7 @@ pub data Circuit {
   is_kept_off: Bool = false,  // The electrician can hold back a circuit that would be ready.
   parts: List<Part> = [],
   readings: List<Reading> = [],
+  switchings: List<Switching> = [],  // Oldest first.
 }
 
 pub data Crew { electrician: Text = "", license: Text = "", inspector: Text = "" }
@@ -172,7 +176,10 @@ pub type Refusal =
   | room_in_use
   | part_has_work
   | feeds_itself
+  | circuit_is_live
+  | not_covered
   | draft
+  | switch_off_first
   | asks_for_nothing
 
 pub fn House.circuit(self, id: Int) -> edit Circuit? { @circuits.first_where(it => it.id == id) }

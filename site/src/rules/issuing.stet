@@ -4,9 +4,21 @@ import ./house { Circuit, House, Refusal }
 import ./issued { Issued, Line, Listing }
 import ./readiness
 import ./sheet { Sheet }
+import ./switching
 
 pub fn listing(home: House, circuit: Circuit) -> Listing {
-  if readiness.is_ready(home, circuit) { :asked } else { :kept_off }
+  if not readiness.is_ready(home, circuit) { return :kept_off }
+  if switching.is_live(circuit) { :already_on } else { :asked }
+}
+
+pub fn listed_as(home: House, wanted: Listing) -> List<Circuit> {
+  home.circuits.filter(circuit => listing(home, circuit) == wanted)
+}
+
+pub fn labels_to_take_off(home: House) -> List<Circuit> {
+  listed_as(home, :asked).filter(circuit => {
+    home.requests.any(earlier => earlier.line_for(circuit.id)?.listing == :kept_off)
+  })
 }
 
 // A request is a draft until it has all of these.
@@ -29,8 +41,12 @@ pub fn missing_details(home: House) -> List<Detail> {
 // Returns why the next request can't be issued, or none if it can.
 pub fn obstacle(home: House) -> Refusal? {
   if not missing_details(home).is_empty() { return :draft }
-  asks = home.circuits.any(circuit => listing(home, circuit) == :asked)
-  if asks or cover.is_out_of_date(home) { none } else { :asks_for_nothing }
+  if not switching.to_switch_off(home).is_empty() { return :switch_off_first }
+  if listed_as(home, :asked).is_empty() and not cover.is_out_of_date(home) {
+    return :asks_for_nothing
+  }
+
+  none
 }
 
 pub fn next_number(home: House) -> Int { home.requests.size + 1 }

@@ -27,3 +27,27 @@ test "a request for nothing is issued only to replace one that's out of date" {
   issue(edit home, minute(20), blank_sheet)
   expect issue(edit home, minute(30), blank_sheet) fails :asks_for_nothing
 }
+
+test "a live circuit is listed as already on, and stops a request while it isn't covered" {
+  var home = signed_cottage()
+  issue(edit home, minute(10), blank_sheet)
+  switching.switch_on(edit home, [1], minute(11))
+  expect obstacle(home) == :asks_for_nothing
+  (home.circuits[0].breaker, home.circuits[1].is_kept_off) = (7, false)
+  expect issue(edit home, minute(20), blank_sheet) fails :switch_off_first
+  home.circuits[0].breaker = 1
+  issue(edit home, minute(20), blank_sheet)
+  expect home.requests[1].lines.map(line => line.listing) == [:already_on, :asked]
+  expect home.circuits.all(circuit => cover.is_covered(home, circuit))
+}
+
+test "a label comes off if any earlier request kept its circuit off, and not only the last" {
+  var home = signed_cottage()
+  issue(edit home, minute(10), blank_sheet)
+  expect labels_to_take_off(home) == []
+  home.circuits[1].is_kept_off = false
+  issue(edit home, minute(20), blank_sheet)
+  expect labels_to_take_off(home) == [home.circuits[1]]
+  switching.switch_on(edit home, [2], minute(21))
+  expect labels_to_take_off(home) == []
+}

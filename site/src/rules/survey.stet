@@ -2,6 +2,7 @@
 import unicode
 import ./flood
 import ./house { Breaker, Circuit, Floor, Height, House, Kind, Name, Part, Refusal, Room, Spot }
+import ./switching
 import ./wiring
 
 pub data RoomFields { name: Name, floor: Floor, water: Height? }
@@ -72,7 +73,10 @@ pub fn save_circuit(edit home: House, id: Int?, fields: CircuitFields) -> Int {
   claim identical(home, House { ..old home, circuits: home.circuits })
   claim every was in old home.circuits {
     any circuit in home.circuits {
-      circuit.id == was.id and circuit.parts == was.parts and circuit.readings == was.readings
+      circuit.id == was.id
+        and circuit.parts == was.parts
+        and circuit.readings == was.readings
+        and circuit.switchings == was.switchings
     }
   }
 
@@ -92,8 +96,13 @@ pub fn save_circuit(edit home: House, id: Int?, fields: CircuitFields) -> Int {
 
 pub fn remove_circuit(edit home: House, id: Int) {
   claim identical(home, House { ..old home, circuits: home.circuits })
-  claim every circuit in old home.circuits { home.circuits.has(circuit) == (circuit.id != id) }
+  claim fails
+    == any circuit in old home.circuits { circuit.id == id and switching.is_live(circuit) }
+  claim every circuit in old home.circuits {
+    home.circuits.has(circuit) == (fails or circuit.id != id)
+  }
 
+  if home.circuits.any(it => it.id == id and switching.is_live(it)) { fail Refusal.circuit_is_live }
   home.circuits.retain(it => it.id != id)
 }
 
