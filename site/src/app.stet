@@ -9,6 +9,7 @@ import ./job_screen
 import ./labels_screen
 import ./request_screen
 import ./rules/history
+import ./rules/issuing
 import ./rules/survey
 import ./rules/wiring
 
@@ -17,6 +18,9 @@ claim before history.strike_out { dialog.confirm returned true }
 claim before wiring.remove { dialog.confirm returned true }
 claim before survey.remove_circuit { dialog.confirm returned true }
 claim before houses.remove { dialog.confirm returned true }
+
+// Issuing a request can't be undone, so that needs a yes too.
+claim before issuing.issue { dialog.confirm returned true }
 
 // A flooded street may have no signal, so the page opens without one after its first visit.
 const config = site.Config { offline: site.Offline {} }

@@ -29,9 +29,16 @@ section { display: block; padding: 0; border: 0 }
   .paper, .paper :global(:is(th, td)) { font-size: 0.75rem }
 }
 
+/* A mark has a border and no fill, so that any printer shows it. */
+.mark { padding: 0.6rem 1rem; border: 4px solid; color: #c22b2a; font-size: 1rem }
+.mark strong { margin-inline-end: 0.5rem; font-size: 1.5rem; letter-spacing: 0.06em; text-transform: uppercase }
+.mark.unissued { border: 2px dashed; color: #4a555d }
+footer .mark { margin-bottom: 1rem }
+
 header { display: grid; gap: 0.3rem }
 .kicker { color: var(--state); font-size: 0.75rem; font-weight: 700; letter-spacing: 0.08em; text-transform: uppercase }
 h2 { font-size: 1.75rem; line-height: 1.15 }
+.reference { font-weight: 700 }
 .summary { font-size: 1.0625rem }
 h3 { padding-bottom: 0.3rem; border-bottom: 2px solid; font-size: 1rem; break-after: avoid }
 

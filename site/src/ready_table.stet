@@ -3,7 +3,7 @@ import extra/data_table
 import ./rules/house { Test }
 import ./rules/sheet { Measured, ReadyCircuit }
 
-pub view ReadyTable(rows: List<ReadyCircuit>) {
+pub view ReadyTable(rows: List<ReadyCircuit>, label: Str) {
   live columns = [
     data_table.column("circuit", "Circuit", sortable: false),
     data_table.column("repaired", "Latest repair", sortable: false),
@@ -13,7 +13,7 @@ pub view ReadyTable(rows: List<ReadyCircuit>) {
     )
   live table = data_table.table(rows, row => row.circuit, @columns, is_paged: false)
 
-  <data_table.Table table={@table} label="Circuits to restore" class="ready-circuits">
+  <data_table.Table table={@table} label={label} class="ready-circuits">
     view cell(row, field) {
       match Test.from_name(field) {
         some(test) => <Reading measured={row.readings.first_where(it => it.test == test)}/>

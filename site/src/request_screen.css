@@ -1,2 +1,3 @@
 /* The controls are as wide as the paper below them. */
-.row { width: 100%; max-width: 58rem; margin-inline: auto }
+.screen-only { width: 100%; max-width: 58rem; margin-inline: auto }
+.stack { grid-template-columns: minmax(0, 1fr) }

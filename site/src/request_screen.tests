@@ -1,5 +1,7 @@
-import test_tabs { css }
-import ./steps { open_circuit, open_example, pass_tests }
+import test_tabs { css, open_tab, wait }
+import ./steps {
+  has_signature_lines, issue_request, open_circuit, open_example, pass_tests, request_head,
+}
 
 with test_tabs
 
@@ -16,6 +18,7 @@ test "a partial request names what's to be restored, with its readings, and what
     == ["3 · Living room outlets", "4 · Upstairs outlets", "6 · Water heater"]
   expect tab.texts(css(".off-circuit:last-child li"))[0]
     == "Heater switch was under water, and is still connected."
+  issue_request(tab)
   expect not tab.is_disabled("Print the request")
     and tab.is_visible("Electrician's signature and date")
 }
@@ -76,4 +79,92 @@ test "a request can't be signed without the electrician's and the inspector's na
   expect tab.is_visible("enter the electrician's name and the inspector's name")
   expect tab.is_disabled("Print the request")
     and not tab.is_visible("Electrician's signature and date")
+}
+
+const first_summary =
+  "Please restore the supply to circuits 1, 2, and 5 only, and keep circuits 3, 4, and 6 off."
+
+test "a request is a preview until a yes, and then has its number, time and signature lines" {
+  tab = open_example("Request")
+  tab.click("Issue the request")
+  tab.click("Cancel")
+  tab.set_printing(true)
+  expect request_head(tab) == ["Preview", "Request for partial reconnection", first_summary]
+  expect not has_signature_lines(tab)
+  tab.set_printing(false)
+  issue_request(tab)
+  expect not tab.is_visible("Undo")
+  tab.set_printing(true)
+  expect request_head(tab)
+    == ["Request for partial reconnection", "Request 1, issued Mar 1, 2027, 9:00 AM", first_summary]
+  expect has_signature_lines(tab) and not tab.is_visible("Preview of the next")
+}
+
+test "a draft, or a first request for nothing, is refused with the reason" {
+  tab = open_example("Job")
+  tab.type("Inspector", "")
+  tab.click("Request")
+  expect tab.is_disabled("Issue the request")
+  expect tab.texts(css(".obstacle"))
+    == ["It's a draft. Before it's issued or printed, enter the inspector's name."]
+  tab.click("Job")
+  tab.type("Inspector", "Ida")
+  tab.type("Limit for Insulation resistance", "")
+  tab.click("Request")
+  expect tab.is_disabled("Issue the request")
+  expect tab.texts(css(".obstacle")) == ["This can't be issued, since it would ask for nothing."]
+}
+
+test "an issued request reads the same whatever changes, apart from its mark" {
+  set_time_limit(120s)
+  tab = open_example("Request")
+  issue_request(tab)
+  words = css(".paper > :is(header, dl, section), .paper footer > :not(.mark)")
+  as_issued = tab.texts(words)
+  tab.click("Job")
+  for label in ["Address", "Electrician", "Limit for Ground continuity"] { tab.type(label, "0.5") }
+  tab.click("Flood")
+  tab.type("Water in Bedroom", "130")
+  wait(1h)
+  tab.click("Request")
+  for mark in ["Out of date", "Replaced"] {
+    tab.reload()
+    tab.click("Request 1")
+    tab.set_printing(true)
+    expect tab.texts(css(".mark strong")) == [mark, mark]
+    tab.set_printing(false)
+    expect tab.texts(words) == as_issued and tab.is_enabled("Print the request")
+    issue_request(tab)
+  }
+
+  expect request_head(tab)[1] == "Request 3, issued Mar 1, 2027, 10:00 AM"
+}
+
+test "an earlier change's Undo doesn't take back a request" {
+  tab = open_circuit("Upstairs outlets")
+  pass_tests(tab)
+  other = open_tab("/houses/example/request")
+  issue_request(other)
+  tab.click("Undo")
+  expect tab.is_visible("That can't be undone, since the house has been changed again.")
+  expect has_signature_lines(other)
+}
+
+test "a yes issues nothing if another tab has changed the house since the question" {
+  tab = open_example("Request")
+  other = open_tab("/houses/example/circuits?circuit=4")
+  tab.click("Issue the request")
+  pass_tests(other)
+  tab.click("Issue it")
+  expect tab.has_text(css("body"), "Nothing was issued") and request_head(tab)[0] == "Preview"
+}
+
+test "two tabs that both ask to issue a request issue just one" {
+  tab = open_example("Request")
+  other = open_tab("/houses/example/request")
+  for each in [tab, other] { each.click("Issue the request") }
+  tab.click("Issue it")
+  other.click("Issue it")
+  expect other.has_text(css("body"), "Nothing was issued")
+  expect other.texts(css("[role=tab]")) == ["Request 1", "Preview of the next"]
 }

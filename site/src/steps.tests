@@ -40,3 +40,19 @@ pub fn pass_tests(tab: BrowserTab) {
   tab.type("New Ground continuity", "0.4")
   tab.click("Record readings")
 }
+
+pub fn issue_request(tab: BrowserTab) {
+  tab.click("Request")
+  if tab.count(css("[role=tab]")) > 0 { tab.click("Preview of the next") }
+  tab.click("Issue the request")
+  tab.click("Issue it")
+}
+
+// Returns what the request on the screen says above its particulars, after any mark.
+pub fn request_head(tab: BrowserTab) -> List<Text> {
+  tab.texts(css(".paper > .mark strong, .paper h2, .reference, .summary, .note"))
+}
+
+pub fn has_signature_lines(tab: BrowserTab) -> Bool {
+  tab.is_visible("Electrician's signature and date")
+}

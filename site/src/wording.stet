@@ -19,6 +19,11 @@ pub fn flood_line(water: Height?) -> Text {
   }
 }
 
+pub fn numbers(circuits: [Circuit]) -> Text {
+  noun = if circuits.size == 1 { "circuit" } else { "circuits" }
+  "{noun} {locale.list(circuits.map(circuit => "{circuit.breaker}"))}"
+}
+
 pub fn place(home: House, spot: Spot) -> Text {
   "{home.room(spot.room)?.name else "Unknown room"}, {spot.height} cm up"
 }
@@ -91,6 +96,7 @@ pub fn refusal(why: Refusal) -> Text {
     :draft => "A draft can't be issued."
     :switch_off_first => "This can't be issued while a circuit has to be switched off."
     :asks_for_nothing => "This can't be issued, since it would ask for nothing."
+    :changed_meanwhile => "Nothing was issued, since the house has just been changed. Check the preview again."
   }
 }
 

@@ -2,22 +2,30 @@
 import locale
 import ./affected_table
 import ./rules/house { Circuit, House, Test }
+import ./rules/issuing
 import ./rules/readiness
 import ./rules/readings
 import ./rules/repairs
-import ./rules/request { Request, Scope }
+import ./rules/request { Scope }
 import ./rules/sheet { Fact, Measured, OffCircuit, ReadyCircuit, Sheet }
-import ./wording
+import ./wording { numbers }
 
-pub fn of(home: House) -> Sheet {
-  asked = request.of(home)
+// A preview has no time.
+pub fn of(home: House, issued_at: Moment? = none) -> Sheet {
+  scope = request.of(home).scope
+  asked = issuing.listed_as(home, :asked)
+  already_on = issuing.listed_as(home, :already_on)
+  off = issuing.listed_as(home, :kept_off)
   Sheet {
-    scope: asked.scope,
-    title: title(asked.scope),
-    summary: summary(asked),
+    scope,
+    title: title(scope),
+    issued_at: issued_at.map(wording.time) else "",
+    summary: if already_on.is_empty() { summary(asked, off) } else { later_summary(asked, already_on, off) },
+    notes: notes(home),
     particulars: particulars(home),
-    to_restore: asked.ready.map(circuit => ready_circuit(home, circuit)),
-    off: asked.off.map(circuit => off_circuit(home, circuit)),
+    to_restore: asked.map(circuit => ready_circuit(home, circuit)),
+    already_on: already_on.map(circuit => ready_circuit(home, circuit)),
+    off: off.map(circuit => off_circuit(home, circuit)),
     affected: affected_table.rows_of(home),
   }
 }
@@ -28,18 +36,34 @@ table title(scope: Scope) -> Str {
   :nothing => "Not ready for reconnection"
 }
 
-fn summary(asked: Request) -> Text {
-  match asked.scope {
-    :full => "Please restore the supply to every circuit."
-    :partial =>
-      "Please restore the supply to {numbers(asked.ready)} only, and keep {numbers(asked.off)} off."
-    :nothing => "No circuit is ready, so the supply must stay off."
-  }
+fn summary(asked: [Circuit], off: [Circuit]) -> Text {
+  if asked.is_empty() { return "No circuit is ready, so the supply must stay off." }
+  if off.is_empty() { return "Please restore the supply to every circuit." }
+  "Please restore the supply to {numbers(asked)} only, and keep {numbers(off)} off."
 }
 
-fn numbers(circuits: [Circuit]) -> Text {
-  noun = if circuits.size == 1 { "circuit" } else { "circuits" }
-  "{noun} {locale.list(circuits.map(circuit => "{circuit.breaker}"))}"
+fn later_summary(asked: [Circuit], already_on: [Circuit], off: [Circuit]) -> Text {
+  var text = if asked.is_empty() {
+    "No more circuits are to be restored."
+  } else {
+    "Please restore the supply to {numbers(asked)}."
+  }
+
+  text += " The supply to {numbers(already_on)} is already on."
+  if not off.is_empty() { text += " Keep {numbers(off)} off." }
+  text
+}
+
+fn notes(home: House) -> List<Text> {
+  earlier = home.requests.last() else return []
+  freed = issuing.labels_to_take_off(home)
+  labels = match freed.size {
+    0 => "No label comes off."
+    1 => "The label on {numbers(freed)} comes off."
+    else => "The labels on {numbers(freed)} come off."
+  }
+
+  ["This replaces request {earlier.number}, of {earlier.sheet.issued_at}.", labels]
 }
 
 fn particulars(home: House) -> List<Fact> {

@@ -94,9 +94,12 @@ pub fn signed_cottage() -> House {
 pub const blank_sheet = Sheet {
   scope: :partial,
   title: "",
+  issued_at: "",
   summary: "",
+  notes: [],
   particulars: [],
   to_restore: [],
+  already_on: [],
   off: [],
   affected: [],
 }

@@ -181,6 +181,7 @@ pub type Refusal =
   | draft
   | switch_off_first
   | asks_for_nothing
+  | changed_meanwhile
 
 pub fn House.circuit(self, id: Int) -> edit Circuit? { @circuits.first_where(it => it.id == id) }
 

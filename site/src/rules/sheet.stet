@@ -1,4 +1,5 @@
-// A request in the words that are printed. The paper is drawn from this alone, and not the house.
+// A request in the words that are printed. One that's issued is kept in this form, so that no later
+// change to the house, the rules or the device's zone can change what it says.
 import fields
 import ./house { Test }
 import ./repairs { Standing }
@@ -7,9 +8,12 @@ import ./request { Scope }
 pub data Sheet {
   scope: Scope,
   title: Text,
+  issued_at: Text,
   summary: Text,
+  notes: List<Text>,
   particulars: List<Fact>,
   to_restore: List<ReadyCircuit>,
+  already_on: List<ReadyCircuit>,
   off: List<OffCircuit>,
   affected: List<AffectedPart>,
 }
