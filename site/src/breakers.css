@@ -21,9 +21,18 @@
 }
 
 .breaker.ready { --state: light-dark(#157545, #5fd598) }
+.breaker[data-power="requested"] { --state: light-dark(#0b6a8f, #5cc6f5) }
 .breaker[aria-pressed="true"] { background: var(--card); box-shadow: 0 0 0 3px #5cc6f5 }
 .breaker strong { font-size: 1.125rem }
-.state { justify-self: end; color: var(--state); font-size: 0.75rem; font-weight: 700 }
+.state { justify-self: end; color: var(--state); font-size: 0.75rem; font-weight: 700; text-align: end; white-space: normal }
+
+:is([data-power="on"], [data-power="must_go_off"]) .state {
+  padding: 0.1rem 0.35rem;
+  border-radius: 4px;
+  background: var(--state);
+  color: light-dark(#fff, #0d1418);
+  line-height: 1.15;
+}
 
 .name {
   grid-column: 2 / 4;
@@ -54,7 +63,8 @@
   transition: translate 0.25s, background 0.25s;
 }
 
-.ready .lever::before { background: #35c57d; translate: 0 0 }
+.ready .lever::before { background: #35c57d }
+:is([data-power="on"], [data-power="must_go_off"]) .lever::before { translate: 0 0 }
 
 .spare {
   display: flex;

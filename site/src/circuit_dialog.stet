@@ -1,9 +1,12 @@
 // Adding a circuit, correcting one, or taking one off the form.
+import calls
 import editing { Draft }
 import widgets/dialog
 import ./houses
 import ./rules/house { Breaker, Circuit, House }
 import ./rules/survey { CircuitFields }
+import ./rules/switching
+import ./wording
 
 // `on.save` is given the circuit's id.
 pub view CircuitDialog(
@@ -65,6 +68,9 @@ fn fields_of(circuit: Circuit) -> CircuitFields {
 fn next_breaker(home: House) -> Breaker? { Breaker.of((home.circuits.last()?.breaker else 0) + 1) }
 
 fn remove(house_key: Text, circuit: Circuit) {
+  // There's no point in asking about a circuit that would be refused.
+  if switching.is_live(circuit) { fail calls.invalid(wording.refusal(:circuit_is_live)) }
+
   question = "Remove circuit {circuit.breaker} from the form?"
   detail = "Do this only if it isn't in the panel. It won't get a label, and its repairs and readings go with it."
   if await dialog.confirm(question, detail, accept: "Remove it", is_destructive: true) {

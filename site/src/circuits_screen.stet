@@ -8,6 +8,7 @@ import ./history_card { HistoryCard }
 import ./house_frame { HouseFrame }
 import ./readings_card { ReadingsCard }
 import ./rules/house { Circuit, House }
+import ./switches { SwitchAllOn }
 import ./verdict { Verdict }
 import ./wiring_card { WiringCard }
 
@@ -23,6 +24,7 @@ pub view CircuitsScreen(house_key: Text, edit circuit: Int = 0) at "/houses/{hou
         on.choose={@circuit = value}
         on.add={@is_adding = true}
       />
+      <SwitchAllOn house_key={house_key} home={home}/>
       if chosen is some(shown) {
         <CircuitDetail key={shown.id} house_key={house_key} home={home} circuit={shown}/>
       } else {

@@ -1,4 +1,4 @@
-// A circuit's repairs and readings in order of time, which shows why a reading doesn't count.
+// What has happened to a circuit in order of time, which shows why a reading doesn't count.
 import icons { Icon }
 import widgets/dialog
 import ./houses
@@ -8,37 +8,57 @@ import ./rules/readings
 import ./wording
 
 pub view HistoryCard(house_key: Str, home: House, circuit: Circuit) {
-  live entries = history.of(home, circuit)
+  live events = history.with_switchings(home, circuit)
 
   <section class="card stack">
     <h3>"History"</h3>
-    if @entries.is_empty() {
+    if @events.is_empty() {
       <p class="muted">"Repairs and readings will be listed here."</p>
     }
     <ol tabindex="-1">
-      for i, entry in @entries key (i, entry) {
-        description = wording.describe(circuit, entry)
-        is_outdated = entry is :reading(reading) and has_stopped_counting(home, circuit, reading)
-        <li class.repair={is_repair(entry)} class.outdated={is_outdated}>
-          <div>
-            <span class="entry">{description}</span>
-            <small class="muted">
-              {wording.time(entry.time())}
-              if is_outdated { " · before the latest repair, so it doesn't count" }
-            </small>
-          </div>
-          <button
-            class="ghost icon small"
-            aria-label="Strike out {description}"
-            data-tip="Strike out"
-            on.click={await strike_out(house_key, circuit.id, entry, description)}
-          >
-            <Icon name={icons.eraser}/>
-          </button>
-        </li>
+      for i, event in @events key (i, event) {
+        match event {
+          :entry(entry) => <EntryRow
+            house_key={house_key}
+            home={home}
+            circuit={circuit}
+            entry={entry}
+          />
+          :switching(switched) => <li class="switching">
+            <div>
+              <span class="entry">
+                {if switched.is_on { "Switched on" } else { "Switched off" }}
+              </span>
+              <small class="muted">{wording.time(switched.at)}</small>
+            </div>
+          </li>
+        }
       }
     </ol>
   </section>
+}
+
+view EntryRow(house_key: Str, home: House, circuit: Circuit, entry: Entry) {
+  live description = wording.describe(circuit, entry)
+  live is_outdated = entry is :reading(reading) and has_stopped_counting(home, circuit, reading)
+
+  <li class.repair={is_repair(entry)} class.outdated={@is_outdated}>
+    <div>
+      <span class="entry">{@description}</span>
+      <small class="muted">
+        {wording.time(entry.time())}
+        if @is_outdated { " · before the latest repair, so it doesn't count" }
+      </small>
+    </div>
+    <button
+      class="ghost icon small"
+      aria-label="Strike out {@description}"
+      data-tip="Strike out"
+      on.click={await strike_out(house_key, circuit.id, entry, @description)}
+    >
+      <Icon name={icons.eraser}/>
+    </button>
+  </li>
 }
 
 // A failure from the same minute as a repair might have come after the retest, so it still counts.

@@ -56,3 +56,23 @@ pub fn request_head(tab: BrowserTab) -> List<Text> {
 pub fn has_signature_lines(tab: BrowserTab) -> Bool {
   tab.is_visible("Electrician's signature and date")
 }
+
+pub fn choose_circuit(tab: BrowserTab, name: Str) {
+  tab.click("Circuits")
+  tab.click(css(".breaker .name", text: name))
+}
+
+// Opens the example, issues its request, and switches on circuits 1, 2 and 5.
+pub fn first_stage() -> BrowserTab {
+  tab = open_example("Request")
+  issue_request(tab)
+  tab.click("Circuits")
+  tab.click("Mark all switched on")
+  tab
+}
+
+// Goes to Circuits, and returns what the breakers show.
+pub fn breakers(tab: BrowserTab) -> Text {
+  tab.click("Circuits")
+  tab.texts(css(".breaker .state")).join(", ")
+}

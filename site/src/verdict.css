@@ -23,5 +23,7 @@ li {
 
 li + li { border-top: 1px solid color-mix(in srgb, var(--state) 18%, transparent) }
 .reason { flex: 1 1 15rem }
-button { background: var(--card); box-shadow: 0 0 0 1px var(--border) }
-button:hover { background: var(--accent) }
+li button { background: var(--card); box-shadow: 0 0 0 1px var(--border) }
+li button:hover { background: var(--accent) }
+.switch p { flex: 1 1 12rem; font-weight: 600 }
+.switch :global(button:not(.primary, :hover)) { background: var(--card); box-shadow: 0 0 0 1px var(--border) }

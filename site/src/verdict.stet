@@ -1,22 +1,27 @@
-// Whether a circuit is ready, or else what has to be done before it is.
+// Whether a circuit is ready or live, or else what has to be done before it is.
 import icons { Icon }
 import ./rules/house { Action, Circuit, House }
 import ./rules/readiness { Blocker }
 import ./rules/repairs { Standing }
+import ./rules/switching { Power }
+import ./switches { SwitchOff, SwitchOn }
 import ./wording
 import ./work_dialog
 
 pub view Verdict(house_key: Str, home: House, circuit: Circuit) {
   live blockers = readiness.blockers(home, circuit)
+  live power = switching.power(home, circuit)
 
-  <section class="verdict" class.ready={@blockers.is_empty()}>
-    if @blockers.is_empty() {
-      <h3 role="status"><Icon name={icons.circle_check}/>"Ready for power"</h3>
-      <p>
-        "No affected part is connected and unresolved, and every test has passed since the latest repair."
-      </p>
-    } else {
-      <h3 role="status"><Icon name={icons.zap_off}/>"Must stay off"</h3>
+  <section class="verdict" class.ready={@power is :ready | :requested | :on}>
+    <h3 role="status">
+      match @power {
+        :off => { <Icon name={icons.zap_off}/>"Must stay off" }
+        :ready | :requested => { <Icon name={icons.circle_check}/>"Ready for power" }
+        :on => { <Icon name={icons.zap}/>{@power.label} }
+        :must_go_off => { <Icon name={icons.triangle_alert}/>{@power.label} }
+      }
+    </h3>
+    if not @blockers.is_empty() {
       <ul tabindex="-1">
         for blocker in @blockers key blocker {
           <li>
@@ -25,8 +30,27 @@ pub view Verdict(house_key: Str, home: House, circuit: Circuit) {
           </li>
         }
       </ul>
+    } else if @power != :must_go_off {
+      <p>
+        "No affected part is connected and unresolved, and every test has passed since the latest repair."
+      </p>
+    }
+    if @power != :off {
+      <div class="row switch">
+        <p>{cover_note(home, @power)}</p>
+        if @power == :requested { <SwitchOn house_key={house_key} circuit={circuit}/> }
+        if switching.is_live(circuit) { <SwitchOff house_key={house_key} circuit={circuit}/> }
+      </div>
     }
   </section>
+}
+
+fn cover_note(home: House, power: Power) -> Text {
+  match power {
+    :requested | :on => "Request {home.requests.size} covers it."
+    :must_go_off => "It's live, and request {home.requests.size} doesn't cover it."
+    :off | :ready => "It can't be switched on until an issued request covers it."
+  }
 }
 
 view Remedy(house_key: Str, circuit: Circuit, blocker: Blocker) {

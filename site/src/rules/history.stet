@@ -1,5 +1,5 @@
 // What's on record for a circuit, and striking out an entry that was made by mistake.
-import ./house { Circuit, House, Part, Reading, Refusal, Work }
+import ./house { Circuit, House, Part, Reading, Refusal, Switching, Work }
 import ./repairs
 
 pub type Entry = work(part_id: Int, work: Work) | reading(Reading) | new_panel(Moment)
@@ -33,6 +33,30 @@ pub fn of(home: House, circuit: Circuit) -> List<Entry> {
   for at in home.panel_replacements { entries.push(:new_panel(at)) }
   for reading in circuit.readings { entries.push(:reading(reading)) }
   entries.sorted_by(entry => -entry.time().micros())
+}
+
+// A switching is shown in the history, but isn't an Entry, so it can't be struck out.
+pub type Event = entry(Entry) | switching(Switching)
+
+pub fn Event.time(self) -> Moment {
+  match self {
+    :entry(entry) => entry.time()
+    :switching(switched) => switched.at
+  }
+}
+
+// Returns a circuit's entries and switchings together, newest first.
+pub fn with_switchings(home: House, circuit: Circuit) -> List<Event> {
+  claim every entry: Entry { result.has(:entry(entry)) == of(home, circuit).has(entry) }
+  claim every switched: Switching {
+    result.has(:switching(switched)) == circuit.switchings.has(switched)
+  }
+
+  claim every later in 1..result.size { result[later - 1].time() >= result[later].time() }
+
+  events = of(home, circuit).map(entry => Event.entry(entry))
+    + circuit.switchings.reversed().map(switched => Event.switching(switched))
+  events.sorted_by(event => -event.time().micros())
 }
 
 // Takes out an entry that was made by mistake.
