@@ -8,7 +8,7 @@ test "the example is listed with its figures, and is still there after a reload"
   tab.click("All houses")
   tab.reload()
   expect tab.texts(css("tbody td"))
-    == ["14 Ferry Lane (example)", "215 cm", "4", "3 of 6", "Partial reconnection"]
+    == ["14 Ferry Lane (example)", "215 cm", "4", "3 of 6", "0", "Partial reconnection"]
 }
 
 test "the first visit explains the form, and the list takes over once there's a house" {
@@ -23,7 +23,7 @@ test "the first visit explains the form, and the list takes over once there's a 
   tab.type("Search by address", "mill")
   expect becomes_true(2s, () => {
     tab.texts(css("tbody td"))
-      == ["2 Mill Road", "Not measured", "0", "0 of 0", "No circuit is ready"]
+      == ["2 Mill Road", "Not measured", "0", "0 of 0", "0", "No circuit is ready"]
   })
 }
 

@@ -19,8 +19,8 @@ test "a backup takes a house to another device, and loading it twice adds nothin
   expect phone.is_visible("Added 1 house.")
   load_file(phone, tab.downloads()[0].body)
   expect phone.is_visible("Added 0 houses, and skipped 1 already here.")
-  expect rows(phone, "main", 5)
-    == ["14 Ferry Lane (example) | 215 cm | 4 | 3 of 6 | Partial reconnection"]
+  expect rows(phone, "main", 6)
+    == ["14 Ferry Lane (example) | 215 cm | 4 | 3 of 6 | 0 | Partial reconnection"]
 }
 
 test "an older backup goes beside the house, and takes away nothing that was entered since" {
@@ -32,9 +32,9 @@ test "an older backup goes beside the house, and takes away nothing that was ent
   tab.click("All houses")
   load_file(tab, tab.downloads()[0].body)
   tab.reload()
-  expect rows(tab, "main", 5) == [
-    "14 Ferry Lane (example) | 215 cm | 12 | 0 of 6 | No circuit is ready",
-    "14 Ferry Lane (example) (from a backup) | 215 cm | 4 | 3 of 6 | Partial reconnection",
+  expect rows(tab, "main", 6) == [
+    "14 Ferry Lane (example) | 215 cm | 12 | 0 of 6 | 0 | No circuit is ready",
+    "14 Ferry Lane (example) (from a backup) | 215 cm | 4 | 3 of 6 | 0 | Partial reconnection",
   ]
 }
 

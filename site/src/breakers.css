@@ -24,7 +24,7 @@
 .breaker[data-power="requested"] { --state: light-dark(#0b6a8f, #5cc6f5) }
 .breaker[aria-pressed="true"] { background: var(--card); box-shadow: 0 0 0 3px #5cc6f5 }
 .breaker strong { font-size: 1.125rem }
-.state { justify-self: end; color: var(--state); font-size: 0.75rem; font-weight: 700; text-align: end; white-space: normal }
+.state { justify-self: end; color: var(--state); font-size: 0.75rem; font-weight: 700; white-space: normal }
 
 :is([data-power="on"], [data-power="must_go_off"]) .state {
   padding: 0.1rem 0.35rem;
@@ -32,6 +32,7 @@
   background: var(--state);
   color: light-dark(#fff, #0d1418);
   line-height: 1.15;
+  text-align: center;
 }
 
 .name {

@@ -4,6 +4,7 @@ import widgets/dialog
 import widgets/toasts
 import widgets/tooltips
 import ./badges { ScopeBadge }
+import ./cover_warnings { SwitchOffNow }
 import ./houses
 import ./rules/house { House }
 import ./rules/request
@@ -50,6 +51,7 @@ pub view HouseFrame(house_key: Str, step: Step, screen: view(House)) {
           <h1>{home.address}</h1>
           <ScopeBadge scope={request.of(home).scope}/>
         </header>
+        <SwitchOffNow house_key={house_key} home={home}/>
         screen(home)
         if Step.all.get(Int(step) + 1) is some(next) {
           <div class="row screen-only">

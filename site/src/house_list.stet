@@ -9,8 +9,10 @@ import ./backup_buttons { BackupButtons }
 import ./badges { ScopeBadge }
 import ./houses
 import ./new_house { NewHouseDialog }
+import ./rules/cover
 import ./rules/house { Height, House }
 import ./rules/request { Scope }
+import ./rules/switching
 import ./rules/tally
 import ./welcome { Welcome }
 import ./wording
@@ -22,7 +24,10 @@ data Row {
   open: Int,
   ready: Int,
   circuits: Int,
+  live_count: Int,
+  must_switch_off: Bool,
   scope: Scope,
+  is_out_of_date: Bool,
 }
 
 Row is fields.Fields
@@ -36,7 +41,10 @@ fn row_for(key: Str, home: House) -> Row {
     open: figures.open,
     ready: asked.ready.size,
     circuits: home.circuits.size,
+    live_count: home.circuits.count(switching.is_live),
+    must_switch_off: not switching.to_switch_off(home).is_empty(),
     scope: asked.scope,
+    is_out_of_date: cover.is_out_of_date(home),
   }
 }
 
@@ -91,6 +99,7 @@ view HouseTable() {
     data_table.column("deepest", "Deepest water", numeric: true, searchable: false),
     data_table.column("open", "Parts to resolve", numeric: true, searchable: false),
     data_table.column("ready", "Circuits ready", numeric: true, searchable: false),
+    data_table.column("live_count", "Circuits live", numeric: true, searchable: false),
     data_table.column("scope", "Request", searchable: false),
   ]
   live table =
@@ -104,7 +113,12 @@ view HouseTable() {
         "deepest" => "{wording.flood_line(row.deepest)}"
         "open" => "{row.open}"
         "ready" => "{row.ready} of {row.circuits}"
-        else => <ScopeBadge scope={row.scope}/>
+        "live_count" => "{row.live_count}"
+        else => <div class="row badges">
+          if row.must_switch_off { <span class="badge danger">"Switch off now"</span> }
+          if row.is_out_of_date { <span class="badge danger">"Out of date"</span> }
+          <ScopeBadge scope={row.scope}/>
+        </div>
       }
     }
   </data_table.Table>

@@ -30,12 +30,13 @@ section { display: block; padding: 0; border: 0 }
 }
 
 /* A mark has a border and no fill, so that any printer shows it. */
-.mark { padding: 0.6rem 1rem; border: 4px solid; color: #c22b2a; font-size: 1rem }
+.mark { max-width: none; padding: 0.6rem 1rem; border: 4px solid; color: #c22b2a; font-size: 1rem }
 .mark strong { margin-inline-end: 0.5rem; font-size: 1.5rem; letter-spacing: 0.06em; text-transform: uppercase }
 .mark.unissued { border: 2px dashed; color: #4a555d }
 footer .mark { margin-bottom: 1rem }
 
 header { display: grid; gap: 0.3rem }
+.reference, .summary, .note { margin: 0 }
 .kicker { color: var(--state); font-size: 0.75rem; font-weight: 700; letter-spacing: 0.08em; text-transform: uppercase }
 h2 { font-size: 1.75rem; line-height: 1.15 }
 .reference { font-weight: 700 }

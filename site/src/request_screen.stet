@@ -4,6 +4,7 @@ import locale
 import widgets/dialog
 import widgets/tabs
 import ./copy_warning { CopyWarning }
+import ./cover_warnings { OutOfDate }
 import ./house_frame { HouseFrame }
 import ./houses
 import ./paper { Paper }
@@ -36,6 +37,7 @@ pub view RequestScreen(house_key: Text, edit number: Int = 0) at "/houses/{house
     view screen(home) {
       next = issuing.next_number(home)
       shown = if 1 <= @number <= next { @number } else { usual_number(home) }
+      <OutOfDate home={home}/>
       if home.requests.is_empty() {
         <Preview house_key={house_key} home={home} on.issue={await issue(home)}/>
       } else {

@@ -35,9 +35,9 @@ pub fn reasons(tab: BrowserTab) -> List<Text> { tab.texts(css(".verdict .reason"
 
 pub fn open_part(tab: BrowserTab, name: Str) { tab.click(css(".part-name", text: name)) }
 
-pub fn pass_tests(tab: BrowserTab) {
+pub fn pass_tests(tab: BrowserTab, continuity: Str = "0.4") {
   tab.type("New Insulation resistance", "200")
-  tab.type("New Ground continuity", "0.4")
+  tab.type("New Ground continuity", continuity)
   tab.click("Record readings")
 }
 

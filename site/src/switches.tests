@@ -79,6 +79,11 @@ test "a repair that's dated before the readings still takes a circuit out of its
   tab.click("Replaced it")
   tab.type("Done at", "2027-03-01T04:00")
   tab.click("Record it")
+  tab.click("Request")
+  expect tab.is_visible("Request 1 is out of date. Tell the inspector.")
+  expect tab.texts(css(".out-of-date li")) == [
+    "Circuit 2 · Kitchen outlets is no longer covered. Its repairs have changed since request 1.",
+  ]
   expect breakers(tab) == "Requested, Ready, Off, Off, Requested, Off"
   tab.click("Mark all switched on")
   expect breakers(tab) == "Live, Ready, Off, Off, Live, Off"
@@ -86,4 +91,6 @@ test "a repair that's dated before the readings still takes a circuit out of its
   tab.click("Strike out Replaced: Kitchen junction")
   tab.click("Strike it out")
   expect breakers(tab) == "Live, Requested, Off, Off, Live, Off"
+  tab.click("Request")
+  expect tab.count(css(".out-of-date, .mark")) == 0
 }

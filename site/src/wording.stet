@@ -1,5 +1,6 @@
 // How the form puts its findings into words. The screens, the request and the labels share these.
 import locale
+import ./rules/cover { Change }
 import ./rules/flood
 import ./rules/history { Entry }
 import ./rules/house { Amount, Circuit, Height, House, Reading, Refusal, Spot, Test }
@@ -64,6 +65,26 @@ pub fn reason(home: House, circuit: Circuit, blocker: Blocker) -> Text {
     :test(test, :outdated(_)) => "{test.label} hasn't been measured since the latest repair."
     :test(test, :no_limit(_)) => "{test.label} has no limit from the inspector."
     :test(test, _) => "{test.label} hasn't been measured."
+  }
+}
+
+// Says why the latest request doesn't cover a circuit.
+pub fn lapses(home: House, circuit: Circuit) -> Text {
+  latest = "request {home.requests.size}"
+  cover.lapses(home, circuit).map(lapse => match lapse {
+    :not_requested => "No request covers it."
+    :renumbered(was) => "It was circuit {was} on {latest}."
+    :repairs_changed => "Its repairs have changed since {latest}."
+    :not_ready(blocker) => reason(home, circuit, blocker)
+  }).join(" ")
+}
+
+pub fn change(home: House, found: Change) -> Text {
+  match found {
+    :uncovered(circuit) =>
+      "Circuit {circuit.breaker} · {circuit.name} is no longer covered. {lapses(home, circuit)}"
+    :gained(circuit) => "Circuit {circuit.breaker} · {circuit.name} has been added."
+    :lost(line) => "Circuit {line.breaker} · {line.name} has been removed."
   }
 }
 

@@ -1,0 +1,140 @@
+import test_tabs { BrowserTab, css, wait }
+import ./steps {
+  breakers, choose_circuit, first_stage, has_signature_lines, issue_request, open_part, pass_tests,
+  request_head,
+}
+
+with test_tabs
+
+fn enter_water(tab: BrowserTab, room: Str, water: Str) {
+  tab.click("Flood")
+  tab.type("Water in {room}", water)
+  tab.press("enter")
+}
+
+fn warnings(tab: BrowserTab) -> List<Text> {
+  tab.texts(css(".switch-off-now, .to-switch-off li > span"))
+}
+
+// Returns the house's count of live circuits and its badges, from the list of houses.
+fn listed(tab: BrowserTab) -> List<Text> {
+  tab.click("All houses")
+  found = tab.texts(css("td:nth-child(5), td .badge"))
+  tab.click("14 Ferry Lane (example)")
+  found
+}
+
+test "every screen says to switch off a live circuit that was flooded, until that's corrected" {
+  set_time_limit(120s)
+  tab = first_stage()
+  enter_water(tab, "Kitchen", "110")
+  for step in ["Job", "Flood", "Circuits", "Request", "Labels"] {
+    tab.click(step)
+    expect warnings(tab) == [
+      "Switch off now: circuit 2",
+      "Circuit 2 · Kitchen outlets: Counter outlet was under water, and is still connected.",
+    ]
+  }
+
+  expect tab.texts(css(".breaker-number")) == ["2", "3", "4", "6"]
+  expect listed(tab) == ["3", "Switch off now", "Out of date", "Partial reconnection"]
+  expect breakers(tab) == "Live, Switch off now, Off, Off, Live, Off"
+  tab.click("Request")
+  expect tab.is_disabled("Issue the request")
+  expect tab.texts(css(".obstacle"))
+    == ["This can't be issued while a circuit has to be switched off."]
+  expect tab.texts(css(".already-on td:first-child strong"))
+    == ["1 · Lights", "5 · Porch and cellar"]
+  tab.click("Request 1")
+  tab.set_printing(true)
+  expect request_head(tab)[0] == "Out of date"
+  tab.set_printing(false)
+
+  enter_water(tab, "Kitchen", "62")
+  for step in ["Job", "Flood", "Circuits", "Labels", "Request"] {
+    tab.click(step)
+    expect warnings(tab) == [] and tab.count(css(".out-of-date, .mark")) == 0
+  }
+
+  expect listed(tab) == ["3", "Partial reconnection"]
+  expect breakers(tab) == "Live, Live, Off, Off, Live, Off"
+}
+
+test "a live circuit that's repaired has to go off and be asked for again, even once it passes" {
+  set_time_limit(120s)
+  tab = first_stage()
+  choose_circuit(tab, "Porch and cellar")
+  open_part(tab, "Cellar junction")
+  tab.click("Replaced it, and connected it again")
+  tab.click("Record it")
+  tab.click("Mark replaced: Freezer outlet")
+  pass_tests(tab, continuity: "0.2")
+  expect tab.texts(css(".outcome, .verdict h3")) == ["Switch off now", "Passes", "Passes"]
+  expect warnings(tab)[1]
+    == "Circuit 5 · Porch and cellar: Its repairs have changed since request 1."
+  tab.click("Mark switched off")
+  expect breakers(tab) == "Live, Live, Off, Off, Ready, Off" and warnings(tab) == []
+  choose_circuit(tab, "Porch and cellar")
+  expect not tab.is_visible("Mark switched on") and not tab.is_visible("Mark all switched on")
+  issue_request(tab)
+  expect request_head(tab)[2..] == [
+    "Please restore the supply to circuit 5. The supply to circuits 1 and 2 is already on. Keep circuits 3, 4, and 6 off.",
+    "This replaces request 1, of Mar 1, 2027, 9:00 AM.",
+    "No label comes off.",
+  ]
+  choose_circuit(tab, "Porch and cellar")
+  tab.click("Mark switched on")
+  expect breakers(tab) == "Live, Live, Off, Off, Live, Off"
+}
+
+test "a live circuit that's given another number has to be switched off" {
+  tab = first_stage()
+  tab.click("Edit the circuit")
+  tab.type("Breaker number", "7")
+  tab.click("Save")
+  expect warnings(tab)
+    == ["Switch off now: circuit 7", "Circuit 7 · Lights: It was circuit 1 on request 1."]
+}
+
+test "once a flooded panel's circuits are off, one request for nothing replaces the last" {
+  set_time_limit(120s)
+  tab = first_stage()
+  enter_water(tab, "Hall", "150")
+  expect warnings(tab)[..2] == [
+    "Switch off now: circuits 1, 2, and 5",
+    "Circuit 1 · Lights: The panel was under water, and hasn't been replaced.",
+  ]
+  for number in [1, 2, 5] {
+    wait(1s)
+    tab.click("Mark switched off: circuit {number}")
+  }
+
+  expect listed(tab) == ["0", "Out of date", "No circuit is ready"]
+  issue_request(tab)
+  expect request_head(tab) == [
+    "Not ready for reconnection",
+    "Request 2, issued Mar 1, 2027, 9:00 AM",
+    "No circuit is ready, so the supply must stay off.",
+    "This replaces request 1, of Mar 1, 2027, 9:00 AM.",
+    "No label comes off.",
+  ]
+  expect tab.count(css(".off-circuit")) == 6 and has_signature_lines(tab)
+  expect tab.is_enabled("Print the request")
+  tab.click("Preview of the next")
+  expect tab.is_disabled("Issue the request") and listed(tab) == ["0", "No circuit is ready"]
+}
+
+test "a request that has lost a circuit names it, and is replaced by one that asks for nothing" {
+  set_time_limit(120s)
+  tab = first_stage()
+  choose_circuit(tab, "Water heater")
+  tab.click("Edit the circuit")
+  tab.click("Remove")
+  tab.click("Remove it")
+  tab.click("Request")
+  expect tab.texts(css(".out-of-date li")) == ["Circuit 6 · Water heater has been removed."]
+  issue_request(tab)
+  expect request_head(tab)[2]
+    == "No more circuits are to be restored. The supply to circuits 1, 2, and 5 is already on. Keep circuits 3 and 4 off."
+  expect breakers(tab) == "Live, Live, Off, Off, Live"
+}

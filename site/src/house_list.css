@@ -1,0 +1,1 @@
+.badges { --gap: 0.35rem }
