@@ -1,8 +1,8 @@
 import json
-import test_tabs { BrowserTab, css, open_tab, wait }
+import test_tabs { BrowserTab, css, open_blank_tab, open_tab, wait }
 import ./rules/backup
 import ./rules/fixtures { cottage }
-import ./steps { open_example, rows }
+import ./steps { breakers, open_example, rows, second_stage }
 
 with test_tabs
 
@@ -152,4 +152,49 @@ test "a house that was started before loaded ones were told apart is still offer
   load_file(tab, backup.encode([cottage(40)]))
   tab.click("Start a house")
   expect tab.is_visible("Use the same names and limits as 1 Ferry Lane")
+}
+
+fn papers(tab: BrowserTab) -> List<Text> {
+  tab.click("Request")
+  ["Request 1", "Request 2"].flat_map(name => {
+    tab.click(name)
+    tab.texts(css(".paper"))
+  })
+}
+
+test "a backup carries the requests as they were issued, even to another zone, and the switching" {
+  set_time_limit(120s)
+  tab = second_stage()
+  as_issued = papers(tab)
+  tab.click("All houses")
+  tab.click("Save a backup")
+  phone = open_blank_tab(browser: "phone")
+  phone.set_time_zone("Asia/Tokyo")
+  phone.visit("/")
+  load_file(phone, tab.downloads()[0].body)
+  phone.click("14 Ferry Lane (example)")
+  expect as_issued.size == 2 and papers(phone) == as_issued
+  expect breakers(phone) == "Live, Live, Off, Requested, Live, Off"
+
+  phone.click("Add a circuit")
+  phone.type("Name", "Garage")
+  phone.click("Save")
+  expect breakers(phone) == "Live, Live, Off, Requested, Live, Off, Off"
+  phone.click("Request")
+  expect phone.texts(css(".out-of-date :is(strong, li), .switch-off-now"))
+    == ["Request 2 is out of date. Tell the inspector.", "Circuit 7 · Garage has been added."]
+}
+
+// The page saved this before it could issue a request.
+const example_backup: [u8] = embed "example_backup.json"
+
+test "a backup from before requests were issued has the same verdicts, and nothing live" {
+  tab = open_tab("/")
+  load_file(tab, example_backup)
+  expect rows(tab, "main", 6)
+    == ["14 Ferry Lane (example) | 215 cm | 4 | 3 of 6 | 0 | Partial reconnection"]
+  tab.click("14 Ferry Lane (example)")
+  expect breakers(tab) == "Ready, Ready, Off, Off, Ready, Off"
+  tab.click("Request")
+  expect tab.texts(css(".mark")) == ["Preview Request 1 hasn't been issued."]
 }

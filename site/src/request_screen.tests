@@ -1,6 +1,7 @@
 import test_tabs { css, open_tab, wait }
 import ./steps {
   has_signature_lines, issue_request, open_circuit, open_example, pass_tests, request_head,
+  breakers, second_stage, choose_circuit,
 }
 
 with test_tabs
@@ -167,4 +168,60 @@ test "two tabs that both ask to issue a request issue just one" {
   other.click("Issue it")
   expect other.has_text(css("body"), "Nothing was issued")
   expect other.texts(css("[role=tab]")) == ["Request 1", "Preview of the next"]
+}
+
+test "a second request asks for just what's new, and the first is kept as it was" {
+  set_time_limit(120s)
+  tab = second_stage()
+  expect request_head(tab) == [
+    "Request for partial reconnection",
+    "Request 2, issued Mar 1, 2027, 9:10 AM",
+    "Please restore the supply to circuit 4. The supply to circuits 1, 2, and 5 is already on. Keep circuits 3 and 6 off.",
+    "This replaces request 1, of Mar 1, 2027, 9:00 AM.",
+    "The label on circuit 4 comes off.",
+  ]
+  expect tab.texts(css(".to-restore td strong")) == ["4 · Upstairs outlets", "200 MΩ", "0.2 Ω"]
+  expect tab.texts(css(".already-on td:first-child strong"))
+    == ["1 · Lights", "2 · Kitchen outlets", "5 · Porch and cellar"]
+  expect tab.texts(css(".off-circuit h4")) == ["3 · Living room outlets", "6 · Water heater"]
+  expect breakers(tab) == "Live, Live, Off, Requested, Live, Off"
+
+  tab.click("Job")
+  tab.type("Electrician", "Sam Reyes")
+  tab.reload()
+  tab.click("Request")
+  tab.click("Request 1")
+  tab.set_printing(true)
+  expect request_head(tab) == [
+    "Replaced",
+    "Request for partial reconnection",
+    "Request 1, issued Mar 1, 2027, 9:00 AM",
+    first_summary,
+  ]
+  expect tab.texts(css("dd"))[3] == "Dana Okafor"
+  expect tab.texts(css(".off-circuit:nth-of-type(2) :is(h4, li)")) == [
+    "4 · Upstairs outlets",
+    "Insulation resistance hasn't been measured since the latest repair.",
+    "Ground continuity hasn't been measured since the latest repair.",
+  ]
+}
+
+test "the last stage is a full request, which takes off every label that's left" {
+  set_time_limit(120s)
+  tab = second_stage()
+  choose_circuit(tab, "Living room outlets")
+  tab.click("Mark disconnected: Sofa outlet")
+  tab.type("New RCD trip time", "300")
+  pass_tests(tab)
+  choose_circuit(tab, "Water heater")
+  tab.click("Mark disconnected: Heater switch")
+  pass_tests(tab)
+  tab.click("Request")
+  expect request_head(tab) == [
+    "Preview",
+    "Request for full reconnection",
+    "Please restore the supply to circuits 3, 4, and 6. The supply to circuits 1, 2, and 5 is already on.",
+    "This replaces request 2, of Mar 1, 2027, 9:10 AM.",
+    "The labels on circuits 3, 4, and 6 come off.",
+  ]
 }

@@ -1,6 +1,6 @@
 // Steps that several screens' tests take.
 import json
-import test_tabs { BrowserTab, css, open_tab }
+import test_tabs { BrowserTab, css, open_tab, wait }
 import ./rules/house { House }
 
 pub fn open_example(step: Str) -> BrowserTab {
@@ -68,6 +68,19 @@ pub fn first_stage() -> BrowserTab {
   issue_request(tab)
   tab.click("Circuits")
   tab.click("Mark all switched on")
+  tab
+}
+
+// After the first stage, passes circuit 4, and issues a request for it ten minutes later.
+pub fn second_stage() -> BrowserTab {
+  tab = first_stage()
+  choose_circuit(tab, "Upstairs outlets")
+  pass_tests(tab, continuity: "0.2")
+  expect breakers(tab) == "Live, Live, Off, Ready, Live, Off"
+  choose_circuit(tab, "Upstairs outlets")
+  expect not tab.is_visible("Mark switched on") and not tab.is_visible("Mark all switched on")
+  wait(10m)
+  issue_request(tab)
   tab
 }
 

@@ -64,6 +64,16 @@ fn is_sound(home: House) -> Bool {
     and are_distinct(home.circuits.map(circuit => Int(circuit.breaker)))
     and (home.panel is not some(spot) or home.room(spot.room) is not none)
     and home.circuits.all(circuit => has_sound_parts(home, circuit))
+    and has_sound_requests(home)
+}
+
+fn has_sound_requests(home: House) -> Bool {
+  for at, request in home.requests {
+    ids = request.lines.map(line => line.circuit_id)
+    if request.number != at + 1 or not are_distinct(ids) { return false }
+  }
+
+  true
 }
 
 fn has_sound_parts(home: House, circuit: Circuit) -> Bool {

@@ -1,6 +1,19 @@
 import time
-import ./fixtures { cottage, first_version, low_outlet, measure, minute, work_on }
+import ./fixtures {
+  cottage, first_version, issue, low_outlet, measure, minute, signed_cottage, work_on,
+}
 import ./house { Address, Height }
+import ./switching
+
+fn in_its_second_stage() -> House {
+  var home = signed_cottage()
+  home.panel_replacements = [minute(1)]
+  issue(edit home)
+  switching.switch_on(edit home, [1], minute(101))
+  home.circuits[1].is_kept_off = false
+  issue(edit home)
+  home
+}
 
 test "a backup reads back as it was" {
   var home = cottage(40)
@@ -50,13 +63,21 @@ test "a file in which any one name has been damaged is refused" {
   measure(edit home, :insulation, 0.125, 2)
   home.circuits[0].parts[low_outlet].work[0].not_before = minute(0)
   home.circuits[0].readings[0].not_after = minute(3)
-  for text in [encode([home]), "\{\"houses\":[{first_version}]}"] {
+  for text in [encode([home, in_its_second_stage()]), "\{\"houses\":[{first_version}]}"] {
     expect decode(text) is not none
     for at in 0..text.size {
       if text.bytes[at..].starts_with(`":`) {
         expect decode("{text[..at - 1]}X{text[at..]}") is none
       }
     }
+  }
+}
+
+test "requests and switchings read back as they were, unless their numbers have been damaged" {
+  text = encode([in_its_second_stage()])
+  expect decode(text) == [in_its_second_stage()]
+  for (sound, damaged) in [(`"number":2`, `"number":1`), (`"circuit_id":2`, `"circuit_id":1`)] {
+    expect text.contains(sound) and decode(text.replace(sound, damaged)) is none
   }
 }
 
