@@ -63,6 +63,32 @@ test "a height that can't be read isn't saved, and a blank one isn't taken to be
   expect tab.is_visible("No circuit is ready")
 }
 
+test "a height that can't be read is refused with what to type" {
+  tab = open_example("Flood")
+  for typed in ["120.5", "1200", "deep"] {
+    enter_water(tab, "Kitchen", typed)
+    expect tab.has_text(
+      css("#notices"),
+      "“{typed}” wasn't saved. Enter whole centimeters, from 0 to 1000.",
+    )
+    expect tab.value("Water in Kitchen") == "62"
+  }
+
+  for (typed, saved) in [(" 121 ", "121"), ("٦٠", "60")] {
+    enter_water(tab, "Kitchen", typed)
+    expect tab.is_visible("Kitchen: {saved} cm")
+  }
+}
+
+test "a field that was typed in doesn't lower a flood line that another tab has raised" {
+  tab = open_example("Flood")
+  other = open_tab("/houses/example/flood")
+  for typed in ["70", "55"] { tab.type("Water in Hall", typed) }
+  enter_water(other, "Hall", "110")
+  for key in ["enter", "tab"] { tab.press(key) }
+  expect (tab.value("Water in Hall"), other.value("Water in Hall")) == ("110", "110")
+}
+
 test "a room is added, renamed and removed, but one with wiring stays" {
   tab = open_example("Flood")
   tab.click("Add a room")

@@ -1,6 +1,8 @@
 // The rooms and their flood lines.
+import calls
 import editing { Draft }
 import icons { Icon }
+import unicode
 import widgets/dialog
 import ./houses
 import ./rules/flood
@@ -55,8 +57,27 @@ pub view Rooms(house_key: Str, home: House) {
   }
 }
 
+// A phone's keypad may have its own language's digits.
+fn read_height(text: Str) -> Height? {
+  var digits = ""
+  for letter in unicode.trim(text).chars { digits += "{try unicode.digit_value(letter)}" }
+  Height.of(try digits.to_int())
+}
+
 view RoomRow(house_key: Str, room: Room, on.edit) {
   var is_typing = false
+
+  // The text is read here, since a field that's tied to a Height says only "This isn't valid."
+  fn save(text: Text) {
+    @is_typing = false
+    water = read_height(text)
+    if water is none and not text.is_blank() {
+      advice = "Enter whole centimeters, from 0 to {house.max_height}."
+      fail calls.invalid("Water in {room.name}: “{text}” wasn't saved. {advice}")
+    }
+
+    set_water(house_key, room, water)
+  }
 
   <li>
     <button class="plain" aria-label="Edit {room.name}" on.click={on.edit()}>
@@ -68,11 +89,8 @@ view RoomRow(house_key: Str, room: Room, on.edit) {
         inputmode="numeric"
         placeholder="?"
         aria-label="Water in {room.name}"
-        value={room.water}
-        on.change={
-          set_water(house_key, room, value)
-          @is_typing = false
-        }
+        value={room.water.map(height => "{height}") else ""}
+        on.change={save(value)}
       />
       <span>"cm"</span>
     </span>
