@@ -37,4 +37,4 @@ h2 { display: flex; gap: 0.7rem; align-items: center; padding-block: 0.6rem; bor
 .breaker-number { flex: none; min-width: 2.6rem; padding: 0.3rem; background: #111; color: #fff; font-size: 1.6rem; text-align: center }
 ul { flex: 1; padding-inline-start: 1.1rem; font-size: 0.8125rem; line-height: 1.35 }
 .signed { padding-top: 0.5rem; border-top: 1px solid #bbb; font-size: 0.75rem; line-height: 1.35 }
-.signed strong { display: block }
+.signed strong, .date { display: block }

@@ -1,15 +1,28 @@
 // A label to cut out for each circuit that must stay off.
 import icons { Icon }
+import locale
+import time { Date }
 import ./copy_warning { CopyWarning }
 import ./house_frame { HouseFrame }
 import ./rules/house { Circuit, House }
 import ./rules/readiness
 import ./rules/request
+import ./when_field
 import ./wording
 
 const most_reasons = 3
 
 pub view LabelsScreen(house_key: Text) at "/houses/{house_key}/labels" {
+  var today = when_field.date_at(Clock.now())
+
+  // The screen may be left open overnight.
+  task follow_the_date {
+    loop {
+      await sleep(10s)
+      @today = when_field.date_at(Clock.now())
+    }
+  }
+
   <HouseFrame house_key={house_key} step={:labels}>
     view screen(home) {
       off = request.of(home).off
@@ -26,14 +39,14 @@ pub view LabelsScreen(house_key: Text) at "/houses/{house_key}/labels" {
           </button>
         </div>
         <div class="labels">
-          for circuit in off { <Label home={home} circuit={circuit}/> }
+          for circuit in off { <Label home={home} circuit={circuit} today={@today}/> }
         </div>
       }
     }
   </HouseFrame>
 }
 
-view Label(home: House, circuit: Circuit) {
+view Label(home: House, circuit: Circuit, today: Date) {
   live blockers = readiness.blockers(home, circuit)
 
   <article class="tag">
@@ -50,6 +63,7 @@ view Label(home: House, circuit: Circuit) {
     </ul>
     <p class="signed">
       <strong>{home.address}</strong>
+      <span class="date">"Labeled on {locale.date(today)}"</span>
       "Only an electrician may remove this label. "
       if not home.crew.electrician.is_blank() { "Inspected by {home.crew.electrician}." }
     </p>

@@ -1,4 +1,4 @@
-import test_tabs { css, open_tab }
+import test_tabs { css, open_blank_tab, open_tab, wait }
 import ./steps { open_circuit, open_example, pass_tests }
 
 with test_tabs
@@ -26,4 +26,16 @@ test "labels follow what's entered in another tab" {
   tab.type("Water in Bedroom", "120")
   tab.press("enter")
   expect labels.texts(css(".breaker-number")) == ["1", "3", "4", "6"]
+}
+
+test "labels have today's date in the device's zone, even if they're left open past midnight" {
+  tab = open_blank_tab()
+  tab.set_time_zone("Pacific/Honolulu")  // A test's clock starts at 23:00 there.
+  tab.visit("/")
+  tab.click("Try the example")
+  tab.click("Labels")
+  tab.set_printing(true)
+  expect tab.texts(css(".tag .date")) == List<Text>.filled(3, "Labeled on Feb 28, 2027")
+  wait(61m)
+  expect tab.texts(css(".tag .date")) == List<Text>.filled(3, "Labeled on Mar 1, 2027")
 }
