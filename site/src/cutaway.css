@@ -4,14 +4,29 @@
   --structure: light-dark(#33444f, #5a6d7a);
   margin: 0;
   min-width: 0;
+  container-type: inline-size;
   overflow: hidden;
   border: 1px solid var(--border);
   border-radius: calc(var(--radius) * 1.5);
   background: var(--card);
 }
 
-.scroller { overflow-x: auto; background: var(--sky) }
-.sheet { position: relative; container-type: inline-size }
+/* The hint has no height unless the drawing is wider than its box. */
+.scroll-hint { max-height: max(0px, (var(--least-width) - 100cqw) * 1000); overflow: hidden }
+
+.scroll-hint span {
+  display: flex;
+  gap: 0.4rem;
+  align-items: center;
+  justify-content: center;
+  padding: 0.4rem 1rem;
+  color: var(--primary-text);
+  font-size: 0.8125rem;
+  font-weight: 600;
+}
+
+.scroller { overflow-x: auto; background: var(--sky); scrollbar-color: var(--structure) var(--card) }
+.sheet { position: relative; min-width: var(--least-width); container-type: inline-size }
 .sheet > svg { display: block; width: 100%; height: auto }
 
 .soil { fill: var(--soil) }

@@ -13,9 +13,12 @@ pub view Cutaway(home: House, drawing: Elevation, children: view()) {
   // A small house shrinks to fit a phone. A large one would be unreadable, so it scrolls instead.
   live least_width = max(drawing.width * 0.46, drawing.width - 420.0)
 
-  <figure class="cutaway">
+  <figure class="cutaway" style.--least-width="{@least_width}px">
+    <div class="scroll-hint" aria-hidden="true">
+      <span><Icon name={icons.move_horizontal}/>"Scroll sideways to see the whole house"</span>
+    </div>
     <div class="scroller">
-      <div class="sheet" style.min-width="{@least_width}px">
+      <div class="sheet">
         <svg
           viewBox="0 0 {drawing.width} {drawing.height}"
           role="img"

@@ -1,7 +1,8 @@
 import test_tabs { BrowserTab, css }
 import ./elevation
 import ./example
-import ./steps { open_example }
+import ./rules/house { Room }
+import ./steps { open_example, open_house }
 
 with test_tabs
 
@@ -45,4 +46,21 @@ test "the floors are stacked in order, with only the cellar below the ground" {
   drawing = elevation.of(example.house(Moment.epoch()))
   expect drawing.rooms.sorted_by(box => box.bottom).map(box => box.id) == [4, 5, 1, 2, 3, 6]
   expect drawing.rooms.filter(box => box.bottom > drawing.ground).map(box => box.id) == [6]
+}
+
+test "a drawing says that it scrolls just when it's cut off" {
+  set_time_limit(120s)
+  is_large = each(false, true)
+  var home = example.house(Moment.epoch())
+  for id in 7..=if is_large { 10 } else { 6 } {
+    home.rooms.push(Room { id, name: "Store room {id}", floor: :ground, water: 0 })
+  }
+
+  tab = open_house(home, "flood")
+  for width in [1280, 390] {
+    tab.resize(width, 800)
+    is_cut_off = tab.bounding_box(css(".sheet")).width > tab.bounding_box(css(".scroller")).width
+    expect is_cut_off == is_large
+    expect (tab.bounding_box(css(".scroll-hint")).height > 0.0) == is_cut_off
+  }
 }
