@@ -35,6 +35,10 @@
 /* A reason or a reading that's cut short would mislead, so cells wrap. */
 main td { white-space: normal }
 
+/* The look pushes a bar's last item to its end, and on the first screen that's the brand. */
+.shell > header > .brand { margin-inline-start: 0 }
+
 @media print {
+  :root, body, .shell { background: #fff }
   .screen-only, .shell > header, .toasts { display: none !important }
 }

@@ -48,3 +48,11 @@ test "every screen fits a phone" {
     expect not tab.overflows_horizontally(css("html"))
   }
 }
+
+test "the brand is in the same place on the first screen as in a house" {
+  tab = open_tab("/")
+  tab.resize(each(1280, 390), 800)
+  first = tab.bounding_box(css(".brand"))
+  tab.click("Try the example")
+  expect tab.bounding_box(css(".brand")).x == first.x
+}

@@ -3,6 +3,7 @@
   display: grid;
   grid-template-columns: minmax(0, 1fr);
   gap: 1.5rem;
+  background: #fff;
   color: var(--foreground);
 }
 
@@ -16,7 +17,6 @@
     margin-inline: auto;
     padding: clamp(1rem, 4vw, 3rem);
     border-top: 6px solid var(--state);
-    background: #fff;
     box-shadow: 0 1px 3px #0002, 0 8px 30px #0001;
   }
 }
