@@ -12,10 +12,16 @@ pub view Paper(sheet: Sheet, number: Int, status: Status) {
     <Mark number={number} status={status}/>
     <header>
       <p class="kicker">
-        if status == :draft { "Draft, not to be signed" } else { "Electrical inspection after a flood" }
+        if status == :draft {
+          "Draft, not to be signed"
+        } else {
+          "Electrical inspection after a flood"
+        }
       </p>
       <h2>{sheet.title}</h2>
-      if @is_issued { <p class="reference">"Request {number}, issued {sheet.issued_at}"</p> }
+      if @is_issued {
+        <p class="reference">"Request {number}, issued {sheet.issued_at}"</p>
+      }
       <p class="summary">{sheet.summary}</p>
       for at, note in sheet.notes key at { <p class="note">{note}</p> }
     </header>

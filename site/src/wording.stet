@@ -71,12 +71,14 @@ pub fn reason(home: House, circuit: Circuit, blocker: Blocker) -> Text {
 // Says why the latest request doesn't cover a circuit.
 pub fn lapses(home: House, circuit: Circuit) -> Text {
   latest = "request {home.requests.size}"
-  cover.lapses(home, circuit).map(lapse => match lapse {
-    :not_requested => "No request covers it."
-    :renumbered(was) => "It was circuit {was} on {latest}."
-    :repairs_changed => "Its repairs have changed since {latest}."
-    :not_ready(blocker) => reason(home, circuit, blocker)
-  }).join(" ")
+  cover.lapses(home, circuit)
+    .map(lapse => match lapse {
+      :not_requested => "No request covers it."
+      :renumbered(was) => "It was circuit {was} on {latest}."
+      :repairs_changed => "Its repairs have changed since {latest}."
+      :not_ready(blocker) => reason(home, circuit, blocker)
+    })
+    .join(" ")
 }
 
 pub fn change(home: House, found: Change) -> Text {
@@ -117,7 +119,8 @@ pub fn refusal(why: Refusal) -> Text {
     :draft => "A draft can't be issued."
     :switch_off_first => "This can't be issued while a circuit has to be switched off."
     :asks_for_nothing => "This can't be issued, since it would ask for nothing."
-    :changed_meanwhile => "Nothing was issued, since the house has just been changed. Check the preview again."
+    :changed_meanwhile =>
+      "Nothing was issued, since the house has just been changed. Check the preview again."
   }
 }
 

@@ -20,7 +20,11 @@ pub fn of(home: House, issued_at: Moment? = none) -> Sheet {
     scope,
     title: title(scope),
     issued_at: issued_at.map(wording.time) else "",
-    summary: if already_on.is_empty() { summary(asked, off) } else { later_summary(asked, already_on, off) },
+    summary: if already_on.is_empty() {
+      summary(asked, off)
+    } else {
+      later_summary(asked, already_on, off)
+    },
     notes: notes(home),
     particulars: particulars(home),
     to_restore: asked.map(circuit => ready_circuit(home, circuit)),

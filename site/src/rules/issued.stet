@@ -6,7 +6,13 @@ import ./sheet { Sheet }
 pub data Issued { number: Int, at: Moment, lines: List<Line>, sheet: Sheet }
 
 // One circuit, as it was then.
-pub data Line { circuit_id: Int, breaker: Breaker, name: Name, listing: Listing, repairs: List<Repair> }
+pub data Line {
+  circuit_id: Int,
+  breaker: Breaker,
+  name: Name,
+  listing: Listing,
+  repairs: List<Repair>,
+}
 
 pub type Listing = asked | already_on | kept_off
 pub type Repair = work(part_id: Int, work: Work) | new_panel(Moment)
