@@ -1,5 +1,6 @@
 // Which circuits the latest request still covers, and whether it's out of date.
-import ./house { Breaker, Circuit, House }
+import ./history
+import ./house { Breaker, Circuit, House, Part, Work }
 import ./issued { Line, Repair }
 import ./readiness { Blocker }
 
@@ -25,11 +26,32 @@ pub fn is_covered(home: House, circuit: Circuit) -> Bool { lapses(home, circuit)
 pub fn repairs_of(home: House, circuit: Circuit) -> List<Repair> {
   claim are_its_repairs(result, home, circuit)
 
-  on_parts = circuit.parts.flat_map(part => {
-    part.work.filter(work => work.action.is_repair).map(work => Repair.work(part.id, work))
-  })
+  var found = home.panel_replacements.map(at => Repair.new_panel(at))
+  for done, part in circuit.parts {
+    invariant every repair: Repair {
+      found.count_of(repair)
+        == times_entered(home.panel_replacements, circuit.parts[..done], repair)
+    }
 
-  on_parts + home.panel_replacements.map(at => Repair.new_panel(at))
+    found += repairs_to(part)
+  }
+
+  found
+}
+
+fn repairs_to(part: Part) -> List<Repair> {
+  claim every repair: Repair { result.count_of(repair) == times_on(part, repair) }
+
+  var found = List<Repair>()
+  for done, work in part.work {
+    invariant every repair: Repair {
+      found.count_of(repair) == times_on(Part { ..part, work: part.work[..done] }, repair)
+    }
+
+    if work.action.is_repair { found.push(:work(part.id, work)) }
+  }
+
+  found
 }
 
 // Their order doesn't matter, since correcting a feeder moves parts. A repair that's entered twice
@@ -48,27 +70,65 @@ pub fn changes(home: House) -> List<Change> {
   claim every change: Change { result.has(change) == has_happened(home, change) }
 
   latest = home.requests.last() else return []
-  var found = List<Change>()
-  for circuit in home.circuits {
-    match latest.line_for(circuit.id) {
-      none => found.push(:gained(circuit))
-      some(line) => if line.listing != :kept_off and not is_covered(home, circuit) {
-        found.push(:uncovered(circuit))
-      }
-    }
-  }
+  uncovered = home.circuits.filter(circuit => {
+    latest.line_for(circuit.id) is some(line)
+      and line.listing != :kept_off
+      and not is_covered(home, circuit)
+  })
 
-  for line in latest.lines {
-    if home.circuit(line.circuit_id) is none { found.push(:lost(line)) }
-  }
-
-  found
+  gained = home.circuits.filter(circuit => latest.line_for(circuit.id) is none)
+  lost = latest.lines.filter(line => home.circuit(line.circuit_id) is none)
+  uncovered.map(it => Change.uncovered(it))
+    + gained.map(it => Change.gained(it))
+    + lost.map(it => Change.lost(it))
 }
 
 pub fn is_out_of_date(home: House) -> Bool {
   claim result == any change: Change { has_happened(home, change) }
 
   not changes(home).is_empty()
+}
+
+// Cover doesn't outlast entering a new panel or striking one out, whatever its date.
+pub proof fn a_new_panel_ends_the_cover(less: House, more: House, at: Moment, circuit: Circuit) {
+  require history.lacks_entry(less, more, circuit.id, :new_panel(at))
+  claim not (covers(less, circuit) and covers(more, circuit))
+
+  prove times_entered(less.panel_replacements, circuit.parts, :new_panel(at))
+    < times_entered(more.panel_replacements, circuit.parts, :new_panel(at))
+}
+
+// The same goes for a repair to one of the circuit's parts.
+pub proof fn a_repair_ends_the_cover(less: House, more: House, at: Int, part_id: Int, work: Work) {
+  require 0 <= at < more.circuits.size and work.action != :checked
+  require history.lacks_entry(less, more, more.circuits[at].id, :work(part_id, work))
+  require every other in 0..more.circuits.size {
+    other == at or more.circuits[other].id != more.circuits[at].id
+  }
+
+  claim not (covers(less, less.circuits[at]) and covers(more, more.circuits[at]))
+
+  (fewer, parts) = (less.circuits[at].parts, more.circuits[at].parts)
+  repair = Repair.work(part_id, work)
+  prove fewer.size == parts.size
+  prove every p in 0..parts.size { times_on(fewer[p], repair) <= times_on(parts[p], repair) }
+  prove any p in 0..parts.size { times_on(fewer[p], repair) < times_on(parts[p], repair) }
+  proof fewer_in_all(fewer, parts, repair)
+  prove times_entered(less.panel_replacements, fewer, repair)
+    < times_entered(more.panel_replacements, parts, repair)
+}
+
+proof fn fewer_in_all(less: [Part], more: [Part], repair: Repair) {
+  require less.size == more.size
+  require every at in 0..more.size { times_on(less[at], repair) <= times_on(more[at], repair) }
+  claim less.sum(it => times_on(it, repair)) <= more.sum(it => times_on(it, repair))
+  claim if (any at in 0..more.size { times_on(less[at], repair) < times_on(more[at], repair) }) {
+    less.sum(it => times_on(it, repair)) < more.sum(it => times_on(it, repair))
+  }
+
+  if more.size > 0 {
+    fewer_in_all(less[..less.size - 1], more[..more.size - 1], repair)
+  }
 }
 
 pub spec fn covers(home: House, circuit: Circuit) -> Bool {
@@ -83,17 +143,21 @@ pub spec fn covers(home: House, circuit: Circuit) -> Bool {
 // Whether the list has each of a circuit's repairs as often as it was entered, and nothing else.
 pub spec fn are_its_repairs(listed: [Repair], home: House, circuit: Circuit) -> Bool {
   every repair: Repair {
-    listed.count_of(repair) == times_entered(home, circuit, repair)
+    listed.count_of(repair) == times_entered(home.panel_replacements, circuit.parts, repair)
   }
 }
 
-spec fn times_entered(home: House, circuit: Circuit, repair: Repair) -> Int {
-  match repair {
-    :new_panel(at) => home.panel_replacements.count_of(at)
-    :work(part_id, work) => circuit.parts.sum(part => {
-      if part.id == part_id and work.action != :checked { part.work.count_of(work) } else { 0 }
-    })
+spec fn times_entered(panels: [Moment], parts: [Part], repair: Repair) -> Int {
+  if repair is :new_panel(at) {
+    panels.count_of(at)
+  } else {
+    parts.sum(part => times_on(part, repair))
   }
+}
+
+spec fn times_on(part: Part, repair: Repair) -> Int {
+  :work(part_id, work) = repair else return 0
+  if part.id == part_id and work.action != :checked { part.work.count_of(work) } else { 0 }
 }
 
 spec fn has_happened(home: House, change: Change) -> Bool {

@@ -80,6 +80,11 @@ pub fn save_circuit(edit home: House, id: Int?, fields: CircuitFields) -> Int {
     }
   }
 
+  // No request knows a new circuit, even if it takes the place of one that was removed.
+  claim if succeeds and id is none {
+    every request in home.requests { request.line_for(result) is none }
+  }
+
   CircuitFields { breaker, name, has_rcd, is_kept_off } = fields
   if home.circuits.any(it => it.id != id and it.breaker == breaker) { fail Refusal.breaker_taken }
 
