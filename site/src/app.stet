@@ -8,6 +8,7 @@ import ./houses
 import ./job_screen
 import ./labels_screen
 import ./request_screen
+import ./rules/any_change
 import ./rules/history
 import ./rules/issuing
 import ./rules/survey
@@ -21,6 +22,11 @@ claim before houses.remove { dialog.confirm returned true }
 
 // Issuing a request can't be undone, so that needs a yes too.
 claim before issuing.issue { dialog.confirm returned true }
+
+// No screen alters an issued request, switches on what isn't covered, or removes a live circuit.
+claim before houses.save_change(_, was, now) { any_change.keeps_requests(was, now) }
+claim before houses.save_change(_, was, now) { any_change.switches_on_only_covered(was, now) }
+claim before houses.save_change(_, was, now) { any_change.keeps_live_circuits(was, now) }
 
 // A flooded street may have no signal, so the page opens without one after its first visit.
 const config = site.Config { offline: site.Offline {} }

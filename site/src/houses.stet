@@ -48,11 +48,15 @@ pub fn remove(key: Str) { @saved.remove(key) }
 
 // Saves a change. One that's refused leaves the house as it was, and its message is shown.
 pub fn change<R: Owned>(key: Str, make_change: fn(edit House) -> R fails Refusal) -> R {
-  var home = copy (@all.get(key) else fail calls.invalid(wording.refusal(:gone)))
+  before = copy (@all.get(key) else fail calls.invalid(wording.refusal(:gone)))
+  var home = copy before
   answer = make_change(edit home) catch refusal { fail calls.invalid(wording.refusal(refusal)) }
-  @saved.set(key, home)
+  save_change(key, before, home)
   answer
 }
+
+// It's given the house as it was so that the claims in app.stet can compare the two.
+pub fn save_change(key: Str, _before: House, after: House) { @saved.set(key, after) }
 
 // Saves a change, says what was done, and offers to undo it.
 pub fn change_aloud(key: Str, notice: Str, make_change: fn(edit House) fails Refusal) {
