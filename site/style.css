@@ -38,6 +38,9 @@ main td { white-space: normal }
 /* The look pushes a bar's last item to its end, and on the first screen that's the brand. */
 .shell > header > .brand { margin-inline-start: 0 }
 
+/* A control that takes the focus mustn't be left under the warning that stays in sight. */
+:root:has(.switch-off-now) { scroll-padding-top: 8rem }
+
 @media print {
   :root, body, .shell { background: #fff }
   .screen-only, .shell > header, .toasts { display: none !important }

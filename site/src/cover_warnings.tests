@@ -1,4 +1,4 @@
-import test_tabs { BrowserTab, css, wait }
+import test_tabs { BrowserTab, css, open_tab, wait }
 import ./steps {
   breakers, choose_circuit, first_stage, has_signature_lines, issue_request, open_part, pass_tests,
   request_head,
@@ -137,4 +137,26 @@ test "a request that has lost a circuit names it, and is replaced by one that as
   expect request_head(tab)[2]
     == "No more circuits are to be restored. The supply to circuits 1, 2, and 5 is already on. Keep circuits 3 and 4 off."
   expect breakers(tab) == "Live, Live, Off, Off, Live"
+}
+
+test "undoing a switching off that was a slip brings the warning back" {
+  tab = first_stage()
+  enter_water(tab, "Kitchen", "110")
+  tab.click("Mark switched off: circuit 2")
+  expect warnings(tab) == []
+  tab.click("Undo")
+  expect warnings(tab)[0] == "Switch off now: circuit 2"
+}
+
+test "another tab's correction raises the warning, which fits a phone and stays in sight" {
+  set_time_limit(120s)
+  tab = first_stage()
+  tab.resize(360, 740)
+  enter_water(open_tab("/houses/example/job"), "Hall", "150")
+  for step in ["Job", "Flood", "Circuits", "Request", "Labels"] {
+    tab.click(step)
+    tab.scroll_by(css("html"), 0.0, 600.0)
+    expect 0.0 < tab.bounding_box(css(".switch-off-now")).y < 200.0
+    expect not tab.overflows_horizontally(css("html"))
+  }
 }

@@ -27,7 +27,7 @@ pub view JobScreen(house_key: Text) at "/houses/{house_key}/job" {
 }
 
 fn delete(house_key: Text, address: Text) {
-  detail = "Its flood lines, repairs and readings will be erased from this device."
+  detail = "Its flood lines, repairs, readings and requests will be erased from this device."
   if await dialog.confirm("Delete {address}?", detail, accept: "Delete", is_destructive: true) {
     houses.remove(house_key)
     router.push("/")

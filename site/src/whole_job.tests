@@ -1,9 +1,13 @@
 // Tests that cross the screens: a job from start to finish, a large house, and random use.
 import test_tabs { BrowserTab, css, open_tab }
+import time
 import ./example
 import ./rules/backup
-import ./rules/house { Circuit, House, Part, Spot }
-import ./steps { open_circuit, open_example, open_part, pass_tests, reasons }
+import ./rules/house { Circuit, House, Part, Spot, Work }
+import ./steps {
+  breakers, first_stage, issue_request, open_circuit, open_example, open_house, open_part,
+  pass_tests, reasons,
+}
 
 with test_tabs
 
@@ -100,6 +104,41 @@ test "a large house's printout has every affected part, and none of the page's c
   tab.set_printing(true)
   expect tab.count(css(".affected .badge")) == 288 and tab.count(css(".off-circuit")) == 24
   expect not tab.is_visible("Print the request") and not tab.is_visible("All houses")
+}
+
+test "a large house's request is issued, and all its circuits are switched on" {
+  set_time_limit(120s)
+  var home = large_house()
+  home.flood_date = time.date(Moment.epoch() - 24h)
+  passes = example.house(Moment.epoch()).circuits[0].readings
+  for edit circuit in home.circuits {
+    circuit.readings = copy passes
+    for edit part in circuit.parts {
+      part.work = [Work { action: :replaced, at: Moment.epoch() - 5h }]
+    }
+  }
+
+  tab = open_house(home, "job")
+  issue_request(tab)
+  tab.reload()
+  tab.set_printing(true)
+  expect tab.count(css(".affected .badge")) == 288 and tab.count(css(".to-restore tbody tr")) == 24
+  tab.set_printing(false)
+  tab.click("Circuits")
+  tab.click("Mark all switched on")
+  expect breakers(tab) == List<Text>.filled(24, "Live").join(", ")
+}
+
+test "random use of a house with live circuits never panics" {
+  set_time_limit(120s)
+  tab = first_stage()
+
+  // A page that's shorter after a reload keeps going back to its end until a person scrolls it. A
+  // test's click doesn't count as that and would miss, so this window is too tall to scroll.
+  tab.resize(1280, 2600)
+  tab.run_random_steps(40)
+  tab.visit("/houses/example/request?number=99")
+  tab.run_random_steps(20)
 }
 
 test "random use never panics" {
