@@ -27,14 +27,7 @@ pub fn repairs_of(home: House, circuit: Circuit) -> List<Repair> {
   claim are_its_repairs(result, home, circuit)
 
   var found = home.panel_replacements.map(at => Repair.new_panel(at))
-  for done, part in circuit.parts {
-    invariant every repair: Repair {
-      found.count_of(repair)
-        == times_entered(home.panel_replacements, circuit.parts[..done], repair)
-    }
-
-    found += repairs_to(part)
-  }
+  for part in circuit.parts { found += repairs_to(part) }
 
   found
 }
@@ -43,11 +36,7 @@ fn repairs_to(part: Part) -> List<Repair> {
   claim every repair: Repair { result.count_of(repair) == times_on(part, repair) }
 
   var found = List<Repair>()
-  for done, work in part.work {
-    invariant every repair: Repair {
-      found.count_of(repair) == times_on(Part { ..part, work: part.work[..done] }, repair)
-    }
-
+  for work in part.work {
     if work.action.is_repair { found.push(:work(part.id, work)) }
   }
 
@@ -110,12 +99,7 @@ pub proof fn a_repair_ends_the_cover(less: House, more: House, at: Int, part_id:
 
   (fewer, parts) = (less.circuits[at].parts, more.circuits[at].parts)
   repair = Repair.work(part_id, work)
-  prove fewer.size == parts.size
-  prove every p in 0..parts.size { times_on(fewer[p], repair) <= times_on(parts[p], repair) }
-  prove any p in 0..parts.size { times_on(fewer[p], repair) < times_on(parts[p], repair) }
   proof fewer_in_all(fewer, parts, repair)
-  prove times_entered(less.panel_replacements, fewer, repair)
-    < times_entered(more.panel_replacements, parts, repair)
 }
 
 proof fn fewer_in_all(less: [Part], more: [Part], repair: Repair) {
