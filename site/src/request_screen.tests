@@ -225,3 +225,14 @@ test "the last stage is a full request, which takes off every label that's left"
     "The labels on circuits 3, 4, and 6 come off.",
   ]
 }
+
+test "on a phone, the preview's tab is in sight after several requests" {
+  set_time_limit(120s)
+  tab = open_example("Request")
+  for _ in 0..4 { issue_request(tab) }
+  tab.resize(360, 740)
+  tab.reload()
+  expect tab.bounding_boxes(css("[role=tab]"))
+      .count(box => box.x >= 0.0 and box.x + box.width <= 360.0)
+    == 5
+}
