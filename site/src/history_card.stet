@@ -71,7 +71,7 @@ fn is_repair(entry: Entry) -> Bool {
   match entry {
     :work(_, work) => work.action.is_repair
     :reading(_) => false
-    :new_panel(_) => true
+    :new_panel(_) | :moved(_) => true
   }
 }
 

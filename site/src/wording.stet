@@ -96,6 +96,7 @@ pub fn describe(circuit: Circuit, entry: Entry) -> Text {
       "{work.action.label}: {circuit.parts.first_where(part => part.id == id)?.name else ""}"
     :reading(reading) => "{reading.test.label}: {measurement(reading)}"
     :new_panel(_) => "Replaced: Panel"
+    :moved(moved) => "Repaired, then moved away: {moved.part_name}"
   }
 }
 

@@ -2,12 +2,13 @@ import time
 import ./fixtures {
   cottage, first_version, issue, low_outlet, measure, minute, signed_cottage, work_on,
 }
-import ./house { Address, Height }
+import ./house { Address, Height, MovedRepair }
 import ./switching
 
 fn in_its_second_stage() -> House {
   var home = signed_cottage()
   home.panel_replacements = [minute(1)]
+  home.circuits[0].moved_repairs = [MovedRepair { part_name: "Porch light", at: minute(1) }]
   issue(edit home)
   switching.switch_on(edit home, [1], minute(101))
   home.circuits[1].is_kept_off = false

@@ -27,6 +27,7 @@ pub fn repairs_of(home: House, circuit: Circuit) -> List<Repair> {
   claim are_its_repairs(result, home, circuit)
 
   var found = home.panel_replacements.map(at => Repair.new_panel(at))
+  for moved in circuit.moved_repairs { found.push(:moved(moved)) }
   for part in circuit.parts { found += repairs_to(part) }
 
   found
@@ -83,8 +84,8 @@ pub proof fn a_new_panel_ends_the_cover(less: House, more: House, at: Moment, ci
   require history.lacks_entry(less, more, circuit.id, :new_panel(at))
   claim not (covers(less, circuit) and covers(more, circuit))
 
-  prove times_entered(less.panel_replacements, circuit.parts, :new_panel(at))
-    < times_entered(more.panel_replacements, circuit.parts, :new_panel(at))
+  prove times_entered(less.panel_replacements, circuit, :new_panel(at))
+    < times_entered(more.panel_replacements, circuit, :new_panel(at))
 }
 
 // The same goes for a repair to one of the circuit's parts.
@@ -127,15 +128,15 @@ pub spec fn covers(home: House, circuit: Circuit) -> Bool {
 // Whether the list has each of a circuit's repairs as often as it was entered, and nothing else.
 pub spec fn are_its_repairs(listed: [Repair], home: House, circuit: Circuit) -> Bool {
   every repair: Repair {
-    listed.count_of(repair) == times_entered(home.panel_replacements, circuit.parts, repair)
+    listed.count_of(repair) == times_entered(home.panel_replacements, circuit, repair)
   }
 }
 
-spec fn times_entered(panels: [Moment], parts: [Part], repair: Repair) -> Int {
-  if repair is :new_panel(at) {
-    panels.count_of(at)
-  } else {
-    parts.sum(part => times_on(part, repair))
+spec fn times_entered(panels: [Moment], circuit: Circuit, repair: Repair) -> Int {
+  match repair {
+    :new_panel(at) => panels.count_of(at)
+    :moved(moved) => circuit.moved_repairs.count_of(moved)
+    :work(_, _) => circuit.parts.sum(part => times_on(part, repair))
   }
 }
 

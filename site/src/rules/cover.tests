@@ -1,6 +1,6 @@
 import ./fixtures { during, issue, junction, low_outlet, minute, signed_cottage }
 import ./history
-import ./house { Action }
+import ./house { Action, MovedRepair }
 import ./logbook
 import ./survey { CircuitFields, PartFields }
 
@@ -44,6 +44,12 @@ test "a repair ends the cover even if the readings still count, until it's struc
 test "a new panel ends the cover, whatever its date" {
   var home = requested()
   logbook.record_new_panel(edit home, minute(200), during(0), flood: fixtures.flood_day())
+  expect why(home) == [:repairs_changed]
+}
+
+test "so does a repair to a part that has moved away" {
+  var home = requested()
+  home.circuits[0].moved_repairs.push(MovedRepair { part_name: "Porch light", at: minute(0) })
   expect why(home) == [:repairs_changed]
 }
 

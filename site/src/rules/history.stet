@@ -1,14 +1,19 @@
 // What's on record for a circuit, and striking out an entry that was made by mistake.
-import ./house { Circuit, House, Part, Reading, Refusal, Switching, Work }
+import ./house { Circuit, House, MovedRepair, Part, Reading, Refusal, Switching, Work }
 import ./repairs
 
-pub type Entry = work(part_id: Int, work: Work) | reading(Reading) | new_panel(Moment)
+pub type Entry =
+  | work(part_id: Int, work: Work)
+  | reading(Reading)
+  | new_panel(Moment)
+  | moved(MovedRepair)
 
 pub fn Entry.time(self) -> Moment {
   match self {
     :work(_, work) => work.at
     :reading(reading) => reading.at
     :new_panel(at) => at
+    :moved(moved) => moved.at
   }
 }
 
@@ -26,11 +31,13 @@ pub fn of(home: House, circuit: Circuit) -> List<Entry> {
 
   claim every reading in circuit.readings { result.has(:reading(reading)) }
   claim every at in home.panel_replacements { result.has(:new_panel(at)) }
+  claim every moved in circuit.moved_repairs { result.has(:moved(moved)) }
   claim every entry in result { is_entry_of(home, circuit, entry) }
   claim every later in 1..result.size { result[later - 1].time() >= result[later].time() }
 
   var entries = circuit.parts.flat_map(part => part.work.map(work => Entry.work(part.id, work)))
   for at in home.panel_replacements { entries.push(:new_panel(at)) }
+  for moved in circuit.moved_repairs { entries.push(:moved(moved)) }
   for reading in circuit.readings { entries.push(:reading(reading)) }
   entries.sorted_by(entry => -entry.time().micros())
 }
@@ -78,6 +85,13 @@ pub fn strike_out(edit home: House, circuit_id: Int, entry: Entry) {
     }
   }
 
+  claim every position, was in old home.circuits {
+    every moved in was.moved_repairs {
+      (was.id == circuit_id and entry == :moved(moved))
+        or not repairs.is_after_repairs(home, home.circuits[position], moved.at)
+    }
+  }
+
   claim every at in old home.panel_replacements {
     entry == :new_panel(at)
       or (every circuit in home.circuits { not repairs.is_after_repairs(home, circuit, at) })
@@ -93,6 +107,8 @@ pub fn strike_out(edit home: House, circuit_id: Int, entry: Entry) {
       _ = circuit.readings.remove(circuit.readings.find(reading) else fail Refusal.gone)
     :new_panel(at) =>
       _ = home.panel_replacements.remove(home.panel_replacements.find(at) else fail Refusal.gone)
+    :moved(moved) =>
+      _ = circuit.moved_repairs.remove(circuit.moved_repairs.find(moved) else fail Refusal.gone)
   }
 }
 
@@ -101,6 +117,7 @@ spec fn is_entry_of(home: House, circuit: Circuit, entry: Entry) -> Bool {
     :work(part_id, work) => any part in circuit.parts { part.id == part_id and part.work.has(work) }
     :reading(reading) => circuit.readings.has(reading)
     :new_panel(at) => home.panel_replacements.has(at)
+    :moved(moved) => circuit.moved_repairs.has(moved)
   }
 }
 
@@ -111,6 +128,7 @@ spec fn is_on_record(home: House, circuit_id: Int, entry: Entry) -> Bool {
       circuit.position_of(part_id) is some(at) and circuit.parts[at].work.has(work)
     :reading(reading) => circuit.readings.has(reading)
     :new_panel(at) => home.panel_replacements.has(at)
+    :moved(moved) => circuit.moved_repairs.has(moved)
   }
 }
 
@@ -144,6 +162,10 @@ spec fn circuit_lacks(less: Circuit, more: Circuit, entry: Entry) -> Bool {
     :reading(reading) => {
       identical(less, Circuit { ..more, readings: less.readings })
         and lacks_one(less.readings, more.readings, reading)
+    }
+    :moved(moved) => {
+      identical(less, Circuit { ..more, moved_repairs: less.moved_repairs })
+        and lacks_one(less.moved_repairs, more.moved_repairs, moved)
     }
     :new_panel(_) => false
   }

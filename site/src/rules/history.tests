@@ -33,3 +33,16 @@ test "striking out one new panel leaves the other, whichever was the mistake" {
     expect strike_out(edit home, 1, :new_panel(mistake.latest)) fails :gone
   }
 }
+
+test "a repair to a part that has moved away outdates older readings, until it's struck out" {
+  var home = cottage(0)
+  measure(edit home, :insulation, 50.0, 2)
+  moved = MovedRepair { part_name: "Porch light", at: minute(2) }
+  home.circuits[0].moved_repairs.push(moved)
+  expect of(home, home.circuits[0]) == [:moved(moved), :reading(reading(:insulation, 50.0, 2))]
+  expect readings.outcome(home, home.circuits[0], :insulation) is :outdated(_)
+
+  strike_out(edit home, 1, :moved(moved))
+  expect readings.outcome(home, home.circuits[0], :insulation) is :passed(_)
+  expect strike_out(edit home, 1, :moved(moved)) fails :gone
+}

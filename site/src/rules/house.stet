@@ -103,6 +103,10 @@ pub type Breaker = Int where 1 <= it <= 999, "Enter a number from 1 to 999."
 // It isn't a repair, and isn't one of the entries that can be struck out.
 pub data Switching { is_on: Bool, at: Moment }
 
+// When a part was repaired, before it was moved to another circuit. The work goes with the part,
+// and this stays behind so that the old circuit's earlier readings don't count again.
+pub data MovedRepair { part_name: Name, at: Moment }
+
 pub data Circuit {
   key id: Int,
   breaker: Breaker,
@@ -112,6 +116,7 @@ pub data Circuit {
   parts: List<Part> = [],
   readings: List<Reading> = [],
   switchings: List<Switching> = [],  // Oldest first.
+  moved_repairs: List<MovedRepair> = [],
 }
 
 pub data Crew { electrician: Text = "", license: Text = "", inspector: Text = "" }

@@ -1,5 +1,5 @@
 // What's kept of a request once it has been issued.
-import ./house { Breaker, Name, Work }
+import ./house { Breaker, MovedRepair, Name, Work }
 import ./sheet { Sheet }
 
 // The sheet is what it says, and the lines are what its cover is judged by.
@@ -15,7 +15,7 @@ pub data Line {
 }
 
 pub type Listing = asked | already_on | kept_off
-pub type Repair = work(part_id: Int, work: Work) | new_panel(Moment)
+pub type Repair = work(part_id: Int, work: Work) | new_panel(Moment) | moved(MovedRepair)
 
 pub fn Issued.line_for(self, circuit_id: Int) -> read Line? {
   @lines.first_where(line => line.circuit_id == circuit_id)

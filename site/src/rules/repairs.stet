@@ -59,6 +59,7 @@ pub fn latest_repair(home: House, circuit: Circuit) -> Moment? {
   }
 
   var latest = home.panel_replacements.max()
+  for moved in circuit.moved_repairs { latest = max(latest else moved.at, moved.at) }
   for part in circuit.parts {
     for work in part.work {
       if work.action.is_repair { latest = max(latest else work.at, work.at) }
@@ -106,6 +107,7 @@ pub spec fn is_safe(home: House, circuit: Circuit, at: Int) -> Bool {
 
 pub spec fn is_after_repairs(home: House, circuit: Circuit, time: Moment) -> Bool {
   (every replaced_at in home.panel_replacements { time > replaced_at })
+    and (every moved in circuit.moved_repairs { time > moved.at })
     and (every part in circuit.parts {
       every work in part.work { work.action == :checked or time > work.at }
     })

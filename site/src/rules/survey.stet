@@ -77,6 +77,7 @@ pub fn save_circuit(edit home: House, id: Int?, fields: CircuitFields) -> Int {
         and circuit.parts == was.parts
         and circuit.readings == was.readings
         and circuit.switchings == was.switchings
+        and circuit.moved_repairs == was.moved_repairs
     }
   }
 

@@ -92,6 +92,7 @@ pub spec fn is_all_by(home: House, time: Moment) -> Bool {
   every circuit in home.circuits {
     (every reading in circuit.readings { reading.at <= time and reading.latest() <= time })
       and (every at in home.panel_replacements { at <= time })
+      and (every moved in circuit.moved_repairs { moved.at <= time })
       and (every part in circuit.parts {
         every work in part.work { work.action == :checked or work.at <= time }
       })
@@ -103,6 +104,7 @@ pub spec fn is_all_since(home: House, start: Moment) -> Bool {
   (every at in home.panel_replacements { at >= start })
     and (every circuit in home.circuits {
       (every reading in circuit.readings { reading.at >= start })
+        and (every moved in circuit.moved_repairs { moved.at >= start })
         and (every part in circuit.parts {
           every work in part.work { work.at >= start and (work.not_before else work.at) >= start }
         })
