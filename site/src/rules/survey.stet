@@ -11,7 +11,7 @@ pub data CircuitFields { breaker: Breaker, name: Name, has_rcd: Bool, is_kept_of
 // `feeder` is a part's id, or none for the breaker. A blank name is made up from the room and kind.
 pub data PartFields { kind: Kind, room: Int, height: Height, feeder: Int?, name: Text }
 
-fn unused_id(ids: [Int]) -> Int { (ids.max() else 0) + 1 }
+pub fn unused_id(ids: [Int]) -> Int { (ids.max() else 0) + 1 }
 
 // A removed circuit's id isn't used again if a request has it, or the new one would get its cover.
 fn unused_circuit_id(home: House) -> Int {
@@ -173,16 +173,24 @@ spec fn keeps_every_part(home: House, before: House) -> Bool {
     and (every at, was in before.circuits { wiring.has_all_of(home.circuits[at].parts, was.parts) })
 }
 
-fn feeder_position(circuit: Circuit, fields: PartFields) -> Int? {
+pub fn feeder_position(circuit: Circuit, fields: PartFields) -> Int? {
   circuit.position_of(try fields.feeder) else fail Refusal.gone
 }
 
 // A name that's already on the circuit gets a number, so that the request can tell them apart.
 fn part_name(circuit: Circuit, id: Int, room: Room, fields: PartFields) -> Name {
+  others = circuit.parts.filter(part => part.id != id)
+  free_name(wanted_name(room, fields), others.map(part => part.name))
+}
+
+pub fn wanted_name(room: Room, fields: PartFields) -> Name {
   usual = "{room.name.trim()} {fields.kind.label.lower_ascii()}"
-  wanted = if fields.name.is_blank() { usual } else { "{fields.name.trim()}" }
+  if fields.name.is_blank() { usual } else { "{fields.name.trim()}" }
+}
+
+pub fn free_name(wanted: Name, taken: [Name]) -> Name {
   var name = copy wanted, number = 1
-  while circuit.parts.any(part => part.id != id and part.name == name) {
+  while taken.any(other => other == name) {
     number += 1
     name = "{wanted} {number}"
   }

@@ -81,6 +81,14 @@ pub fn attach(edit parts: List<Part>, branch: [Part], source: Int?) {
   }
 }
 
+// Takes out a part and everything that it feeds, and returns them.
+pub fn detach(edit parts: List<Part>, at: Int) -> List<Part> {
+  end = branch_end(parts, at)
+  branch = parts[at..end].list()
+  parts.remove_range(at, end)
+  branch
+}
+
 // Removes one part. Whatever it fed is then fed by its own feeder.
 pub fn remove(edit parts: List<Part>, at: Int) {
   claim if (old parts)[at].work.is_empty() { has_work_of(parts, old parts) }
@@ -99,8 +107,6 @@ pub fn move(edit parts: List<Part>, at: Int, source: Int?) {
   require source is not some(from) or can_feed(parts, from, at)
   claim has_work_of(parts, old parts) and has_all_of(parts, old parts)
 
-  end = branch_end(parts, at)
-  branch = parts[at..end].list()
-  parts.remove_range(at, end)
+  branch = detach(edit parts, at)
   attach(edit parts, branch, source.map(from => if from < at { from } else { from - branch.size }))
 }
