@@ -60,10 +60,18 @@ pub fn save_change(key: Str, _before: House, after: House) { @saved.set(key, aft
 
 // Saves a change, says what was done, and offers to undo it.
 pub fn change_aloud(key: Str, notice: Str, make_change: fn(edit House) fails Refusal) {
-  (before, after) = change(key, (edit home) => {
-    before = copy home
+  change_and_report(key, (edit home) => {
     make_change(edit home)
-    (before, copy home)
+    notice
+  })
+}
+
+// The same, for a change that returns its own notice.
+pub fn change_and_report(key: Str, make_change: fn(edit House) -> Text fails Refusal) {
+  (before, notice, after) = change(key, (edit home) => {
+    before = copy home
+    notice = make_change(edit home)
+    (before, notice, copy home)
   })
 
   if after != before { offer_undo(key, notice, before, after) }

@@ -1,10 +1,12 @@
-// Adding a part to a circuit, correcting one, or taking one off the form.
+// Adding a part to a circuit, correcting or moving one, or taking one off the form.
 import calls
 import editing { Draft }
+import router
 import widgets/dialog
 import ./houses
 import ./rules/house { Circuit, House, Kind, Part }
 import ./rules/logbook
+import ./rules/moving { Move }
 import ./rules/repairs
 import ./rules/survey { PartFields }
 import ./rules/wiring
@@ -54,7 +56,9 @@ view AddForm(house_key: Str, home: House, circuit: Circuit, on.close) {
     if @latest is some(part) {
       <p class="muted" role="status">"The last one added was {part.name}."</p>
     }
-    <PartInputs draft={edit @draft} home={home} feeders={circuit.parts}/>
+    <PartInputs draft={edit @draft} home={home}>
+      <FedFrom draft={edit @draft} feeders={circuit.parts}/>
+    </PartInputs>
     <footer>
       <button type="button" on.click={on.close()}>"Close"</button>
       <button class="primary">"Add"</button>
@@ -72,7 +76,27 @@ view ChangeForm(house_key: Str, home: House, circuit: Circuit, at: Int, on.close
   // A new feeder is taken to be real work wherever that keeps the power off.
   var was_rewired = not circuit.readings.is_empty() or repairs.is_disconnected(@part)
 
+  // A move's feeder is kept out of the draft, which follows the part's feeder on its own circuit.
+  var chosen_circuit = circuit.id
+  var chosen_feeder: Int? = none
+  var was_really_moved = true
+  live is_move = @chosen_circuit != circuit.id
+
+  fn start_on_circuit() {
+    @chosen_feeder = none
+    @draft.feeder.set(@saved.feeder)
+  }
+
+  fn save_move(fields: PartFields) {
+    move = Move { part_id: @part.id, from: circuit.id, to: @chosen_circuit }
+    record_move(house_key, move, PartFields { ..fields, feeder: @chosen_feeder }, @was_really_moved)
+    router.replace("/houses/{house_key}/circuits?circuit={move.to}")
+    on.close()
+  }
+
   fn save(fields: PartFields) {
+    if @is_move { return save_move(fields) }
+
     (id, clock) = (@part.id, Clock.now())
     is_repair = @was_rewired and fields.feeder != @saved.feeder
     houses.change(house_key, it => {
@@ -110,12 +134,29 @@ view ChangeForm(house_key: Str, home: House, circuit: Circuit, at: Int, on.close
   }
 
   <form edits={edit @draft} key={@part.id} on.submit={save(form)}>
-    <PartInputs draft={edit @draft} home={home} feeders={possible_feeders(circuit, at)}/>
-    if @draft.feeder.value() != @saved.feeder {
+    if home.circuits.size > 1 {
       <label>
-        <input type="checkbox" checked={edit @was_rewired}/>
-        "I changed the wiring itself, so it needs new tests"
+        "Circuit"
+        <select value={edit @chosen_circuit} on.change={start_on_circuit()}>
+          for each in home.circuits {
+            <option value="{each.id}">"{each.breaker} · {each.name}"</option>
+          }
+        </select>
       </label>
+    }
+    <PartInputs draft={edit @draft} home={home}>
+      if @is_move {
+        <select value={edit @chosen_feeder}>
+          <FeederOptions feeders={home.circuit(@chosen_circuit)?.parts else []}/>
+        </select>
+      } else {
+        <FedFrom draft={edit @draft} feeders={possible_feeders(circuit, at)}/>
+      }
+    </PartInputs>
+    if @is_move {
+      <RewiredBox is_ticked={edit @was_really_moved}/>
+    } else if @draft.feeder.value() != @saved.feeder {
+      <RewiredBox is_ticked={edit @was_rewired}/>
     }
     <footer>
       <button type="button" class="ghost danger" on.click={await remove()}>"Remove"</button>
@@ -125,7 +166,41 @@ view ChangeForm(house_key: Str, home: House, circuit: Circuit, at: Int, on.close
   </form>
 }
 
-view PartInputs(edit draft: Draft<PartFields>, home: House, feeders: [Part]) {
+fn record_move(house_key: Str, move: Move, fields: PartFields, was_rewired: Bool) {
+  clock = Clock.now()
+  houses.change_and_report(house_key, it => {
+    name = if was_rewired {
+      moving.rewire_part(edit it, move, fields, clock, flood: when_field.flood_day(it))
+    } else {
+      moving.move_part(edit it, move, fields)
+    }
+
+    "Moved {name} from circuit {breaker_of(it, move.from)} to circuit {breaker_of(it, move.to)}"
+  })
+}
+
+fn breaker_of(home: House, circuit_id: Int) -> Int {
+  home.circuit(circuit_id)?.breaker else panic("a move keeps both of its circuits")
+}
+
+view RewiredBox(edit is_ticked: Bool) {
+  <label>
+    <input type="checkbox" checked={edit @is_ticked}/>
+    "I changed the wiring itself, so it needs new tests"
+  </label>
+}
+
+view FedFrom(edit draft: Draft<PartFields>, feeders: [Part]) {
+  <select value={edit @draft.feeder}><FeederOptions feeders={feeders}/></select>
+}
+
+view FeederOptions(feeders: [Part]) {
+  <option value="">"The breaker"</option>
+  for feeder in feeders { <option value="{feeder.id}">{feeder.name}</option> }
+}
+
+// `children` is the choice of feeder.
+view PartInputs(edit draft: Draft<PartFields>, home: House, children: view()) {
   <div class="pair">
     <label>
       "Kind"
@@ -133,13 +208,7 @@ view PartInputs(edit draft: Draft<PartFields>, home: House, feeders: [Part]) {
         for kind in Kind.all { <option value={kind.name}>{kind.label}</option> }
       </select>
     </label>
-    <label>
-      "Fed from"
-      <select value={edit @draft.feeder}>
-        <option value="">"The breaker"</option>
-        for feeder in feeders { <option value="{feeder.id}">{feeder.name}</option> }
-      </select>
-    </label>
+    <label>"Fed from" children()</label>
     <label>
       "Room"
       <select value={edit @draft.room}>

@@ -35,6 +35,13 @@ pub fn reasons(tab: BrowserTab) -> List<Text> { tab.texts(css(".verdict .reason"
 
 pub fn open_part(tab: BrowserTab, name: Str) { tab.click(css(".part-name", text: name)) }
 
+pub fn correct(tab: BrowserTab, name: Str) {
+  open_part(tab, name)
+  tab.click("Correct this part")
+}
+
+pub fn standings(tab: BrowserTab) -> List<Text> { tab.texts(css(".part .badge")) }
+
 pub fn pass_tests(tab: BrowserTab, continuity: Str = "0.4") {
   tab.type("New Insulation resistance", "200")
   tab.type("New Ground continuity", continuity)

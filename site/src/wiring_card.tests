@@ -1,14 +1,7 @@
-import test_tabs { BrowserTab, css, open_tab }
-import ./steps { open_circuit, open_part, pass_tests, reasons }
+import test_tabs { css, open_tab }
+import ./steps { correct, open_circuit, pass_tests, reasons, standings }
 
 with test_tabs
-
-fn standings(tab: BrowserTab) -> List<Text> { tab.texts(css(".part .badge")) }
-
-fn correct(tab: BrowserTab, name: Str) {
-  open_part(tab, name)
-  tab.click("Correct this part")
-}
 
 test "parts are added one after another, each fed from the last" {
   tab = open_circuit("Lights")

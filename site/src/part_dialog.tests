@@ -1,0 +1,189 @@
+// Moving a part to another circuit.
+import test_tabs { BrowserTab, css, open_tab }
+import ./rules/fixtures { cottage }
+import ./steps {
+  breakers, choose_circuit, correct, first_stage, open_circuit, open_house, open_part, pass_tests,
+  reasons, standings,
+}
+
+with test_tabs
+
+const rewired_box = "I changed the wiring itself, so it needs new tests"
+
+fn begin_move(tab: BrowserTab, name: Str, circuit: Str, feeder: Str? = none) {
+  correct(tab, name)
+  tab.type("Circuit", circuit)
+  if feeder is some(chosen) { tab.type("Fed from", chosen) }
+}
+
+fn save_as_correction(tab: BrowserTab) {
+  tab.click(rewired_box)
+  tab.click("Save")
+}
+
+fn title(tab: BrowserTab) -> Text { tab.texts(css(".circuit-title"))[0] }
+fn parts(tab: BrowserTab) -> List<Text> { tab.texts(css(".part-name")) }
+fn entries(tab: BrowserTab) -> List<Text> { tab.texts(css(".entry")) }
+fn feeders(tab: BrowserTab) -> List<Text> { tab.texts(css(".pair label:nth-child(2) option")) }
+
+// Returns the parts that have this many others between them and the breaker.
+fn at_depth(tab: BrowserTab, depth: Int) -> List<Text> {
+  tab.texts(css("[aria-level=\"{depth + 1}\"] .part-name"))
+}
+
+test "the circuit starts on the part's own, and another offers its breaker and its parts" {
+  tab = open_circuit("Living room outlets")
+  correct(tab, "Wall light")
+  expect (tab.value("Circuit"), tab.value("Fed from")) == ("3", "2")
+  expect not tab.is_visible(rewired_box)
+  tab.type("Circuit", "6 · Water heater")
+  expect feeders(tab) == ["The breaker", "Heater switch", "Water heater"]
+  expect tab.value("Fed from") == "" and tab.is_checked(rewired_box)
+  tab.type("Fed from", "Heater switch")
+  tab.type("Circuit", "1 · Lights")
+  expect tab.value("Fed from") == ""
+
+  tab.type("Circuit", "3 · Living room outlets")
+  expect feeders(tab) == ["The breaker", "TV outlet", "Sofa outlet"]
+  expect tab.value("Fed from") == "2" and not tab.is_visible(rewired_box)
+  tab.click("Save")
+  expect at_depth(tab, 2) == ["Wall light"] and entries(tab).size == 2
+}
+
+test "a house with one circuit doesn't show the choice" {
+  tab = open_house(cottage(0), "circuits")
+  correct(tab, "Part 11")
+  expect tab.count(css("dialog select")) == 3 and not tab.has_text(css("dialog"), "Circuit")
+}
+
+test "a dry part that's moved to a dry feeder leaves the affected list" {
+  tab = open_circuit("Living room outlets")
+  begin_move(tab, "Wall light", "1 · Lights", feeder: "Hall ceiling box")
+  save_as_correction(tab)
+  expect title(tab) == "Circuit 1 · Lights" and tab.is_visible("Ready for power")
+  expect tab.is_visible("Moved Wall light from circuit 3 to circuit 1")
+  expect standings(tab) == ["Dry", "Dry", "Dry", "Dry", "Dry"]
+  expect at_depth(tab, 1) == ["Kitchen light", "Bedroom switch", "Wall light"]
+  choose_circuit(tab, "Living room outlets")
+  expect parts(tab) == ["TV outlet", "Sofa outlet"] and tab.count(css("dialog")) == 0
+  tab.click("Flood")
+  expect tab.has_text(css(".affected"), "Sofa outlet")
+  expect not tab.has_text(css(".affected"), "Wall light")
+}
+
+test "a flooded part takes what it feeds, but not the readings, and Undo puts it all back" {
+  tab = open_circuit("Living room outlets")
+  begin_move(tab, "Sofa outlet", "1 · Lights")
+  save_as_correction(tab)
+  expect at_depth(tab, 0) == ["Hall ceiling box", "Sofa outlet"]
+  expect at_depth(tab, 1) == ["Kitchen light", "Bedroom switch", "Wall light"]
+  expect reasons(tab) == [
+    "Sofa outlet was under water, and is still connected.",
+    "Wall light is fed through a submerged part, and needs a check.",
+  ]
+
+  other = open_tab("/houses/example/labels")
+  expect other.texts(css(".breaker-number")) == ["1", "3", "4", "6"]
+  choose_circuit(other, "Living room outlets")
+  expect parts(other) == ["TV outlet"]
+  expect entries(other) == ["Insulation resistance: 0.12 MΩ", "Ground continuity: 0.56 Ω"]
+
+  tab.click("Undo")
+  expect parts(tab).size == 4 and tab.is_visible("Ready for power")
+  expect at_depth(other, 1) == ["Sofa outlet"] and at_depth(other, 2) == ["Wall light"]
+}
+
+test "rewired parts bring their work, and their new circuit needs new tests" {
+  tab = open_circuit("Water heater")
+  for name in ["Water heater", "Heater switch"] { tab.click("Mark replaced: {name}") }
+  begin_move(tab, "Heater switch", "1 · Lights")
+  tab.click("Save")
+  expect standings(tab)[4..] == ["Replaced", "Replaced"]
+  expect entries(tab)[..3]
+    == ["Rewired: Heater switch", "Replaced: Heater switch", "Replaced: Water heater"]
+  expect breakers(tab) == "Off, Ready, Off, Off, Ready, Off"
+  pass_tests(tab, continuity: "0.2")
+  expect breakers(tab) == "Ready, Ready, Off, Off, Ready, Off"
+  choose_circuit(tab, "Water heater")
+  expect parts(tab) == [] and reasons(tab)[0] == "No wiring has been recorded."
+}
+
+test "a name that's taken gets a number, a new height is saved too, and a backup has both" {
+  set_time_limit(120s)
+  tab = open_circuit("Water heater")
+  tab.click("Add a part")
+  tab.type("Fed from", "The breaker")
+  tab.type("Room", "Bedroom")
+  tab.type("Lowest point in cm", "40")
+  tab.type("Name Leave this blank to name it after its room.", "TV outlet")
+  tab.click("Add")
+  tab.click("Close")
+  begin_move(tab, "TV outlet", "3 · Living room outlets", feeder: "Sofa outlet")
+  tab.type("Lowest point in cm", "45")
+  save_as_correction(tab)
+  expect tab.is_visible("Moved TV outlet 2 from circuit 6 to circuit 3")
+
+  tab.click("All houses")
+  tab.click("Save a backup")
+  phone = open_tab("/", browser: "phone")
+  phone.add_file("houses.json", "application/json", tab.downloads()[0].body)
+  phone.type(css("input[type=file]"), "houses.json")
+  for device in [tab, phone] {
+    device.click("14 Ferry Lane (example)")
+    choose_circuit(device, "Living room outlets")
+    expect parts(device) == ["TV outlet", "Sofa outlet", "Wall light", "TV outlet 2"]
+    expect standings(device) == ["Dry", "Submerged", "Needs a check", "Needs a check"]
+    expect device.texts(css(".part small"))[3] == "Bedroom, 45 cm up"
+  }
+}
+
+test "a disconnected part stays so in a correction, and is connected by a rewiring" {
+  tab = open_circuit("Water heater")
+  tab.click("Mark disconnected: Heater switch")
+  begin_move(tab, "Heater switch", "3 · Living room outlets")
+  save_as_correction(tab)
+  expect standings(tab)[3..] == ["Disconnected", "Disconnected"]
+  tab.click("Undo")
+  choose_circuit(tab, "Water heater")
+  begin_move(tab, "Heater switch", "3 · Living room outlets")
+  tab.click("Save")
+  expect standings(tab)[3..] == ["Submerged", "Submerged"]
+}
+
+test "a part is cut off by its new feeder, and not by its old one" {
+  tab = open_circuit("Lights")
+  begin_move(tab, "Kitchen light", "5 · Porch and cellar", feeder: "Cellar junction")
+  save_as_correction(tab)
+  expect standings(tab) == ["Dry", "Disconnected", "Disconnected", "Disconnected"]
+  begin_move(tab, "Freezer outlet", "1 · Lights")
+  save_as_correction(tab)
+  expect reasons(tab) == ["Freezer outlet was under water, and is still connected."]
+}
+
+test "moving a repaired part away doesn't make its old circuit ready, unless that's struck out" {
+  tab = open_circuit("Lights")
+  open_part(tab, "Kitchen light")
+  tab.click("Replaced it")
+  tab.click("Record it")
+  begin_move(tab, "Kitchen light", "2 · Kitchen outlets")
+  save_as_correction(tab)
+  tab.reload()
+  expect breakers(tab) == "Off, Off, Off, Off, Ready, Off"
+  choose_circuit(tab, "Lights")
+  expect reasons(tab)[0] == "Insulation resistance hasn't been measured since the latest repair."
+  tab.click("Strike out Repaired, then moved away: Kitchen light")
+  tab.click("Strike it out")
+  expect breakers(tab) == "Ready, Off, Off, Off, Ready, Off"
+}
+
+test "a rewiring between live circuits says to switch both off, and Undo takes back the whole save" {
+  set_time_limit(120s)
+  tab = first_stage()
+  begin_move(tab, "Kitchen light", "2 · Kitchen outlets")
+  tab.type("Lowest point in cm", "200")
+  tab.click("Save")
+  expect breakers(tab) == "Switch off now, Switch off now, Off, Off, Live, Off"
+  tab.click("Undo")
+  expect breakers(tab) == "Live, Live, Off, Off, Live, Off"
+  expect tab.texts(css(".part small"))[1] == "Kitchen, 215 cm up"
+}
