@@ -13,6 +13,9 @@ import ./rules/wiring
 import ./when_field
 import ./wording
 
+// Ids start at 1, so a move to this circuit or feeder is refused.
+const gone_id = 0
+
 // `at` is the part's position, or none for a new one.
 pub view PartDialog(house_key: Str, home: House, circuit: Circuit, at: Int?, on.close) {
   live heading = if at is none { "Add a part" } else { "Correct this part" }
@@ -81,6 +84,17 @@ view ChangeForm(house_key: Str, home: House, circuit: Circuit, at: Int, on.close
   var chosen_feeder: Int? = none
   var was_really_moved = true
   live is_move = @chosen_circuit != circuit.id
+  live offered_parts = home.circuit(@chosen_circuit)?.parts else []
+
+  // An id can be used again, so a choice that has gone mustn't come to mean what's added next.
+  task forget_what_has_gone {
+    restart on home
+
+    if home.circuit(@chosen_circuit) is none { @chosen_circuit = gone_id }
+    if @chosen_feeder is some(id) and not @offered_parts.any(it => it.id == id) {
+      @chosen_feeder = gone_id
+    }
+  }
 
   fn start_on_circuit() {
     @chosen_feeder = none
@@ -134,20 +148,22 @@ view ChangeForm(house_key: Str, home: House, circuit: Circuit, at: Int, on.close
   }
 
   <form edits={edit @draft} key={@part.id} on.submit={save(form)}>
-    if home.circuits.size > 1 {
+    if home.circuits.size > 1 or @is_move {
       <label>
         "Circuit"
         <select value={edit @chosen_circuit} on.change={start_on_circuit()}>
           for each in home.circuits {
             <option value="{each.id}">"{each.breaker} · {each.name}"</option>
           }
+          if @chosen_circuit == gone_id { <GoneOption/> }
         </select>
       </label>
     }
     <PartInputs draft={edit @draft} home={home}>
       if @is_move {
         <select value={edit @chosen_feeder}>
-          <FeederOptions feeders={home.circuit(@chosen_circuit)?.parts else []}/>
+          <FeederOptions feeders={@offered_parts}/>
+          if @chosen_feeder == gone_id { <GoneOption/> }
         </select>
       } else {
         <FedFrom draft={edit @draft} feeders={possible_feeders(circuit, at)}/>
@@ -198,6 +214,8 @@ view FeederOptions(feeders: [Part]) {
   <option value="">"The breaker"</option>
   for feeder in feeders { <option value="{feeder.id}">{feeder.name}</option> }
 }
+
+view GoneOption() { <option value="{gone_id}">"No longer on the form"</option> }
 
 // `children` is the choice of feeder.
 view PartInputs(edit draft: Draft<PartFields>, home: House, children: view()) {
