@@ -1,6 +1,6 @@
 // Which circuits the latest request still covers, and whether it's out of date.
 import ./history
-import ./house { Breaker, Circuit, House, Part, Work }
+import ./house { Breaker, Circuit, House, MovedRepair, Part, Work }
 import ./issued { Line, Repair }
 import ./readiness { Blocker }
 
@@ -101,6 +101,20 @@ pub proof fn a_repair_ends_the_cover(less: House, more: House, at: Int, part_id:
   (fewer, parts) = (less.circuits[at].parts, more.circuits[at].parts)
   repair = Repair.work(part_id, work)
   proof fewer_in_all(fewer, parts, repair)
+}
+
+// And for a repair to a part that has moved away.
+pub proof fn a_moved_repair_ends_the_cover(less: House, more: House, at: Int, moved: MovedRepair) {
+  require 0 <= at < more.circuits.size
+  require history.lacks_entry(less, more, more.circuits[at].id, :moved(moved))
+  require every other in 0..more.circuits.size {
+    other == at or more.circuits[other].id != more.circuits[at].id
+  }
+
+  claim not (covers(less, less.circuits[at]) and covers(more, more.circuits[at]))
+
+  prove times_entered(less.panel_replacements, less.circuits[at], :moved(moved))
+    < times_entered(more.panel_replacements, more.circuits[at], :moved(moved))
 }
 
 proof fn fewer_in_all(less: [Part], more: [Part], repair: Repair) {

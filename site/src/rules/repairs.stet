@@ -59,7 +59,10 @@ pub fn latest_repair(home: House, circuit: Circuit) -> Moment? {
   }
 
   var latest = home.panel_replacements.max()
-  for moved in circuit.moved_repairs { latest = max(latest else moved.at, moved.at) }
+  if circuit.moved_repairs.max_by(it => it.at) is some(moved) {
+    latest = max(latest else moved.at, moved.at)
+  }
+
   for part in circuit.parts {
     for work in part.work {
       if work.action.is_repair { latest = max(latest else work.at, work.at) }

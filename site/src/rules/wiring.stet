@@ -48,6 +48,11 @@ pub proof fn supply_follows_feeders(parts: [Part], from: Int, to: Int) {
 
 // Returns the position just past a part and everything that it feeds.
 pub fn branch_end(parts: [Part], at: Int) -> Int {
+  require 0 <= at < parts.size
+  claim at < result <= parts.size
+  claim every fed in at + 1..result { parts[fed].depth > parts[at].depth }
+  claim result == parts.size or parts[result].depth <= parts[at].depth
+
   var end = at + 1
   while end < parts.size and parts[end].depth > parts[at].depth { end += 1 }
   end
@@ -66,10 +71,106 @@ pub spec fn has_all_of(parts: [Part], others: [Part]) -> Bool {
   }
 }
 
+// Whether `less` is `more` without the run of parts from `start` to `end`, and every other part is
+// fed by the same one in both.
+pub spec fn lacks_run(less: [Part], more: [Part], start: Int, end: Int) -> Bool {
+  0 <= start <= end <= more.size
+    and less == more[..start] + more[end..]
+    and (every at in 0..less.size {
+      in_more = feeder(more, past_run(at, start, end))
+      match feeder(less, at) {
+        some(from) => in_more is some(same) and same == past_run(from, start, end)
+        none => in_more is none
+      }
+    })
+}
+
+spec fn past_run(at: Int, start: Int, end: Int) -> Int {
+  if at < start { at } else { at + (end - start) }
+}
+
+// Whether two runs of parts feed each other in the same way, leaving aside what feeds the first.
+pub spec fn are_fed_alike(
+  left: [Part],
+  left_at: Int,
+  right: [Part],
+  right_at: Int,
+  size: Int,
+) -> Bool {
+  every offset in 1..size {
+    feeder(left, left_at + offset) is some(on_left)
+      and feeder(right, right_at + offset) is some(on_right)
+      and on_left >= left_at
+      and on_left - left_at == on_right - right_at
+  }
+}
+
+// Whether the first of these parts feeds all the others.
+pub spec fn is_branch(parts: [Part]) -> Bool {
+  parts.size > 0 and (every at in 1..parts.size { parts[at].depth > parts[0].depth })
+}
+
+// A branch's parts feed each other in the same way wherever it is, and however deep.
+pub proof fn same_shape_is_fed_alike(
+  left: [Part],
+  left_at: Int,
+  right: [Part],
+  right_at: Int,
+  size: Int,
+) {
+  require has_same_shape(left, left_at, right, right_at, size)
+  claim are_fed_alike(left, left_at, right, right_at, size)
+
+  prove every offset in 1..size {
+    feeder(left, left_at + offset) is some(on_left)
+      and feeder(right, right_at + offset) is some(on_right)
+      and on_left >= left_at
+      and on_left - left_at == on_right - right_at
+  } by {
+    on_left = feeder(left, left_at + offset) else left_at
+    on_right = feeder(right, right_at + offset) else right_at
+    prove left[left_at + offset].depth > left[left_at].depth
+    prove right[right_at + offset].depth > right[right_at].depth
+    prove on_left >= left_at and on_right >= right_at
+    prove right[right_at + (on_left - left_at)].depth < right[right_at + offset].depth
+    prove left[left_at + (on_right - right_at)].depth < left[left_at + offset].depth
+  }
+}
+
+pub spec fn has_same_shape(
+  left: [Part],
+  left_at: Int,
+  right: [Part],
+  right_at: Int,
+  size: Int,
+) -> Bool {
+  0 <= left_at <= left.size - size
+    and 0 <= right_at <= right.size - size
+    and (every offset in 1..size {
+      below = left[left_at + offset].depth - left[left_at].depth
+      below > 0 and below == right[right_at + offset].depth - right[right_at].depth
+    })
+}
+
+// Where a new branch of `source`, or of the breaker, goes.
+pub spec fn place_under(parts: [Part], source: Int?) -> Int {
+  if source is some(at) { branch_end(parts, at) } else { parts.size }
+}
+
 // Adds a part, and any that it feeds, as the last branch of `source`, or of the breaker.
 pub fn attach(edit parts: List<Part>, branch: [Part], source: Int?) {
   claim has_work_of(parts, old parts) and has_work_of(parts, branch)
   claim has_all_of(parts, old parts) and has_all_of(parts, branch)
+
+  spec first = place_under(old parts, source)
+  claim parts.size == old parts.size + branch.size
+  claim every offset, part in branch {
+    parts[first + offset] == Part { ..part, depth: parts[first + offset].depth }
+  }
+
+  claim if is_branch(branch) { lacks_run(old parts, parts, first, first + branch.size) }
+  claim if is_branch(branch) { feeder(parts, first) == source }
+  claim if is_branch(branch) { has_same_shape(parts, first, branch, 0, branch.size) }
 
   (start, depth) = match source {
     some(at) => (branch_end(parts, at), parts[at].depth + 1)
@@ -79,10 +180,23 @@ pub fn attach(edit parts: List<Part>, branch: [Part], source: Int?) {
   for offset, part in branch {
     parts.insert(start + offset, Part { ..part, depth: depth + (part.depth - branch[0].depth) })
   }
+
+  prove parts[..start] == (old parts)[..start]
+  prove branch.is_empty() or parts[start].depth == depth
+  prove if source is some(at) {
+    parts[at].depth < depth and (every between in at + 1..start { parts[between].depth >= depth })
+  }
 }
 
 // Takes out a part and everything that it feeds, and returns them.
 pub fn detach(edit parts: List<Part>, at: Int) -> List<Part> {
+  claim result == (old parts)[at..at + result.size] and is_branch(result)
+  claim every other in 0..old parts.size {
+    supplies(old parts, at, other) == (at <= other < at + result.size)
+  }
+
+  claim lacks_run(parts, old parts, at, at + result.size)
+
   end = branch_end(parts, at)
   branch = parts[at..end].list()
   parts.remove_range(at, end)
