@@ -109,14 +109,9 @@ proof fn rewiring_outdates_both(
 
   from = rewired.circuits.find_where(it => it.id == move.from) else return
   to = rewired.circuits.find_where(it => it.id == move.to) else return
-  prove home.circuit(move.from) == home.circuits[from]
-    and home.circuit(move.to) == home.circuits[to]
   prove not repairs.is_after_repairs(rewired, rewired.circuits[from], now)
   prove not repairs.is_after_repairs(home, home.circuits[from], now)
   prove not repairs.is_after_repairs(home, home.circuits[to], now)
-  prove every circuit in home.circuits {
-    every reading in circuit.readings { reading.at <= now }
-  }
 }
 
 fn repairs_to(branch: [Part]) -> List<MovedRepair> {

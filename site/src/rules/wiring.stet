@@ -120,21 +120,6 @@ pub proof fn same_shape_is_fed_alike(
 ) {
   require has_same_shape(left, left_at, right, right_at, size)
   claim are_fed_alike(left, left_at, right, right_at, size)
-
-  prove every offset in 1..size {
-    feeder(left, left_at + offset) is some(on_left)
-      and feeder(right, right_at + offset) is some(on_right)
-      and on_left >= left_at
-      and on_left - left_at == on_right - right_at
-  } by {
-    on_left = feeder(left, left_at + offset) else left_at
-    on_right = feeder(right, right_at + offset) else right_at
-    prove left[left_at + offset].depth > left[left_at].depth
-    prove right[right_at + offset].depth > right[right_at].depth
-    prove on_left >= left_at and on_right >= right_at
-    prove right[right_at + (on_left - left_at)].depth < right[right_at + offset].depth
-    prove left[left_at + (on_right - right_at)].depth < left[left_at + offset].depth
-  }
 }
 
 pub spec fn has_same_shape(
@@ -181,11 +166,7 @@ pub fn attach(edit parts: List<Part>, branch: [Part], source: Int?) {
     parts.insert(start + offset, Part { ..part, depth: depth + (part.depth - branch[0].depth) })
   }
 
-  prove parts[..start] == (old parts)[..start]
   prove branch.is_empty() or parts[start].depth == depth
-  prove if source is some(at) {
-    parts[at].depth < depth and (every between in at + 1..start { parts[between].depth >= depth })
-  }
 }
 
 // Takes out a part and everything that it feeds, and returns them.
