@@ -5,8 +5,8 @@ import ./example
 import ./rules/backup
 import ./rules/house { Circuit, House, Part, Spot, Work }
 import ./steps {
-  breakers, first_stage, issue_request, open_circuit, open_example, open_house, open_part,
-  pass_tests, reasons,
+  breakers, choose_circuit, correct, first_stage, issue_request, open_circuit, open_example,
+  open_house, open_part, pass_tests, reasons,
 }
 
 with test_tabs
@@ -127,6 +127,33 @@ test "a large house's request is issued, and all its circuits are switched on" {
   tab.click("Circuits")
   tab.click("Mark all switched on")
   expect breakers(tab) == List<Text>.filled(24, "Live").join(", ")
+}
+
+test "a long chain of repaired parts is moved, on a phone, to a circuit that has all their names" {
+  set_time_limit(120s)
+  var home = large_house()
+  chain = List.filled_by(60, at => Part {
+    ..home.circuits[0].parts[0],
+    id: at + 1,
+    name: "Outlet {at + 1}",
+    depth: at,
+    work: [Work { action: :replaced, at: Moment.epoch() }],
+  })
+
+  home.circuits[0] = Circuit { ..home.circuits[0], name: "Workshop", parts: chain }
+  home.circuits[1].parts = chain
+  tab = open_house(home, "circuits")
+  tab.resize(360, 740)
+  correct(tab, "Outlet 1")
+  tab.type("Circuit", "2 · Outlets")
+  tab.type("Fed from", "Outlet 60")
+  expect not tab.overflows_horizontally(css("dialog"))
+  tab.click("Save")
+  expect tab.texts(css(".part-name"))
+    == chain.map(part => "{part.name}") + chain.map(part => "{part.name} 2")
+  expect tab.count(css(".entry")) == 121 and not tab.overflows_horizontally(css("html"))
+  choose_circuit(tab, "Workshop")
+  expect tab.count(css(".part")) == 0 and tab.count(css(".entry")) == 61
 }
 
 test "random use of a house with live circuits never panics" {
