@@ -118,6 +118,13 @@ test "a correction that moves no repair leaves both circuits covered, and a rewi
   expect home.circuits.map(it => cover.lapses(home, it)) == [[:repairs_changed], [:repairs_changed]]
 }
 
+test "a correction that moves a repair ends the cover of both, though their readings still count" {
+  var home = twins()
+  issue(edit home)
+  _ = move_part(edit home, low_outlet_to_2, named(""))
+  expect home.circuits.map(it => cover.lapses(home, it)) == [[:repairs_changed], [:repairs_changed]]
+}
+
 type Slot = Int where 0 <= it <= 11
 data Step { part: Slot, feeder: Slot?, goes_back: Bool, is_rewired: Bool, first: Action? }
 
