@@ -1,5 +1,65 @@
 # Reviews
 
+## 9 January 2027, a second look
+
+Three more bugs were seen, in the built page in Chromium, with touch emulated where it's named. Each needs only one tab, and starts afresh from the example. The first two lower a flood line by accident, and can leave a circuit Ready with a flooded part connected. The code hasn't changed since the review below, so its four bugs are still open.
+
+### 1. Scrolling on a phone that's held sideways wipes out a flood line
+
+Input, on a touch screen of 844 by 390:
+
+1. On circuit 3, record insulation 200, continuity 0.2 and trip time 25. It stays Off, since Sofa outlet was under water.
+2. Go to Flood. Swipe down 60 pixels to scroll, with the thumb starting on Living room's handle in the drawing.
+
+Right answer: the page scrolls, as it does for a swipe just beside that, and Living room stays at 48 cm. README.md offers dragging only on a wide screen, and water_sliders.stet says that a phone has no handles, "since there a thumb that's scrolling could move one".
+
+What it did: the page didn't scroll, and **Living room was saved as Dry.** Sofa outlet and Wall light left the affected list. **Circuit 3 became Ready, and request 1 asked for it.** The only notice was "Living room: Dry", whose Undo goes after ten seconds, and the 48 cm is then lost.
+
+Held that way, the drawing fills the screen, so a swipe has to start on it. A swipe also made Living room Dry at 915 by 412. There were no handles at 390 by 844, 667 by 375 or 740 by 360.
+
+### 2. Dragging a flood line up a little, or just tapping its handle, lowers it
+
+Input, with a mouse in a window of 1366 by 768:
+
+1. Record the same readings on circuit 3. On Flood, type 35 for Living room.
+2. Press Living room's handle 8 pixels below its middle, drag it **up** 3 pixels, and let go.
+
+Right answer: a little more than 35 cm, with 11 parts still affected. SPEC.md says that raising a water level never removes anything from the affected list.
+
+What it did: it **saved 27 cm.** The list fell to 9 parts, and **circuit 3 became Ready.** The notice was "Living room: 27 cm", which doesn't say that the line went down.
+
+On a touch screen it needs no drag. At 1024 by 768, one tap 10 pixels below the handle's middle changed Living room from 48 cm to 26, and the same two parts left the list. A mouse's click on the handle changes nothing, as it should.
+
+### 3. After a move is undone, the next part that's added opens a form by itself
+
+Input: move Wall light to circuit 1 as a correction. Choose it there, press Correct this part, and then press the notice's Undo. Add a part named Landing light to circuit 1.
+
+Right answer: "Add a part" stays in front, ready for the next one, as it otherwise does.
+
+What it did: Landing light's "What did you do?" form opened over it, unasked. This is small, and may be bug 1 of the review below, seen with one tab.
+
+### For the owner to decide
+
+These follow the written rules, and each was tried. Each could hurt someone.
+
+- **A new part can start out cut off.** On circuit 5, "Fed from" starts on Freezer outlet, which is disconnected. Add an outlet in Hall at 20 cm without changing that. It was under water, but shows Disconnected, and the circuit stays Live with no warning.
+- **New wiring isn't a repair.** Add a dry outlet to live circuit 2. It stays Live on its earlier tests, and the request isn't marked. Should adding a part ask whether it was just installed, as a move does?
+- **Readings that are typed but not recorded are dropped without a word.** Type insulation 0.1 on circuit 1, and press "Next: Request". The preview asks for circuit 1, and Back doesn't bring the reading back. Job and Flood save a field when it's left, or warn.
+- **The labels can disagree with the request that's in force.** Issue request 1, and then pass circuit 4's tests. The request still keeps 4 off, but Labels no longer prints one for it. Renumber circuit 3 as 7, and the request still says to keep 3 off, names no 7, and isn't marked out of date.
+- **A basement's flood line isn't compared with the floor above.** The example has 55 cm in Hall, which suggests that the cellar was full. But a cable in Cellar at 220 cm, above its line of 215, is Dry, and its circuit stays Live.
+- **An old copy can be switched on with no warning.** Issue request 1, save a backup, fail circuit 1, and load the backup. The copy's Circuits screen says nothing of the other, and marks circuit 1 Live. If the newer house's address is then corrected, the copy's Request screen stops warning too.
+- **The signed page doesn't say which house it's for.** The example's request takes two sheets of A4. The second has the signatures, but no address or request number, unless the browser adds its own header.
+- **A tab that's left open across an update can show Ready wrongly.** With the version before moves in one tab and this one in another, move Cable under the stairs to circuit 6 as a correction, and add a dry outlet to circuit 4. The new tab shows circuit 4 Off, and the old one shows it Ready. The old tab's saves are refused with a notice, so the saved house is safe.
+
+### What else was tried, and found sound
+
+- About 8,000 random presses, taps and entries, with no panic. On 155 occasions the screen was compared with itself after a reload, and matched. The backups of those houses loaded on another device unchanged.
+- Killing the browser just after a failed reading. Restarting it with no server, opening every screen, and issuing a request. Blocked storage, and plain HTTP.
+- Back while a question is open, and jumping through the history from one house to another with a form open.
+- Half-typed dates and times, and the hour that's skipped in spring. Twenty spellings of a reading in five locales, and leaving Job or Flood with a value that can't be read.
+- Names with odd spaces, markup, emoji and right-to-left text, and typing through an input method. A backup with a byte order mark.
+- Printing long unbroken names, 42 labels, and a request with 630 affected parts.
+
 ## 9 January 2027, after "Move a part to another circuit"
 
 Four bugs were seen, in the built page in Chromium. The first two need a second tab, and can leave a circuit Ready with a flooded part connected. The last two are small. Each starts afresh from the example. "As a correction" means with the rewiring box unticked.
