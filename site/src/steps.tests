@@ -48,6 +48,13 @@ pub fn pass_tests(tab: BrowserTab, continuity: Str = "0.4") {
   tab.click("Record readings")
 }
 
+// Passes the example's circuit 3, which then has only its flooded outlet to keep it off.
+pub fn pass_circuit_3(tab: BrowserTab) {
+  choose_circuit(tab, "Living room outlets")
+  tab.type("New RCD trip time", "25")
+  pass_tests(tab, continuity: "0.2")
+}
+
 pub fn issue_request(tab: BrowserTab) {
   tab.click("Request")
   if tab.count(css("[role=tab]")) > 0 { tab.click("Preview of the next") }

@@ -1,5 +1,5 @@
-import test_tabs { BrowserTab, css }
-import ./steps { open_example }
+import test_tabs { BrowserTab, css, open_blank_tab }
+import ./steps { breakers, open_example, pass_circuit_3 }
 
 with test_tabs
 
@@ -38,4 +38,93 @@ test "the arrow keys move a flood line by a centimeter" {
   tab = open_example("Flood")
   tab.press_in("Flood line in Bedroom", "up")
   expect tab.value("Water in Bedroom") == "1"
+}
+
+const sheet = css(".sheet")
+
+fn water(tab: BrowserTab, room: Str) -> Int {
+  tab.value("Water in {room}").to_int() else panic("the room has been measured")
+}
+
+fn enter_water(tab: BrowserTab, room: Str, height: Int) {
+  tab.type("Water in {room}", "{height}")
+  tab.press("enter")
+}
+
+// Scrolls to a room's handle, and returns where its middle is on the sheet.
+fn find_handle(tab: BrowserTab, room: Str) -> (F64, F64) {
+  slider = "Flood line in {room}"
+  tab.focus(slider)
+  (track, origin) = (tab.bounding_box(slider), tab.bounding_box(sheet))
+  share = min(F64(water(tab, room)) / 250.0, 1.0)
+  (track.x - origin.x + 15.0, track.y - origin.y + 11.0 + (track.height - 22.0) * (1.0 - share))
+}
+
+// Holds a handle `grip` pixels below its middle, and drags it `down` by so many.
+fn drag_handle(tab: BrowserTab, room: Str, grip: F64, down: F64) {
+  (x, y) = find_handle(tab, room)
+  tab.point_at(sheet, x, y + grip)
+  tab.pointer_down()
+  tab.point_at(sheet, x, y + grip + down)
+  tab.pointer_up()
+}
+
+fn open_on_touch_screen(width: Int, height: Int) -> BrowserTab {
+  tab = open_blank_tab()
+  tab.add_touch_screen()
+  tab.resize(width, height)
+  tab.visit("/")
+  tab.click("Try the example")
+  tab
+}
+
+test "a swipe from a handle scrolls a phone that's held sideways, and leaves the flood line" {
+  set_time_limit(120s)
+  tab = open_on_touch_screen(844, 390)
+  pass_circuit_3(tab)
+  tab.click("Flood")
+  (x, y) = find_handle(tab, "Living room")
+  tab.finger_down(sheet, x, y)
+  top = tab.bounding_box(sheet).y
+  tab.finger_move(sheet, x, y + 60.0)
+  tab.finger_up()
+  expect water(tab, "Living room") == 48 and tab.bounding_box(sheet).y > top + 30.0
+  expect breakers(tab) == "Ready, Ready, Off, Off, Ready, Off"
+}
+
+test "a tap on a handle leaves the flood line" {
+  set_time_limit(120s)
+  tab = open_on_touch_screen(1024, 768)
+  pass_circuit_3(tab)
+  tab.click("Flood")
+  (x, y) = find_handle(tab, "Living room")
+  tab.finger_down(sheet, x, y + 10.0)
+  tab.finger_up()
+  expect water(tab, "Living room") == 48
+  expect breakers(tab) == "Ready, Ready, Off, Off, Ready, Off"
+}
+
+test "a handle that's held below its middle and dragged up raises its flood line" {
+  set_time_limit(120s)
+  tab = open_example("Flood")
+  tab.resize(1366, 768)
+  pass_circuit_3(tab)
+  tab.click("Flood")
+  enter_water(tab, "Living room", 35)
+  drag_handle(tab, "Living room", 8.0, -3.0)
+  raised = water(tab, "Living room")
+  expect 35 <= raised <= 45 and tab.is_visible("11 affected, 4 still to resolve")
+  drag_handle(tab, "Living room", 8.0, -30.0)
+  expect water(tab, "Living room") > raised
+  enter_water(tab, "Cellar", 300)
+  drag_handle(tab, "Cellar", 8.0, -3.0)
+  expect water(tab, "Cellar") >= 300
+  expect breakers(tab) == "Ready, Ready, Off, Off, Ready, Off"
+}
+
+test "a flood line at the top of its room goes back up by key" {
+  tab = open_example("Flood")
+  enter_water(tab, "Cellar", 300)
+  for key in ["down", "up", "up"] { tab.press_in("Flood line in Cellar", key) }
+  expect water(tab, "Cellar") == 301
 }
