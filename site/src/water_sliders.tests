@@ -1,3 +1,4 @@
+import random
 import test_tabs { BrowserTab, css, open_blank_tab }
 import ./steps { breakers, open_example, pass_circuit_3 }
 
@@ -127,4 +128,30 @@ test "a flood line at the top of its room goes back up by key" {
   enter_water(tab, "Cellar", 300)
   for key in ["down", "up", "up"] { tab.press_in("Flood line in Cellar", key) }
   expect water(tab, "Cellar") == 301
+}
+
+// The gestures are drawn here and share one tab, since a tab for each would take minutes.
+test "a flood line moves as far as a mouse does, and never for a finger" {
+  set_time_limit(120s)
+  (width, height) = each((844, 390), (1024, 768), (1366, 768))
+  tab = open_on_touch_screen(width, height)
+  cm_per_pixel = 250.0 / tab.bounding_box(css("[data-room=\"3\"] .air")).height
+  var draws = random.new(width)
+  for _ in 0..20 {
+    (start, grip) = (draws.below(251), F64(draws.below(21) - 10))
+    down = F64((draws.below(13) - 6) * if draws.below(2) == 0 { 1 } else { 10 })
+    enter_water(tab, "Living room", start)
+    if tab.is_visible("Dismiss") { tab.click("Dismiss") }
+    if draws.below(2) == 0 {
+      (x, y) = find_handle(tab, "Living room")
+      tab.finger_down(sheet, x, y + grip)
+      if down != 0.0 { tab.finger_move(sheet, x, y + grip + down) }
+      tab.finger_up()
+      expect water(tab, "Living room") == start
+    } else {
+      drag_handle(tab, "Living room", grip, down)
+      wanted = max(F64(start) - down * cm_per_pixel, 0.0)
+      expect (F64(water(tab, "Living room")) - wanted).abs() < 0.6
+    }
+  }
 }
