@@ -18,8 +18,9 @@ pub data Point { x: F64, y: F64 }
 // `ceiling` is the height that the top of the box stands for.
 pub data RoomBox { key id: Int, left: F64, width: F64, bottom: F64, ceiling: Height }
 
+// Only a flood line that's being dragged can be above the ceiling, and it's drawn there.
 pub fn RoomBox.y_of(self, height: Height) -> F64 {
-  @bottom - room_height * F64(height) / F64(@ceiling)
+  @bottom - room_height * F64(min(height, @ceiling)) / F64(@ceiling)
 }
 
 // `parts` is keyed by a circuit's id and a part's. `ground` is the y of the ground outside.

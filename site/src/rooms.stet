@@ -25,7 +25,7 @@ pub view Rooms(house_key: Str, home: House) {
       <h2>"Flood lines"</h2>
       <p>
         "Measure up from each room's floor. Enter 0 if it stayed dry."
-        <span class="wide-only">" You can also drag a line in the drawing."</span>
+        <span class="wide-only">" With a mouse, you can also drag a line in the drawing."</span>
       </p>
     </hgroup>
     if not home.rooms.is_empty() {

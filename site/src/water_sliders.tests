@@ -1,5 +1,5 @@
 import random
-import test_tabs { BrowserTab, css, open_blank_tab }
+import test_tabs { BrowserTab, css, open_blank_tab, open_tab }
 import ./steps { breakers, open_example, pass_circuit_3 }
 
 with test_tabs
@@ -22,7 +22,8 @@ test "a drag shows what the water would reach, and saves only when it's let go" 
   expect tab.value("Water in Living room").to_int() is some(198..=202)
   expect tab.is_visible("12 affected, 5 still to resolve")
   tab.click("Undo")
-  expect submerged_count(tab) == 3 and tab.value("Flood line in Living room") == "48"
+  expect submerged_count(tab) == 3
+  expect tab.attribute("Flood line in Living room", "aria-valuenow") == "48"
 }
 
 test "a press above the handle changes nothing" {
@@ -128,6 +129,33 @@ test "a flood line at the top of its room goes back up by key" {
   enter_water(tab, "Cellar", 300)
   for key in ["down", "up", "up"] { tab.press_in("Flood line in Cellar", key) }
   expect water(tab, "Cellar") == 301
+}
+
+test "the other keys move a flood line as they would any slider" {
+  tab = open_example("Flood")
+  heights = ["left", "right", "pageup", "pagedown", "end", "home", "down"].map(key => {
+    tab.press_in("Flood line in Living room", key)
+    water(tab, "Living room")
+  })
+
+  expect heights == [47, 48, 73, 48, 250, 0, 0]
+}
+
+test "a drag goes on from a height that another tab has just saved, and a finger doesn't join in" {
+  set_time_limit(120s)
+  tab = open_example("Flood")
+  tab.focus("Flood line in Hall")
+  point_at_height(tab, 48.0)
+  tab.pointer_down()
+  point_at_height(tab, 58.0)
+  enter_water(open_tab("/houses/example/flood"), "Living room", 120)
+  handle = css("[aria-label=\"Flood line in Living room\"] .handle")
+  tab.finger_down(handle, 15.0, 11.0)
+  tab.finger_move(handle, 15.0, 16.0)
+  expect water(tab, "Living room") == 120
+  tab.pointer_up()
+  tab.finger_up()
+  expect water(tab, "Living room") is 129..=131
 }
 
 // The gestures are drawn here and share one tab, since a tab for each would take minutes.

@@ -1,5 +1,5 @@
 // Which parts the flood affected: those that the water reached, and all that are fed through them.
-import ./house { Circuit, Height, House, Spot }
+import ./house { Circuit, Height, House, Spot, max_height }
 import ./wiring
 
 // Returns none if the room hasn't been measured.
@@ -88,6 +88,19 @@ pub fn set_water(edit home: House, room_id: Int, water: Height?) {
 
   at = home.rooms.find_where(room => room.id == room_id) else return
   home.rooms[at].water = water
+}
+
+// Returns where a flood line ends up if it's moved up by `rise`, or down if that's negative.
+pub fn moved_line(water: Height?, rise: Int) -> Height? {
+  claim (result is none) == (water is none)
+  claim if water is some(was) and result is some(now) {
+    (now < was) == (rise < 0 and was > 0) and (now > was) == (rise > 0 and was < max_height)
+  }
+
+  claim if water is some(was) and 0 <= was + rise <= max_height { result == some(was + rise) }
+
+  was = try water
+  was + rise.clamp(-was, max_height - was)
 }
 
 pub spec fn was_under_water(home: House, spot: Spot) -> Bool {
