@@ -1,5 +1,7 @@
 import test_tabs { css, open_tab }
-import ./steps { correct, open_circuit, pass_tests, reasons, standings }
+import ./steps {
+  breakers, choose_circuit, correct, first_stage, open_circuit, pass_tests, reasons, standings,
+}
 
 with test_tabs
 
@@ -20,6 +22,30 @@ test "parts are added one after another, each fed from the last" {
   expect standings(tab) == ["Dry", "Dry", "Dry", "Dry", "Submerged", "Needs a check"]
   expect tab.texts(css(".part small"))[4..] == ["Kitchen, 62 cm up", "Kitchen, 120 cm up"]
   expect tab.texts(css("[aria-level=\"5\"] .part-name")) == ["Kitchen outlet"]
+}
+
+test "a new part starts on the breaker if the last one is cut off, but can be fed from that" {
+  set_time_limit(120s)
+  tab = first_stage()
+  choose_circuit(tab, "Porch and cellar")
+  tab.click("Add a part")
+  expect tab.value("Fed from") == ""
+  tab.type("Room", "Hall")
+  tab.type("Lowest point in cm", "20")
+  tab.click("Add")
+  tab.type("Fed from", "Freezer outlet")
+  tab.type("Lowest point in cm", "20")
+  tab.click("Add")
+  expect tab.value("Fed from") == ""
+  tab.click("Close")
+  expect tab.texts(css(".part-name"))[3..] == ["Hall outlet 2", "Hall outlet"]
+  expect standings(tab)[3..] == ["Disconnected", "Submerged"]
+  expect tab.texts(css(".switch-off-now")) == ["Switch off now: circuit 5"]
+  expect breakers(tab) == "Live, Live, Off, Off, Switch off now, Off"
+
+  choose_circuit(tab, "Lights")
+  tab.click("Add a part")
+  expect tab.texts(css("option[value=\"{tab.value("Fed from")}\"]"))[0] == "Bedroom light"
 }
 
 test "feeding a part from somewhere else is a repair, unless it only corrects the form" {
