@@ -44,10 +44,10 @@ pub view PartDialog(house_key: Str, home: House, circuit: Circuit, at: Int?, on.
 
 // It stays open for the next part, which is taken to follow on from the last.
 view AddForm(house_key: Str, home: House, circuit: Circuit, on.close) {
-  live latest = circuit.parts.max_by(part => part.id)
+  live latest = survey.last_added(circuit).map(at => circuit.parts[at])
   var draft = Draft<PartFields>.blank().preset((edit new) => {
     new.kind.set(:outlet)
-    new.feeder.set(@latest?.id)
+    new.feeder.set(survey.usual_feeder(circuit))
     if @latest is some(part) { new.room.set(part.spot.room) }
   })
 

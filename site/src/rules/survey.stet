@@ -2,6 +2,7 @@
 import unicode
 import ./flood
 import ./house { Breaker, Circuit, Floor, Height, House, Kind, Name, Part, Refusal, Room, Spot }
+import ./repairs
 import ./switching
 import ./wiring
 
@@ -110,6 +111,33 @@ pub fn remove_circuit(edit home: House, id: Int) {
 
   if home.circuits.any(it => it.id == id and switching.is_live(it)) { fail Refusal.circuit_is_live }
   home.circuits.retain(it => it.id != id)
+}
+
+// Returns the position of the part that was added last, which has the highest id.
+pub fn last_added(circuit: Circuit) -> Int? {
+  claim (result is none) == circuit.parts.is_empty()
+  claim if result is some(at) {
+    0 <= at < circuit.parts.size
+      and (every part in circuit.parts { part.id <= circuit.parts[at].id })
+  }
+
+  circuit.position_of(try circuit.parts.map(part => part.id).max())
+}
+
+// Returns the id of the part that's offered as a new one's feeder, or none for the breaker.
+pub fn usual_feeder(circuit: Circuit) -> Int? {
+  // A part is cut off only by the electrician's own choice, since that hides it if it was flooded.
+  claim if result is some(id) {
+    circuit.position_of(id) is some(at) and repairs.is_connected(circuit, at)
+  }
+
+  // Otherwise a new part follows on from the last.
+  claim if last_added(circuit) is some(at) and repairs.is_connected(circuit, at) {
+    result == circuit.parts[at].id
+  }
+
+  at = try last_added(circuit)
+  circuit.parts[at].id
 }
 
 // Returns the new part's id.
