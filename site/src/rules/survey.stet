@@ -137,6 +137,7 @@ pub fn usual_feeder(circuit: Circuit) -> Int? {
   }
 
   at = try last_added(circuit)
+  if repairs.cut_point(circuit, at) is not none { return none }
   circuit.parts[at].id
 }
 
