@@ -2,24 +2,11 @@
 import test_tabs { BrowserTab, css, open_tab }
 import ./rules/fixtures { cottage, signed_cottage }
 import ./steps {
-  breakers, choose_circuit, correct, first_stage, open_circuit, open_house, open_part, pass_tests,
-  reasons, standings,
+  begin_move, breakers, choose_circuit, correct, first_stage, open_circuit, open_house, open_part, pass_tests,
+  reasons, remove_circuit, rewired_box, save_as_correction, standings,
 }
 
 with test_tabs
-
-const rewired_box = "I changed the wiring itself, so it needs new tests"
-
-fn begin_move(tab: BrowserTab, name: Str, circuit: Str, feeder: Str? = none) {
-  correct(tab, name)
-  tab.type("Circuit", circuit)
-  if feeder is some(chosen) { tab.type("Fed from", chosen) }
-}
-
-fn save_as_correction(tab: BrowserTab) {
-  tab.click(rewired_box)
-  tab.click("Save")
-}
 
 fn title(tab: BrowserTab) -> Text { tab.texts(css(".circuit-title"))[0] }
 fn parts(tab: BrowserTab) -> List<Text> { tab.texts(css(".part-name")) }
@@ -186,10 +173,6 @@ test "a rewiring between live circuits says to switch both off, and Undo takes b
   tab.click("Undo")
   expect breakers(tab) == "Live, Live, Off, Off, Live, Off"
   expect tab.texts(css(".part small"))[1] == "Kitchen, 215 cm up"
-}
-
-fn remove_circuit(tab: BrowserTab) {
-  for button in ["Edit the circuit", "Remove", "Remove it"] { tab.click(button) }
 }
 
 fn expect_refusal(tab: BrowserTab) {

@@ -40,6 +40,23 @@ pub fn correct(tab: BrowserTab, name: Str) {
   tab.click("Correct this part")
 }
 
+pub const rewired_box = "I changed the wiring itself, so it needs new tests"
+
+pub fn begin_move(tab: BrowserTab, name: Str, circuit: Str, feeder: Str? = none) {
+  correct(tab, name)
+  tab.type("Circuit", circuit)
+  if feeder is some(chosen) { tab.type("Fed from", chosen) }
+}
+
+pub fn save_as_correction(tab: BrowserTab) {
+  tab.click(rewired_box)
+  tab.click("Save")
+}
+
+pub fn remove_circuit(tab: BrowserTab) {
+  for button in ["Edit the circuit", "Remove", "Remove it"] { tab.click(button) }
+}
+
 pub fn standings(tab: BrowserTab) -> List<Text> { tab.texts(css(".part .badge")) }
 
 pub fn pass_tests(tab: BrowserTab, continuity: Str = "0.4") {
