@@ -55,8 +55,10 @@ pub fn change<R: Owned>(key: Str, make_change: fn(edit House) -> R fails Refusal
   answer
 }
 
-// It's given the house as it was so that the claims in app.stet can compare the two.
-pub fn save_change(key: Str, _before: House, after: House) { @saved.set(key, after) }
+// These are given the house as it was so that the claims in app.stet can compare the two. Undo
+// goes through only the second.
+pub fn save_change(key: Str, before: House, after: House) { store(key, before, after) }
+pub fn store(key: Str, _before: House, after: House) { @saved.set(key, after) }
 
 // Saves a change, says what was done, and offers to undo it.
 pub fn change_aloud(key: Str, notice: Str, make_change: fn(edit House) fails Refusal) {
@@ -83,7 +85,7 @@ action offer_undo(key: Text, notice: Text, before: House, after: House) {
 
   if not await toasts.show_with_button(notice, "Undo") { return }
   if @all.get(key) == after {
-    @saved.set(key, before)
+    store(key, after, before)
   } else {
     toasts.show("That can't be undone, since the house has been changed again.", kind: :warning)
   }

@@ -2,8 +2,8 @@
 import test_tabs { BrowserTab, css, open_tab }
 import ./rules/fixtures { cottage, signed_cottage }
 import ./steps {
-  begin_move, breakers, choose_circuit, correct, first_stage, open_circuit, open_house, open_part, pass_tests,
-  reasons, remove_circuit, rewired_box, save_as_correction, standings,
+  begin_move, breakers, choose_circuit, correct, first_stage, open_circuit, open_house, open_part,
+  pass_tests, reasons, remove_circuit, rewired_box, save_as_correction, standings,
 }
 
 with test_tabs

@@ -22,3 +22,37 @@ pub spec fn keeps_live_circuits(before: House, after: House) -> Bool {
     not is_live(was) or (any circuit in after.circuits { circuit.id == was.id })
   }
 }
+
+// Whether every room, circuit and part has kept the id that it had there, or has one that nothing
+// has had before.
+pub spec fn reuses_no_id(before: House, after: House) -> Bool {
+  (every room in after.rooms {
+    room.id > before.retired_id or (any was in before.rooms { was.id == room.id })
+  })
+    and (every circuit in after.circuits {
+      (circuit.id > before.retired_id or (any was in before.circuits { was.id == circuit.id }))
+        and (every part in circuit.parts {
+          part.id > before.retired_id or has_part(before, circuit.id, part.id)
+        })
+    })
+}
+
+// Whether no id that's been lost, now or earlier, is above the house's `retired_id`.
+pub spec fn retires_lost_ids(before: House, after: House) -> Bool {
+  after.retired_id >= before.retired_id
+    and (every was in before.rooms {
+      was.id <= after.retired_id or (any room in after.rooms { room.id == was.id })
+    })
+    and (every was in before.circuits {
+      (was.id <= after.retired_id or (any circuit in after.circuits { circuit.id == was.id }))
+        and (every part in was.parts {
+          part.id <= after.retired_id or has_part(after, was.id, part.id)
+        })
+    })
+}
+
+spec fn has_part(home: House, circuit_id: Int, part_id: Int) -> Bool {
+  any circuit in home.circuits {
+    circuit.id == circuit_id and (any part in circuit.parts { part.id == part_id })
+  }
+}

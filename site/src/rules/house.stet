@@ -135,6 +135,7 @@ pub data House {
   panel_replacements: List<Moment> = [],
   circuits: List<Circuit> = [],
   requests: List<Issued> = [],  // Oldest first.
+  retired_id: Int = 0,          // The highest id of a room, circuit or part that it has lost.
 }
 
 pub House is Json {
