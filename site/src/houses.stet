@@ -5,6 +5,7 @@ import storage
 import widgets/toasts
 import ./example
 import ./rules/house { House, Refusal }
+import ./rules/ids
 import ./when_field
 import ./wording
 
@@ -57,7 +58,10 @@ pub fn change<R: Owned>(key: Str, make_change: fn(edit House) -> R fails Refusal
 
 // These are given the house as it was so that the claims in app.stet can compare the two. Undo
 // goes through only the second.
-pub fn save_change(key: Str, before: House, after: House) { store(key, before, after) }
+pub fn save_change(key: Str, before: House, after: House) {
+  store(key, before, ids.retire_lost(before, after))
+}
+
 pub fn store(key: Str, _before: House, after: House) { @saved.set(key, after) }
 
 // Saves a change, says what was done, and offers to undo it.
@@ -76,7 +80,7 @@ pub fn change_and_report(key: Str, make_change: fn(edit House) -> Text fails Ref
     (before, notice, copy home)
   })
 
-  if after != before { offer_undo(key, notice, before, after) }
+  if after != before { offer_undo(key, notice, before, ids.retire_lost(before, after)) }
 }
 
 // Undo puts the whole house back, so it mustn't run once anything else has been entered.
@@ -85,7 +89,7 @@ action offer_undo(key: Text, notice: Text, before: House, after: House) {
 
   if not await toasts.show_with_button(notice, "Undo") { return }
   if @all.get(key) == after {
-    store(key, after, before)
+    store(key, after, ids.retire_lost(after, before))
   } else {
     toasts.show("That can't be undone, since the house has been changed again.", kind: :warning)
   }

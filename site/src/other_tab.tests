@@ -43,6 +43,14 @@ fn replace_bedroom_light(tab: BrowserTab, part: Str) {
   move(tab, part, "Porch and cellar", "1 · Lights")
 }
 
+fn replace_water_heater(tab: BrowserTab) {
+  choose_circuit(tab, "Water heater")
+  remove_circuit(tab)
+  tab.click("Add a circuit")
+  tab.type("Name", "Garage")
+  tab.click("Save")
+}
+
 fn add_part(tab: BrowserTab, height: Str) {
   tab.click("Add a part")
   tab.type("Lowest point in cm", height)
@@ -99,14 +107,7 @@ test "a move whose circuit was replaced while the tab slept is refused" {
   tab = open_on("Living room outlets")
   begin_move(tab, "Wall light", "6 · Water heater")
   tab.click(rewired_box)
-  meanwhile(tab, true, other => {
-    choose_circuit(other, "Water heater")
-    remove_circuit(other)
-    other.click("Add a circuit")
-    other.type("Name", "Garage")
-    other.click("Save")
-  })
-
+  meanwhile(tab, true, other => replace_water_heater(other))
   expect_no_change(tab, "Save")
   expect tab.is_visible("That's no longer on the form.")
   expect tab.texts(css(".part-name")) == ["TV outlet", "Sofa outlet", "Wall light"]
@@ -145,6 +146,46 @@ test "a new part keeps its chosen feeder while another tab adds one" {
   tab.click("Add")
   expect tab.texts(css("[aria-level=\"2\"] .part-name"))
     == ["Kitchen light", "Bedroom switch", "Bedroom outlet 2"]
+}
+
+test "a feeder that has been replaced is refused, for a new part or within a circuit" {
+  set_time_limit(120s)
+  tab = open_on("Lights")
+  button = each("Add", "Save")
+  if button == "Add" { tab.click("Add a part") } else { correct(tab, "Kitchen light") }
+  tab.type("Fed from", "Bedroom light")
+  tab.type("Room", "Hall")
+  tab.type("Lowest point in cm", "30")
+  meanwhile(tab, each(true, false), other => replace_bedroom_light(other, "Cellar junction"))
+  expect_no_change(tab, button)
+  expect tab.is_visible("That's no longer on the form.")
+  tab.type("Fed from", "The breaker")
+  tab.click(button)
+  expect standings(tab).count(it => it == "Submerged") == 1
+}
+
+test "a yes to removing a circuit that has gone doesn't remove the one that came next" {
+  set_time_limit(120s)
+  tab = open_on("Water heater")
+  for button in ["Edit the circuit", "Remove"] { tab.click(button) }
+  meanwhile(tab, true, other => replace_water_heater(other))
+  expect_no_change(tab, "Remove it")
+  expect tab.texts(css(".breaker .name"))[5] == "Garage"
+}
+
+test "an id that Undo took back isn't given to the next part" {
+  set_time_limit(120s)
+  tab = open_on("Water heater")
+  other = open_tab("/houses/test/circuits", browser: "apart")
+  other.store_file(file, stored(tab))
+  other.reload()
+  move(other, "Kitchen light", "Lights", "6 · Water heater")
+  tab.store_file(file, stored(other))
+  correct(tab, "Kitchen light")
+  other.click("Undo")
+  add_part(other, "30")
+  tab.store_file(file, stored(other))
+  expect standings(tab).size == 3 and open_dialogs(tab) == []
 }
 
 fn add_room(tab: BrowserTab, name: Str, water: Str) {

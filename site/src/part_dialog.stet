@@ -13,11 +13,9 @@ import ./rules/wiring
 import ./when_field
 import ./wording
 
-// Ids start at 1, so a move to this circuit or feeder is refused.
-const gone_id = 0
-
 // `at` is the part's position, or none for a new one.
 pub view PartDialog(house_key: Str, home: House, circuit: Circuit, at: Int?, on.close) {
+  var added_count = 0
   live heading = if at is none { "Add a part" } else { "Correct this part" }
 
   <dialog.Dialog aria-label={@heading} on.close={on.close()}>
@@ -32,10 +30,11 @@ pub view PartDialog(house_key: Str, home: House, circuit: Circuit, at: Int?, on.
       />
     } else {
       <AddForm
-        key={circuit.parts.size}
+        key={@added_count}
         house_key={house_key}
         home={home}
         circuit={circuit}
+        on.add={@added_count += 1}
         on.close={on.close()}
       />
     }
@@ -43,7 +42,7 @@ pub view PartDialog(house_key: Str, home: House, circuit: Circuit, at: Int?, on.
 }
 
 // It stays open for the next part, which is taken to follow on from the last.
-view AddForm(house_key: Str, home: House, circuit: Circuit, on.close) {
+view AddForm(house_key: Str, home: House, circuit: Circuit, on.add, on.close) {
   live latest = survey.last_added(circuit).map(at => circuit.parts[at])
   var draft = Draft<PartFields>.blank().preset((edit new) => {
     new.kind.set(:outlet)
@@ -53,6 +52,7 @@ view AddForm(house_key: Str, home: House, circuit: Circuit, on.close) {
 
   fn add(fields: PartFields) {
     _ = houses.change(house_key, it => survey.add_part(edit it, circuit.id, fields))
+    on.add()
   }
 
   <form edits={edit @draft} key={circuit.id} on.submit={add(form)}>
@@ -85,16 +85,6 @@ view ChangeForm(house_key: Str, home: House, circuit: Circuit, at: Int, on.close
   var was_really_moved = true
   live is_move = @chosen_circuit != circuit.id
   live offered_parts = home.circuit(@chosen_circuit)?.parts else []
-
-  // An id can be used again, so a choice that has gone mustn't come to mean what's added next.
-  task forget_what_has_gone {
-    restart on home
-
-    if home.circuit(@chosen_circuit) is none { @chosen_circuit = gone_id }
-    if @chosen_feeder is some(id) and not @offered_parts.any(it => it.id == id) {
-      @chosen_feeder = gone_id
-    }
-  }
 
   fn start_on_circuit() {
     @chosen_feeder = none
@@ -155,15 +145,14 @@ view ChangeForm(house_key: Str, home: House, circuit: Circuit, at: Int, on.close
           for each in home.circuits {
             <option value="{each.id}">"{each.breaker} · {each.name}"</option>
           }
-          if @chosen_circuit == gone_id { <GoneOption/> }
+          if home.circuit(@chosen_circuit) is none { <GoneOption id={@chosen_circuit}/> }
         </select>
       </label>
     }
     <PartInputs draft={edit @draft} home={home}>
       if @is_move {
         <select value={edit @chosen_feeder}>
-          <FeederOptions feeders={@offered_parts}/>
-          if @chosen_feeder == gone_id { <GoneOption/> }
+          <FeederOptions feeders={@offered_parts} chosen={@chosen_feeder}/>
         </select>
       } else {
         <FedFrom draft={edit @draft} feeders={possible_feeders(circuit, at)}/>
@@ -207,15 +196,18 @@ view RewiredBox(edit is_ticked: Bool) {
 }
 
 view FedFrom(edit draft: Draft<PartFields>, feeders: [Part]) {
-  <select value={edit @draft.feeder}><FeederOptions feeders={feeders}/></select>
+  <select value={edit @draft.feeder}>
+    <FeederOptions feeders={feeders} chosen={@draft.feeder.value()}/>
+  </select>
 }
 
-view FeederOptions(feeders: [Part]) {
+view FeederOptions(feeders: [Part], chosen: Int?) {
   <option value="">"The breaker"</option>
   for feeder in feeders { <option value="{feeder.id}">{feeder.name}</option> }
+  if chosen is some(id) and not feeders.any(it => it.id == id) { <GoneOption id={id}/> }
 }
 
-view GoneOption() { <option value="{gone_id}">"No longer on the form"</option> }
+view GoneOption(id: Int) { <option value="{id}">"No longer on the form"</option> }
 
 // `children` is the choice of feeder.
 view PartInputs(edit draft: Draft<PartFields>, home: House, children: view()) {

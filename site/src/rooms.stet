@@ -20,6 +20,13 @@ pub view Rooms(house_key: Str, home: House) {
   var is_adding = false
   var edited_id: Int? = none
 
+  // Undo can bring a room back, and its form mustn't come with it.
+  task forget_a_room_that_has_gone {
+    restart on home
+
+    if @edited_id is some(id) and home.room(id) is none { @edited_id = none }
+  }
+
   <section class="card stack">
     <hgroup>
       <h2>"Flood lines"</h2>

@@ -32,6 +32,13 @@ pub view WiringCard(house_key: Str, home: House, circuit: Circuit) {
     on.select: @chosen_id = value.to_int(),
   )
 
+  // Undo can bring a part back, and its form mustn't come with it.
+  task forget_a_part_that_has_left {
+    restart on circuit
+
+    if @chosen_id is some(id) and circuit.position_of(id) is none { @chosen_id = none }
+  }
+
   <section class="card stack">
     <div class="row">
       <h3>"Wiring"</h3>

@@ -50,11 +50,12 @@ pub fn houses_to_add(found: [House], saved: [House]) -> List<House> {
   fresh
 }
 
-// Whether one of the others is this house in every way, apart from the ending of its address.
+// Whether one of the others is this house in every way, apart from the ending of its address and
+// the ids that it has retired.
 fn is_among(home: House, others: [House]) -> Bool {
   others.any(other => {
     addresses.without_endings(other.address) == addresses.without_endings(home.address)
-      and other == House { ..copy home, address: other.address }
+      and other == House { ..copy home, address: other.address, retired_id: other.retired_id }
   })
 }
 

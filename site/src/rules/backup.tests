@@ -115,3 +115,7 @@ test "a house isn't taken to be here because one at another address is just like
   found = [at("1 Ferry Lane (flat 2)", 1), at("3 Ferry Lane (from a backup)", 1)]
   expect houses_to_add(found, [at("1 Ferry Lane", 1)]) == found
 }
+
+test "a house is still taken to be here after a part has been added to it and removed" {
+  expect houses_to_add([cottage(40)], [House { ..cottage(40), retired_id: 14 }]) == []
+}

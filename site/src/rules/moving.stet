@@ -1,6 +1,8 @@
 // Moving a part to another circuit, with all that it feeds.
+import ./any_change
 import ./history
 import ./house { Circuit, House, MovedRepair, Name, Part, Refusal, Spot, Work }
+import ./ids
 import ./logbook
 import ./readiness
 import ./repairs
@@ -19,6 +21,7 @@ pub fn move_part(edit home: House, move: Move, fields: PartFields) -> Name {
   claim changes_only_wiring(home, old home, move)
   claim if succeeds { has_moved(home, old home, move, fields) }
   claim revives_no_reading(home, old home)
+  claim any_change.reuses_no_id(old home, home)
 
   room = copy (home.room(fields.room) else fail Refusal.gone)
   from = home.circuits.find_where(it => it.id == move.from) else fail Refusal.gone
@@ -31,7 +34,7 @@ pub fn move_part(edit home: House, move: Move, fields: PartFields) -> Name {
   branch[0].name = survey.wanted_name(room, fields)
   branch[0].kind = fields.kind
   branch[0].spot = Spot { room: room.id, height: fields.height }
-  tell_apart(edit branch, home.circuits[to].parts)
+  tell_apart(edit branch, home.circuits[to].parts, home.retired_id)
   wiring.attach(edit home.circuits[to].parts, branch, source)
   spec was = (old home).circuits[from].parts
   spec joined = home.circuits[to].parts
@@ -56,6 +59,7 @@ pub fn rewire_part(
   claim if fails { identical(home, old home) }
   claim changes_only_wiring(home, old home, move)
   claim revives_no_reading(home, old home)
+  claim any_change.reuses_no_id(old home, home)
 
   // It's the same move, after one more entry for that part.
   claim if succeeds {
@@ -135,18 +139,19 @@ fn repairs_to(branch: [Part]) -> List<MovedRepair> {
 
 // Gives a branch ids and names that the others don't have. The first part's name may have just been
 // typed, so it gives way to those that it feeds too.
-fn tell_apart(edit branch: List<Part>, others: [Part]) {
+fn tell_apart(edit branch: List<Part>, others: [Part], retired_id: Int) {
   claim branch.size == old branch.size
   claim every at, part in branch {
     part == Part { ..(old branch)[at], id: part.id, name: part.name }
   }
 
+  claim every part in branch { part.id > retired_id }
   claim every at, part in branch {
     (every other in others { other.id != part.id and other.name != part.name })
       and (every earlier in 0..at { branch[earlier].id != part.id })
   }
 
-  first_id = survey.unused_id(others.map(part => part.id))
+  first_id = ids.unused(others.map(part => part.id), retired_id)
   var taken = (others + branch[1..]).map(part => part.name)
   for offset, edit part in branch {
     part.id = first_id + offset

@@ -1,7 +1,9 @@
 // Adding, correcting and removing rooms, circuits and parts. Each form's fields are a record here.
 import unicode
+import ./any_change
 import ./flood
 import ./house { Breaker, Circuit, Floor, Height, House, Kind, Name, Part, Refusal, Room, Spot }
+import ./ids
 import ./repairs
 import ./switching
 import ./wiring
@@ -12,12 +14,11 @@ pub data CircuitFields { breaker: Breaker, name: Name, has_rcd: Bool, is_kept_of
 // `feeder` is a part's id, or none for the breaker. A blank name is made up from the room and kind.
 pub data PartFields { kind: Kind, room: Int, height: Height, feeder: Int?, name: Text }
 
-pub fn unused_id(ids: [Int]) -> Int { (ids.max() else 0) + 1 }
-
-// A removed circuit's id isn't used again if a request has it, or the new one would get its cover.
+// An older house may have lost a circuit without retiring its id. That isn't used again if a
+// request has it, or the new one would get its cover.
 fn unused_circuit_id(home: House) -> Int {
   listed = home.requests.flat_map(request => request.lines.map(line => line.circuit_id))
-  unused_id(home.circuits.map(it => it.id) + listed)
+  ids.unused(home.circuits.map(it => it.id) + listed, home.retired_id)
 }
 
 // Changes the room with this id, or adds one if there's no id.
@@ -33,7 +34,7 @@ pub fn save_room(edit home: House, id: Int?, fields: RoomFields) {
     fail Refusal.room_name_taken
   }
 
-  room_id = id else unused_id(home.rooms.map(it => it.id))
+  room_id = id else ids.unused(home.rooms.map(it => it.id), home.retired_id)
   if id is none {
     home.rooms.push(Room { id: room_id, name: fields.name, floor: fields.floor })
   }
@@ -144,10 +145,12 @@ pub fn usual_feeder(circuit: Circuit) -> Int? {
 // Returns the new part's id.
 pub fn add_part(edit home: House, circuit_id: Int, fields: PartFields) -> Int {
   claim keeps_the_record(home, old home) and keeps_every_part(home, old home)
+  claim any_change.reuses_no_id(old home, home)
 
   room = copy (home.room(fields.room) else fail Refusal.gone)
+  retired_id = home.retired_id
   edit circuit = home.circuit(circuit_id) else fail Refusal.gone
-  id = unused_id(circuit.parts.map(it => it.id))
+  id = ids.unused(circuit.parts.map(it => it.id), retired_id)
   part = Part {
     id,
     name: part_name(circuit, id, room, fields),
@@ -161,6 +164,7 @@ pub fn add_part(edit home: House, circuit_id: Int, fields: PartFields) -> Int {
 
 pub fn change_part(edit home: House, circuit_id: Int, id: Int, fields: PartFields) {
   claim keeps_the_record(home, old home) and keeps_every_part(home, old home)
+  claim any_change.reuses_no_id(old home, home)
 
   room = copy (home.room(fields.room) else fail Refusal.gone)
   edit circuit = home.circuit(circuit_id) else fail Refusal.gone
@@ -179,6 +183,7 @@ pub fn change_part(edit home: House, circuit_id: Int, id: Int, fields: PartField
 // A part that has been worked on stays, since losing its repairs would make old tests count again.
 pub fn remove_part(edit home: House, circuit_id: Int, id: Int) {
   claim keeps_the_record(home, old home)
+  claim any_change.reuses_no_id(old home, home)
 
   edit circuit = home.circuit(circuit_id) else fail Refusal.gone
   at = circuit.position_of(id) else fail Refusal.gone

@@ -187,6 +187,7 @@ pub fn detach(edit parts: List<Part>, at: Int) -> List<Part> {
 // Removes one part. Whatever it fed is then fed by its own feeder.
 pub fn remove(edit parts: List<Part>, at: Int) {
   claim if (old parts)[at].work.is_empty() { has_work_of(parts, old parts) }
+  claim has_all_of(old parts, parts)
 
   for fed in at + 1..branch_end(parts, at) { parts[fed].depth -= 1 }
   _ = parts.remove(at)
@@ -201,6 +202,7 @@ pub fn can_feed(parts: [Part], source: Int, at: Int) -> Bool {
 pub fn move(edit parts: List<Part>, at: Int, source: Int?) {
   require source is not some(from) or can_feed(parts, from, at)
   claim has_work_of(parts, old parts) and has_all_of(parts, old parts)
+  claim has_all_of(old parts, parts)
 
   branch = detach(edit parts, at)
   attach(edit parts, branch, source.map(from => if from < at { from } else { from - branch.size }))
