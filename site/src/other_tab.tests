@@ -1,10 +1,10 @@
 // Forms and questions that are left open while another tab changes the house.
-import test_tabs { BrowserTab, css, open_tab }
+import test_tabs { BrowserTab, css, open_tab, wait }
 import ./example
 import ./rules/fixtures { minute }
 import ./steps {
-  begin_move, breakers, choose_circuit, correct, open_house, open_part, remove_circuit, rewired_box,
-  save_as_correction, standings,
+  begin_move, breakers, choose_circuit, correct, open_circuit, open_house, open_part,
+  remove_circuit, rewired_box, save_as_correction, standings,
 }
 
 with test_tabs
@@ -186,6 +186,21 @@ test "an id that Undo took back isn't given to the next part" {
   add_part(other, "30")
   tab.store_file(file, stored(other))
   expect standings(tab).size == 3 and open_dialogs(tab) == []
+}
+
+test "a part of an example that was deleted isn't taken for one of the next" {
+  set_time_limit(120s)
+  tab = open_circuit("Lights")
+  add_part(tab, "200")
+  tab.click("Close")
+  correct(tab, "Bedroom outlet")
+  wait(1s)
+  other = open_tab("/", browser: "apart")
+  other.click("Try the example")
+  other.click("Circuits")
+  add_part(other, "30")
+  tab.store_file("houses/example", other.stored_file("houses/example")?.body)
+  expect tab.texts(css(".part small"))[4] == "Bedroom, 30 cm up" and open_dialogs(tab) == []
 }
 
 fn add_room(tab: BrowserTab, name: Str, water: Str) {
