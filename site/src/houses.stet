@@ -42,7 +42,9 @@ pub fn add_example() {
   if @all.has(example_key) { return }
   now = Clock.now()
   flood_date = when_field.date_at(now).plus_days(-example.days_since_flood)
-  @saved.set(example_key, House { ..example.house(now), flood_date })
+
+  // A form may still be open on an example that was deleted, so new ids start past any that it gave.
+  @saved.set(example_key, House { ..example.house(now), flood_date, retired_id: now.ms() })
 }
 
 pub fn remove(key: Str) { @saved.remove(key) }
