@@ -1,7 +1,7 @@
 import test_tabs { BrowserTab, css, open_tab, wait }
 import ./steps {
-  breakers, choose_circuit, first_stage, has_signature_lines, issue_request, open_part, pass_tests,
-  request_head,
+  breakers, choose_circuit, first_stage, has_signature_lines, issue_request, open_example,
+  open_part, pass_tests, request_head,
 }
 
 with test_tabs
@@ -159,4 +159,96 @@ test "another tab's correction raises the warning, which fits a phone and stays 
     expect 0.0 < tab.bounding_box(css(".switch-off-now")).y < 200.0
     expect not tab.overflows_horizontally(css("html"))
   }
+}
+
+fn enter_detail(tab: BrowserTab, field: Str, text: Str) {
+  tab.click("Job")
+  tab.type(field, text)
+  tab.press("enter")
+}
+
+// Goes to Request, and returns why the latest is out of date.
+fn changes(tab: BrowserTab) -> List<Text> {
+  tab.click("Request")
+  tab.texts(css(".out-of-date li"))
+}
+
+fn particulars(tab: BrowserTab) -> List<Text> { tab.texts(css(".paper dd")) }
+
+// Expects request 1 to be marked and still to cover its circuits, and replaces it.
+fn replace_first_request(tab: BrowserTab, as_issued: [Text]) {
+  tab.click("Request 1")
+  tab.set_printing(true)
+  expect request_head(tab)[0] == "Out of date" and particulars(tab) == as_issued
+  tab.set_printing(false)
+  expect breakers(tab).split_text(", ").filter(it => it != "Off") == ["Live", "Live", "Live"]
+  expect warnings(tab) == []
+  issue_request(tab)
+  expect tab.count(css(".out-of-date, .mark")) == 0
+  expect tab.texts(css(".already-on td:first-child strong"))
+    == ["1 · Lights", "2 · Kitchen outlets", "5 · Porch and cellar"]
+}
+
+test "a request whose address, meter or names have been corrected is marked, and can be replaced" {
+  set_time_limit(120s)
+  (field, typed, warning) = each(
+    (
+      "Address",
+      "41 Ferry Lane",
+      "The address has changed. Request 1 says “14 Ferry Lane (example)”.",
+    ),
+    ("Meter number", "K99", "The meter number has changed. Request 1 says “K21 448 093”."),
+    ("Electrician", "Sam Reyes", "The electrician has changed. Request 1 says “Dana Okafor”."),
+    ("License number", "E-1", "The license number has changed. Request 1 says “E-20417”."),
+    ("Inspector", "Ida Berg", "The inspector has changed. Request 1 says “M. Lindqvist”."),
+  )
+
+  tab = first_stage()
+  tab.click("Request")
+  as_issued = particulars(tab)
+  enter_detail(tab, field, typed)
+  expect changes(tab) == ["{warning}"]
+  replace_first_request(tab, as_issued)
+  expect particulars(tab).has("{typed}")
+}
+
+test "so is one that keeps a circuit off by a number that it no longer has" {
+  set_time_limit(120s)
+  tab = first_stage()
+  tab.click("Request")
+  as_issued = particulars(tab)
+  choose_circuit(tab, "Living room outlets")
+  tab.click("Edit the circuit")
+  tab.type("Breaker number", "7")
+  tab.click("Save")
+  expect changes(tab)
+    == ["Circuit 7 · Living room outlets has been renumbered. Request 1 keeps it off as circuit 3."]
+  replace_first_request(tab, as_issued)
+  expect request_head(tab)[2].ends_with("Keep circuits 4, 6, and 7 off.")
+}
+
+test "the mark goes when the meter number is put back, and a backup's ending doesn't bring it" {
+  set_time_limit(120s)
+  tab = open_example("Request")
+  issue_request(tab)
+  enter_detail(tab, "Meter number", "K99")
+  expect listed(tab) == ["0", "Out of date", "Partial reconnection"]
+  tab.click("Circuits")
+  tab.click("Mark all switched on")
+  expect breakers(tab) == "Live, Live, Off, Off, Live, Off"
+  enter_detail(tab, "Meter number", "K21 448 093")
+  expect changes(tab) == [] and tab.count(css(".mark")) == 0
+
+  tab.click("All houses")
+  tab.click("Save a backup")
+  tab.click("14 Ferry Lane (example)")
+  choose_circuit(tab, "Lights")
+  tab.click("Mark switched off")
+  tab.click("All houses")
+  tab.add_file("houses.json", "application/json", tab.downloads()[0].body)
+  tab.type(css("input[type=file]"), "houses.json")
+  tab.click("14 Ferry Lane (example) (from a backup)")
+  expect changes(tab) == []
+    and request_head(tab)[..2]
+      == ["Request for partial reconnection", "Request 1, issued Mar 1, 2027, 9:00 AM"]
 }
