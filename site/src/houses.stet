@@ -43,7 +43,8 @@ pub fn add_example() {
   now = Clock.now()
   flood_date = when_field.date_at(now).plus_days(-example.days_since_flood)
 
-  // A form may still be open on an example that was deleted, so new ids start past any that it gave.
+  // A form may still be open on an example that was deleted, so new ids start past any that it
+  // gave.
   @saved.set(example_key, House { ..example.house(now), flood_date, retired_id: now.ms() })
 }
 
@@ -82,7 +83,9 @@ pub fn change_and_report(key: Str, make_change: fn(edit House) -> Text fails Ref
     (before, notice, copy home)
   })
 
-  if after != before { offer_undo(key, notice, before, ids.retire_lost(before, after)) }
+  if after != before {
+    offer_undo(key, notice, before, ids.retire_lost(before, after))
+  }
 }
 
 // Undo puts the whole house back, so it mustn't run once anything else has been entered.

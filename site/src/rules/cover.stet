@@ -1,8 +1,10 @@
 // Which circuits the latest request still covers, and whether it's out of date.
+import ./addresses
 import ./history
 import ./house { Breaker, Circuit, House, MovedRepair, Part, Work }
 import ./issued { Line, Repair }
 import ./readiness { Blocker }
+import ./sheet { Sheet }
 
 // Why a circuit isn't covered. `not_ready` has the first thing that keeps it off.
 pub type Lapse = not_requested | renumbered(from: Breaker) | repairs_changed | not_ready(Blocker)
@@ -75,6 +77,19 @@ pub fn changes(home: House) -> List<Change> {
 
 pub fn is_out_of_date(home: House) -> Bool {
   claim result == any change: Change { has_happened(home, change) }
+
+  // No request passes for current while it would send the inspector to the wrong house, person or
+  // breaker.
+  claim if not result and home.requests.last() is some(latest) {
+    addresses.are_same(printed(latest.sheet, "Address"), home.address)
+      and printed(latest.sheet, "Meter") == home.meter
+      and printed(latest.sheet, "Electrician") == home.crew.electrician
+      and printed(latest.sheet, "License") == home.crew.license
+      and printed(latest.sheet, "Inspector") == home.crew.inspector
+      and (every circuit in home.circuits {
+        latest.line_for(circuit.id)?.breaker == circuit.breaker
+      })
+  }
 
   not changes(home).is_empty()
 }
@@ -170,4 +185,9 @@ spec fn has_happened(home: House, change: Change) -> Bool {
     :lost(line) =>
       latest.lines.has(line) and (every circuit in home.circuits { circuit.id != line.circuit_id })
   }
+}
+
+spec fn printed(sheet: Sheet, label: Str) -> Str {
+  fact = sheet.particulars.first_where(it => it.label == label) else return ""
+  fact.text
 }

@@ -4,7 +4,7 @@ import ./house {
   Action, Amount, Circuit, Crew, Height, House, Limits, Part, Reading, Room, Spot, Test, Work,
 }
 import ./issuing
-import ./sheet { Sheet }
+import ./sheet { Fact, Sheet }
 import ./timing { Day, TypedTime }
 
 pub const kitchen = 1
@@ -90,18 +90,29 @@ pub fn signed_cottage() -> House {
   home
 }
 
-// The rules keep a request's words without reading them.
-pub const blank_sheet = Sheet {
-  scope: :partial,
-  title: "",
-  issued_at: "",
-  summary: "",
-  notes: [],
-  particulars: [],
-  to_restore: [],
-  already_on: [],
-  off: [],
-  affected: [],
+// The rules read only these of a request's words. Every version has issued them under these labels.
+pub fn sheet_for(home: House) -> Sheet {
+  Sheet {
+    scope: :partial,
+    title: "",
+    issued_at: "",
+    summary: "",
+    notes: [],
+    particulars: [
+      Fact { label: "Address", text: home.address },
+      Fact { label: "Meter", text: home.meter },
+      Fact { label: "Electrician", text: home.crew.electrician },
+      Fact { label: "License", text: home.crew.license },
+      Fact { label: "Inspector", text: home.crew.inspector },
+    ],
+    to_restore: [],
+    already_on: [],
+    off: [],
+    affected: [],
+  }
 }
 
-pub fn issue(edit home: House) { issuing.issue(edit home, minute(100), blank_sheet) }
+pub fn issue(edit home: House) {
+  sheet = sheet_for(home)
+  issuing.issue(edit home, minute(100), sheet)
+}

@@ -1,7 +1,7 @@
 // Compares requests and switching with a plain model, through any run of changes to a house.
 // The model takes readiness from the rules, and knows a circuit by a name that's never used again.
 import ./cover
-import ./fixtures { blank_sheet, during, flood_day, minute, signed_cottage }
+import ./fixtures { during, flood_day, minute, sheet_for, signed_cottage }
 import ./history
 import ./house { Circuit, House }
 import ./issuing
@@ -21,6 +21,7 @@ type Deed =
   | retest
   | hold_or_release
   | renumber
+  | correct_details
   | remove
   | add
 
@@ -38,6 +39,8 @@ data Model {
   labelled: List<Text> = [],
   panels: Int = 0,
   issued: Int = 0,
+  details: (Text, Text) = ("1 Ferry Lane", ""),  // The address and the meter number.
+  printed: (Text, Text) = ("", ""),
 }
 
 fn Model.covers(self, home: House, circuit: Circuit) -> Bool {
@@ -52,6 +55,8 @@ fn Model.covers(self, home: House, circuit: Circuit) -> Bool {
 fn Model.is_out_of_date(self, home: House) -> Bool {
   @issued > 0
     and (@listed.keys().sorted() != @wires.keys().sorted()
+      or @printed != @details
+      or @wires.any((name, wire) => @listed.get(name)?.breaker != wire.breaker)
       or home.circuits.any(it => @allowed.has(it.name) and not @covers(home, it)))
 }
 
@@ -69,13 +74,14 @@ fn names(circuits: [Circuit]) -> List<Text> { circuits.map(it => "{it.name}") }
 fn try_to_issue(edit home: House, edit model: Model, clock: Moment) {
   ready = names(home.circuits.filter(it => readiness.is_ready(home, it)))
   asked = ready.filter(name => not model.on.has(name))
+  sheet = sheet_for(home)
   if home.circuits.any(it => model.shows(home, it) == "Switch off now") {
-    expect issuing.issue(edit home, clock, blank_sheet) fails :switch_off_first
+    expect issuing.issue(edit home, clock, sheet) fails :switch_off_first
   } else if asked.is_empty() and not model.is_out_of_date(home) {
-    expect issuing.issue(edit home, clock, blank_sheet) fails :asks_for_nothing
+    expect issuing.issue(edit home, clock, sheet) fails :asks_for_nothing
   } else {
     expect names(issuing.labels_to_take_off(home)) == asked.filter(it => model.labelled.has(it))
-    issuing.issue(edit home, clock, blank_sheet)
+    issuing.issue(edit home, clock, sheet)
     lines = home.requests[model.issued].lines
     expect lines.filter(it => it.listing == :asked).map(it => "{it.name}") == asked
     model.labelled += names(home.circuits).filter(name => not ready.has(name))
@@ -83,7 +89,7 @@ fn try_to_issue(edit home: House, edit model: Model, clock: Moment) {
       model.wires.map((name, wire) => (name, wire)),
       ((name, wire)) => (name, Wire { ..wire, panels: model.panels }),
     )
-    (model.allowed, model.issued) = (ready, model.issued + 1)
+    (model.allowed, model.issued, model.printed) = (ready, model.issued + 1, model.details)
   }
 }
 
@@ -147,6 +153,14 @@ fn take_step(edit home: House, edit model: Model, step: Step, number: Int) {
     }
     :hold_or_release => fields.is_kept_off = not fields.is_kept_off
     :renumber => fields.breaker = (fields.breaker + 100) % 200
+    :correct_details if step.on_last => {
+      home.meter = if home.meter == "" { "K21" } else { "" }
+      model.details.1 = home.meter
+    }
+    :correct_details => {
+      home.address = if home.address == "1 Ferry Lane" { "7 Ferry Lane" } else { "1 Ferry Lane" }
+      model.details.0 = home.address
+    }
     :remove if model.on.has(name) =>
       expect survey.remove_circuit(edit home, id) fails :circuit_is_live
     :remove => {
