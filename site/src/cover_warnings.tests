@@ -1,7 +1,8 @@
 import test_tabs { BrowserTab, css, open_tab, wait }
+import ./rules/fixtures
 import ./steps {
   breakers, choose_circuit, first_stage, has_signature_lines, issue_request, open_example,
-  open_part, pass_tests, request_head,
+  open_house, open_part, pass_tests, request_head,
 }
 
 with test_tabs
@@ -251,4 +252,12 @@ test "the mark goes when the meter number is put back, and a backup's ending doe
   expect changes(tab) == []
     and request_head(tab)[..2]
       == ["Request for partial reconnection", "Request 1, issued Mar 1, 2027, 9:00 AM"]
+}
+
+test "a request that was saved with no meter number is marked once there is one" {
+  var home = fixtures.signed_cottage()
+  fixtures.issue(edit home)
+  home.meter = "K21"
+  expect changes(open_house(home, "job"))
+    == ["The meter number has changed. Request 1 leaves it blank."]
 }

@@ -82,7 +82,17 @@ pub fn lapses(home: House, circuit: Circuit) -> Text {
 }
 
 pub fn change(home: House, found: Change) -> Text {
+  latest = home.requests.last() else panic("a change is from the latest request")
   match found {
+    :corrected(particular) => {
+      said = latest.sheet.says(particular)
+      words = if said.is_blank() { "leaves it blank" } else { "says “{said}”" }
+      "The {particular.noun} has changed. Request {latest.number} {words}."
+    }
+    :renumbered(circuit) => {
+      was = latest.line_for(circuit.id)?.breaker else panic("the request keeps it off")
+      "Circuit {circuit.breaker} · {circuit.name} has been renumbered. Request {latest.number} keeps it off as circuit {was}."
+    }
     :uncovered(circuit) =>
       "Circuit {circuit.breaker} · {circuit.name} is no longer covered. {lapses(home, circuit)}"
     :gained(circuit) => "Circuit {circuit.breaker} · {circuit.name} has been added."

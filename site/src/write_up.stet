@@ -7,7 +7,7 @@ import ./rules/readiness
 import ./rules/readings
 import ./rules/repairs
 import ./rules/request { Scope }
-import ./rules/sheet { Fact, Measured, OffCircuit, ReadyCircuit, Sheet }
+import ./rules/sheet { Fact, Measured, OffCircuit, Particular, ReadyCircuit, Sheet }
 import ./wording { numbers }
 
 // A preview has no time.
@@ -74,16 +74,20 @@ fn particulars(home: House) -> List<Fact> {
   flood_lines = home.rooms.map(room => "{room.name}: {wording.flood_line(room.water)}")
   limits = Test.all.map(test => "{test.label}: {wording.limit(home, test)}")
   [
-    Fact { label: "Address", text: home.address },
-    Fact { label: "Meter", text: home.meter },
+    fact(home, :address),
+    fact(home, :meter),
     Fact { label: "Panel", text: home.panel.map(spot => wording.place(home, spot)) else "" },
-    Fact { label: "Electrician", text: home.crew.electrician },
-    Fact { label: "License", text: home.crew.license },
-    Fact { label: "Inspector", text: home.crew.inspector },
+    fact(home, :electrician),
+    fact(home, :license),
+    fact(home, :inspector),
     Fact { label: "Date of the flood", text: home.flood_date.map(day => locale.date(day)) else "" },
     Fact { label: "Flood lines", text: flood_lines.join(" · "), is_long: true },
     Fact { label: "The inspector's limits", text: limits.join(" · "), is_long: true },
   ]
+}
+
+fn fact(home: House, particular: Particular) -> Fact {
+  Fact { label: particular.label, text: particular.of(home) }
 }
 
 fn heading(circuit: Circuit) -> Text { "{circuit.breaker} · {circuit.name}" }

@@ -4,7 +4,7 @@ import ./history
 import ./house { Breaker, Circuit, House, MovedRepair, Part, Work }
 import ./issued { Line, Repair }
 import ./readiness { Blocker }
-import ./sheet { Sheet }
+import ./sheet { Particular, Sheet }
 
 // Why a circuit isn't covered. `not_ready` has the first thing that keeps it off.
 pub type Lapse = not_requested | renumbered(from: Breaker) | repairs_changed | not_ready(Blocker)
@@ -54,12 +54,44 @@ fn are_same(left: [Repair], right: [Repair]) -> Bool {
   (left + right).all(repair => left.count(it => it == repair) == right.count(it => it == repair))
 }
 
-// How a house differs from its latest request.
-pub type Change = uncovered(Circuit) | gained(Circuit) | lost(Line)
+// How a house differs from its latest request. `renumbered` is for a circuit that it keeps off,
+// since any other is then uncovered.
+pub type Change =
+  | corrected(Particular)
+  | uncovered(Circuit)
+  | renumbered(Circuit)
+  | gained(Circuit)
+  | lost(Line)
 
 // Returns all that makes the latest request out of date.
 pub fn changes(home: House) -> List<Change> {
   claim every change: Change { result.has(change) == has_happened(home, change) }
+
+  corrections(home) + circuit_changes(home) + renumberings(home)
+}
+
+fn corrections(home: House) -> List<Change> {
+  claim every change: Change {
+    result.has(change) == (change is :corrected(_) and has_happened(home, change))
+  }
+
+  latest = home.requests.last() else return []
+  corrected = Particular.all.filter(it => not is_as_printed(home, latest.sheet, it))
+  corrected.map(it => Change.corrected(it))
+}
+
+fn is_as_printed(home: House, sheet: Sheet, particular: Particular) -> Bool {
+  claim result == not differs(home, sheet, particular)
+
+  (said, now) = (sheet.says(particular), particular.of(home))
+  if particular == :address { addresses.are_same(said, now) } else { said == now }
+}
+
+fn circuit_changes(home: House) -> List<Change> {
+  claim every change: Change {
+    result.has(change)
+      == (change is :uncovered(_) | :gained(_) | :lost(_) and has_happened(home, change))
+  }
 
   latest = home.requests.last() else return []
   uncovered = home.circuits.filter(circuit => {
@@ -73,6 +105,21 @@ pub fn changes(home: House) -> List<Change> {
   uncovered.map(it => Change.uncovered(it))
     + gained.map(it => Change.gained(it))
     + lost.map(it => Change.lost(it))
+}
+
+fn renumberings(home: House) -> List<Change> {
+  claim every change: Change {
+    result.has(change) == (change is :renumbered(_) and has_happened(home, change))
+  }
+
+  latest = home.requests.last() else return []
+  renumbered = home.circuits.filter(circuit => {
+    latest.line_for(circuit.id) is some(line)
+      and line.listing == :kept_off
+      and line.breaker != circuit.breaker
+  })
+
+  renumbered.map(it => Change.renumbered(it))
 }
 
 pub fn is_out_of_date(home: House) -> Bool {
@@ -91,7 +138,19 @@ pub fn is_out_of_date(home: House) -> Bool {
       })
   }
 
-  not changes(home).is_empty()
+  found = changes(home)
+  prove every particular: Particular {
+    not found.is_empty() or not has_happened(home, :corrected(particular))
+  }
+
+  prove every circuit in home.circuits {
+    not found.is_empty()
+      or not (has_happened(home, :uncovered(circuit))
+        or has_happened(home, :renumbered(circuit))
+        or has_happened(home, :gained(circuit)))
+  }
+
+  not found.is_empty()
 }
 
 // Cover doesn't outlast entering a new panel or striking one out, whatever its date.
@@ -177,6 +236,11 @@ spec fn times_on(part: Part, repair: Repair) -> Int {
 spec fn has_happened(home: House, change: Change) -> Bool {
   latest = home.requests.last() else return false
   match change {
+    :corrected(particular) => differs(home, latest.sheet, particular)
+    :renumbered(circuit) => home.circuits.has(circuit)
+      and latest.line_for(circuit.id) is some(line)
+      and line.listing == :kept_off
+      and line.breaker != circuit.breaker
     :uncovered(circuit) => home.circuits.has(circuit)
       and latest.line_for(circuit.id)?.listing is some(:asked | :already_on)
       and not covers(home, circuit)
@@ -184,6 +248,16 @@ spec fn has_happened(home: House, change: Change) -> Bool {
       home.circuits.has(circuit) and (every line in latest.lines { line.circuit_id != circuit.id })
     :lost(line) =>
       latest.lines.has(line) and (every circuit in home.circuits { circuit.id != line.circuit_id })
+  }
+}
+
+spec fn differs(home: House, sheet: Sheet, particular: Particular) -> Bool {
+  match particular {
+    :address => not addresses.are_same(printed(sheet, "Address"), home.address)
+    :meter => printed(sheet, "Meter") != home.meter
+    :electrician => printed(sheet, "Electrician") != home.crew.electrician
+    :license => printed(sheet, "License") != home.crew.license
+    :inspector => printed(sheet, "Inspector") != home.crew.inspector
   }
 }
 
