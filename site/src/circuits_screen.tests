@@ -1,5 +1,5 @@
-import test_tabs { css, open_tab }
-import ./steps { open_circuit, reasons }
+import test_tabs { BrowserTab, css, open_tab }
+import ./steps { open_circuit, open_example, reasons }
 
 with test_tabs
 
@@ -79,4 +79,20 @@ test "a circuit that's found to have an RCD needs a trip time" {
   tab.click("It has an RCD or GFCI, so it needs a trip test")
   tab.click("Save")
   expect reasons(tab) == ["RCD trip time hasn't been measured."]
+}
+
+fn renumber(tab: BrowserTab, number: Int) {
+  tab.click("Edit the circuit")
+  tab.type("Breaker number", "{number}")
+  tab.click("Save")
+}
+
+test "renumbering the circuit that the screen opened on doesn't show another" {
+  tab = open_example("Circuits")
+  renumber(tab, 9)
+  expect tab.texts(css(".circuit-title")) == ["Circuit 9 · Lights"]
+  tab.type("New Insulation resistance", "0.1")
+  tab.click("Record readings")
+  expect tab.texts(css(".breaker :is(.state, .name)"))[..2] == ["Ready", "Kitchen outlets"]
+  expect tab.texts(css(".breaker :is(.state, .name)"))[10..] == ["Off", "Lights"]
 }
