@@ -1,5 +1,5 @@
 import test_tabs { BrowserTab, css, open_tab }
-import ./steps { open_circuit, open_example, reasons }
+import ./steps { choose_circuit, open_circuit, open_example, reasons, remove_circuit }
 
 with test_tabs
 
@@ -95,4 +95,38 @@ test "renumbering the circuit that the screen opened on doesn't show another" {
   tab.click("Record readings")
   expect tab.texts(css(".breaker :is(.state, .name)"))[..2] == ["Ready", "Kitchen outlets"]
   expect tab.texts(css(".breaker :is(.state, .name)"))[10..] == ["Off", "Lights"]
+}
+
+type Arrival = by_breaker | by_step | after_a_removal | by_a_stale_link
+
+fn arrive_at_lights(arrival: Arrival) -> BrowserTab {
+  tab = open_example("Circuits")
+  match arrival {
+    :by_breaker => choose_circuit(tab, "Lights")
+    :by_step => tab.click("Circuits")
+    :after_a_removal => {
+      choose_circuit(tab, "Water heater")
+      remove_circuit(tab)
+    }
+    :by_a_stale_link => tab.visit("/houses/example/circuits?circuit=99")
+  }
+
+  tab
+}
+
+test "however a circuit came on the screen, it stays there through any change of order" {
+  set_time_limit(120s)
+  tab = arrive_at_lights(each(Arrival.all))
+  other = open_tab("/houses/example/circuits?circuit=1")
+  tab.type("New Insulation resistance", "0.1")
+  renumber(other, 9)
+  expect tab.texts(css(".circuit-title")) == ["Circuit 9 · Lights"]
+  other.click("Add a circuit")
+  other.type("Name", "Garage")
+  other.type("Breaker number", "1")
+  other.click("Save")
+  renumber(tab, 8)
+  expect tab.value("New Insulation resistance") == "0.1"
+  tab.reload()
+  expect tab.texts(css(".circuit-title")) == ["Circuit 8 · Lights"]
 }
