@@ -6,6 +6,7 @@ import ./cutaway { Cutaway }
 import ./elevation
 import ./history_card { HistoryCard }
 import ./house_frame { HouseFrame }
+import ./houses
 import ./readings_card { ReadingsCard }
 import ./rules/house { Circuit, House }
 import ./switches { SwitchAllOn }
@@ -14,10 +15,22 @@ import ./wiring_card { WiringCard }
 
 pub view CircuitsScreen(house_key: Text, edit circuit: Int = 0) at "/houses/{house_key}/circuits" {
   var is_adding = false
+  live shown_id = if houses.all.get(house_key) is some(home) {
+    to_show(home, @circuit)?.id
+  } else {
+    none
+  }
+
+  // A circuit that's shown for being the first has to stay, even once another is.
+  task choose_what_is_shown {
+    restart on @shown_id, @circuit
+
+    if @shown_id is some(id) { @circuit = id }
+  }
 
   <HouseFrame house_key={house_key} step={:circuits}>
     view screen(home) {
-      chosen: read Circuit? = home.circuit(@circuit) else home.circuits.first()
+      chosen: read Circuit? = to_show(home, @circuit)
       <Breakers
         home={home}
         chosen={chosen?.id}
@@ -43,6 +56,10 @@ pub view CircuitsScreen(house_key: Text, edit circuit: Int = 0) at "/houses/{hou
       }
     }
   </HouseFrame>
+}
+
+fn to_show(home: House, chosen_id: Int) -> read Circuit? {
+  home.circuit(chosen_id) else home.circuits.first()
 }
 
 view CircuitDetail(house_key: Str, home: House, circuit: Circuit) {

@@ -130,3 +130,9 @@ test "however a circuit came on the screen, it stays there through any change of
   tab.reload()
   expect tab.texts(css(".circuit-title")) == ["Circuit 8 · Lights"]
 }
+
+test "Back leaves the Circuits screen in one press" {
+  tab = open_example("Circuits")
+  tab.back()
+  expect tab.address() == "/houses/example/flood"
+}
