@@ -1,5 +1,7 @@
 # Reviews
 
+The seven bugs below have since been fixed. So have three of the points for the owner: a new part that starts out cut off, a corrected address, and a renumbered circuit that a request keeps off. The other points are still open.
+
 ## 9 January 2027, a second look
 
 Three more bugs were seen, in the built page in Chromium, with touch emulated where it's named. Each needs only one tab, and starts afresh from the example. The first two lower a flood line by accident, and can leave a circuit Ready with a flooded part connected. The code hasn't changed since the review below, so its four bugs are still open.
