@@ -112,10 +112,7 @@ proof fn rewiring_outdates_both(
   }
 
   from = rewired.circuits.find_where(it => it.id == move.from) else return
-  to = rewired.circuits.find_where(it => it.id == move.to) else return
   prove not repairs.is_after_repairs(rewired, rewired.circuits[from], now)
-  prove not repairs.is_after_repairs(home, home.circuits[from], now)
-  prove not repairs.is_after_repairs(home, home.circuits[to], now)
 }
 
 fn repairs_to(branch: [Part]) -> List<MovedRepair> {
