@@ -2,22 +2,17 @@ import json
 import test_tabs { BrowserTab, css, open_blank_tab, open_tab, wait }
 import ./rules/backup
 import ./rules/fixtures { cottage }
-import ./steps { breakers, open_example, rows, second_stage }
+import ./steps { add_circuit, breakers, enter_water, load_backup, open_example, rows, second_stage }
 
 with test_tabs
-
-fn load_file(tab: BrowserTab, contents: [u8]) {
-  tab.add_file("houses.json", "application/json", contents)
-  tab.type(css("input[type=file]"), "houses.json")
-}
 
 test "a backup takes a house to another device, and loading it twice adds nothing" {
   tab = open_example("All houses")
   tab.click("Save a backup")
   phone = open_tab("/", browser: "phone")
-  load_file(phone, tab.downloads()[0].body)
+  load_backup(phone, tab.downloads()[0].body)
   expect phone.is_visible("Added 1 house.")
-  load_file(phone, tab.downloads()[0].body)
+  load_backup(phone, tab.downloads()[0].body)
   expect phone.is_visible("Added 0 houses, and skipped 1 already here.")
   expect rows(phone, "main", 6)
     == ["14 Ferry Lane (example) | 215 cm | 4 | 3 of 6 | 0 | Partial reconnection"]
@@ -27,10 +22,9 @@ test "an older backup goes beside the house, and takes away nothing that was ent
   tab = open_example("All houses")
   tab.click("Save a backup")
   tab.click("14 Ferry Lane (example)")
-  tab.type("Water in Hall", "150")
-  tab.press("enter")
+  enter_water(tab, "Hall", "150")
   tab.click("All houses")
-  load_file(tab, tab.downloads()[0].body)
+  load_backup(tab, tab.downloads()[0].body)
   tab.reload()
   expect rows(tab, "main", 6) == [
     "14 Ferry Lane (example) | 215 cm | 12 | 0 of 6 | 0 | No circuit is ready",
@@ -40,7 +34,7 @@ test "an older backup goes beside the house, and takes away nothing that was ent
 
 test "a file that isn't a backup is refused" {
   tab = open_tab("/")
-  load_file(tab, "name,height")
+  load_backup(tab, "name,height")
   expect tab.is_visible("That file isn't a Floodline backup, or it's damaged.")
 }
 
@@ -62,8 +56,7 @@ fn load_old_backups() -> BrowserTab {
   for water in ["60", "150"] {
     tab.click("Save a backup")
     tab.click(ferry_lanes[0])
-    tab.type("Water in Hall", water)
-    tab.press("enter")
+    enter_water(tab, "Hall", water)
     tab.click("All houses")
   }
 
@@ -71,7 +64,7 @@ fn load_old_backups() -> BrowserTab {
   tab.type("Limit for Insulation resistance", "2")
   tab.click("All houses")
   wait(2s)
-  for number in [0, 1, 0, 1] { load_file(tab, tab.downloads()[number].body) }
+  for number in [0, 1, 0, 1] { load_backup(tab, tab.downloads()[number].body) }
   tab.reload()
   tab
 }
@@ -134,7 +127,7 @@ test "however houses arrive, a new one is offered just the last that was started
         start_house(tab, "{number} Mill Road")
         offers = ["Use the same names and limits as {number} Mill Road"]
       }
-      :loaded => load_file(tab, backup.encode([cottage(number)]))
+      :loaded => load_backup(tab, backup.encode([cottage(number)]))
       :example => tab.click("Try the example")
     }
 
@@ -149,7 +142,7 @@ test "a house that was started before loaded ones were told apart is still offer
   tab = open_tab("/")
   tab.store_file("houses/1800000000-0a1b2c3d", json.encode(cottage(0)).bytes)
   tab.reload()
-  load_file(tab, backup.encode([cottage(40)]))
+  load_backup(tab, backup.encode([cottage(40)]))
   tab.click("Start a house")
   expect tab.is_visible("Use the same names and limits as 1 Ferry Lane")
 }
@@ -171,14 +164,12 @@ test "a backup carries the requests as they were issued, even to another zone, a
   phone = open_blank_tab(browser: "phone")
   phone.set_time_zone("Asia/Tokyo")
   phone.visit("/")
-  load_file(phone, tab.downloads()[0].body)
+  load_backup(phone, tab.downloads()[0].body)
   phone.click("14 Ferry Lane (example)")
   expect as_issued.size == 2 and papers(phone) == as_issued
   expect breakers(phone) == "Live, Live, Off, Requested, Live, Off"
 
-  phone.click("Add a circuit")
-  phone.type("Name", "Garage")
-  phone.click("Save")
+  add_circuit(phone, "Garage")
   expect breakers(phone) == "Live, Live, Off, Requested, Live, Off, Off"
   phone.click("Request")
   expect phone.texts(css(".out-of-date :is(strong, li), .switch-off-now"))
@@ -190,7 +181,7 @@ const example_backup: [u8] = embed "example_backup.json"
 
 test "a backup from before requests were issued has the same verdicts, and nothing live" {
   tab = open_tab("/")
-  load_file(tab, example_backup)
+  load_backup(tab, example_backup)
   expect rows(tab, "main", 6)
     == ["14 Ferry Lane (example) | 215 cm | 4 | 3 of 6 | 0 | Partial reconnection"]
   tab.click("14 Ferry Lane (example)")

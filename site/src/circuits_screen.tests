@@ -1,5 +1,7 @@
 import test_tabs { BrowserTab, css, open_tab }
-import ./steps { choose_circuit, open_circuit, open_example, reasons, remove_circuit }
+import ./steps {
+  add_circuit, choose_circuit, open_circuit, open_example, reasons, remove_circuit, renumber, title,
+}
 
 with test_tabs
 
@@ -42,9 +44,7 @@ test "a circuit that's ready can be held back, or removed after a yes" {
   tab.click("Keep it off, even if it passes")
   tab.click("Save")
   expect reasons(tab) == ["The electrician is holding this circuit back."]
-  tab.click("Edit the circuit")
-  tab.click("Remove")
-  tab.click("Remove it")
+  remove_circuit(tab)
   expect tab.texts(css(".breaker strong")) == ["2", "3", "4", "5", "6"]
   expect tab.count(css("dialog")) == 0
 }
@@ -81,16 +81,10 @@ test "a circuit that's found to have an RCD needs a trip time" {
   expect reasons(tab) == ["RCD trip time hasn't been measured."]
 }
 
-fn renumber(tab: BrowserTab, number: Int) {
-  tab.click("Edit the circuit")
-  tab.type("Breaker number", "{number}")
-  tab.click("Save")
-}
-
 test "renumbering the circuit that the screen opened on doesn't show another" {
   tab = open_example("Circuits")
   renumber(tab, 9)
-  expect tab.texts(css(".circuit-title")) == ["Circuit 9 · Lights"]
+  expect title(tab) == "Circuit 9 · Lights"
   tab.type("New Insulation resistance", "0.1")
   tab.click("Record readings")
   expect tab.texts(css(".breaker :is(.state, .name)"))[..2] == ["Ready", "Kitchen outlets"]
@@ -120,15 +114,12 @@ test "however a circuit came on the screen, it stays there through any change of
   other = open_tab("/houses/example/circuits?circuit=1")
   tab.type("New Insulation resistance", "0.1")
   renumber(other, 9)
-  expect tab.texts(css(".circuit-title")) == ["Circuit 9 · Lights"]
-  other.click("Add a circuit")
-  other.type("Name", "Garage")
-  other.type("Breaker number", "1")
-  other.click("Save")
+  expect title(tab) == "Circuit 9 · Lights"
+  add_circuit(other, "Garage", number: 1)
   renumber(tab, 8)
   expect tab.value("New Insulation resistance") == "0.1"
   tab.reload()
-  expect tab.texts(css(".circuit-title")) == ["Circuit 8 · Lights"]
+  expect title(tab) == "Circuit 8 · Lights"
 }
 
 test "Back leaves the Circuits screen in one press" {

@@ -1,17 +1,12 @@
 import test_tabs { BrowserTab, css, open_tab, wait }
 import ./rules/fixtures
 import ./steps {
-  breakers, choose_circuit, first_stage, has_signature_lines, issue_request, open_example,
-  open_house, open_part, pass_tests, request_head,
+  breakers, changes, choose_circuit, enter_detail, enter_water, first_stage, has_signature_lines,
+  issue_request, load_backup, open_example, open_house, pass_tests, record_work, remove_circuit,
+  renumber, request_head,
 }
 
 with test_tabs
-
-fn enter_water(tab: BrowserTab, room: Str, water: Str) {
-  tab.click("Flood")
-  tab.type("Water in {room}", water)
-  tab.press("enter")
-}
 
 fn warnings(tab: BrowserTab) -> List<Text> {
   tab.texts(css(".switch-off-now, .to-switch-off li > span"))
@@ -28,6 +23,7 @@ fn listed(tab: BrowserTab) -> List<Text> {
 test "every screen says to switch off a live circuit that was flooded, until that's corrected" {
   set_time_limit(120s)
   tab = first_stage()
+  tab.click("Flood")
   enter_water(tab, "Kitchen", "110")
   for step in ["Job", "Flood", "Circuits", "Request", "Labels"] {
     tab.click(step)
@@ -51,6 +47,7 @@ test "every screen says to switch off a live circuit that was flooded, until tha
   expect request_head(tab)[0] == "Out of date"
   tab.set_printing(false)
 
+  tab.click("Flood")
   enter_water(tab, "Kitchen", "62")
   for step in ["Job", "Flood", "Circuits", "Labels", "Request"] {
     tab.click(step)
@@ -65,9 +62,7 @@ test "a live circuit that's repaired has to go off and be asked for again, even 
   set_time_limit(120s)
   tab = first_stage()
   choose_circuit(tab, "Porch and cellar")
-  open_part(tab, "Cellar junction")
-  tab.click("Replaced it, and connected it again")
-  tab.click("Record it")
+  record_work(tab, "Cellar junction", "Replaced it, and connected it again")
   tab.click("Mark replaced: Freezer outlet")
   pass_tests(tab, continuity: "0.2")
   expect tab.texts(css(".outcome, .verdict h3")) == ["Switch off now", "Passes", "Passes"]
@@ -90,9 +85,7 @@ test "a live circuit that's repaired has to go off and be asked for again, even 
 
 test "a live circuit that's given another number has to be switched off" {
   tab = first_stage()
-  tab.click("Edit the circuit")
-  tab.type("Breaker number", "7")
-  tab.click("Save")
+  renumber(tab, 7)
   expect warnings(tab)
     == ["Switch off now: circuit 7", "Circuit 7 · Lights: It was circuit 1 on request 1."]
 }
@@ -100,6 +93,7 @@ test "a live circuit that's given another number has to be switched off" {
 test "once a flooded panel's circuits are off, one request for nothing replaces the last" {
   set_time_limit(120s)
   tab = first_stage()
+  tab.click("Flood")
   enter_water(tab, "Hall", "150")
   expect warnings(tab)[..2] == [
     "Switch off now: circuits 1, 2, and 5",
@@ -129,9 +123,7 @@ test "a request that has lost a circuit names it, and is replaced by one that as
   set_time_limit(120s)
   tab = first_stage()
   choose_circuit(tab, "Water heater")
-  tab.click("Edit the circuit")
-  tab.click("Remove")
-  tab.click("Remove it")
+  remove_circuit(tab)
   tab.click("Request")
   expect tab.texts(css(".out-of-date li")) == ["Circuit 6 · Water heater has been removed."]
   issue_request(tab)
@@ -142,6 +134,7 @@ test "a request that has lost a circuit names it, and is replaced by one that as
 
 test "undoing a switching off that was a slip brings the warning back" {
   tab = first_stage()
+  tab.click("Flood")
   enter_water(tab, "Kitchen", "110")
   tab.click("Mark switched off: circuit 2")
   expect warnings(tab) == []
@@ -153,25 +146,13 @@ test "another tab's correction raises the warning, which fits a phone and stays 
   set_time_limit(120s)
   tab = first_stage()
   tab.resize(360, 740)
-  enter_water(open_tab("/houses/example/job"), "Hall", "150")
+  enter_water(open_tab("/houses/example/flood"), "Hall", "150")
   for step in ["Job", "Flood", "Circuits", "Request", "Labels"] {
     tab.click(step)
     tab.scroll_by(css("html"), 0.0, 600.0)
     expect 0.0 < tab.bounding_box(css(".switch-off-now")).y < 200.0
     expect not tab.overflows_horizontally(css("html"))
   }
-}
-
-fn enter_detail(tab: BrowserTab, field: Str, text: Str) {
-  tab.click("Job")
-  tab.type(field, text)
-  tab.press("enter")
-}
-
-// Goes to Request, and returns why the latest is out of date.
-fn changes(tab: BrowserTab) -> List<Text> {
-  tab.click("Request")
-  tab.texts(css(".out-of-date li"))
 }
 
 fn particulars(tab: BrowserTab) -> List<Text> { tab.texts(css(".paper dd")) }
@@ -219,9 +200,7 @@ test "so is one that keeps a circuit off by a number that it no longer has" {
   tab.click("Request")
   as_issued = particulars(tab)
   choose_circuit(tab, "Living room outlets")
-  tab.click("Edit the circuit")
-  tab.type("Breaker number", "7")
-  tab.click("Save")
+  renumber(tab, 7)
   expect changes(tab)
     == ["Circuit 7 · Living room outlets has been renumbered. Request 1 keeps it off as circuit 3."]
   replace_first_request(tab, as_issued)
@@ -246,8 +225,7 @@ test "the mark goes when the meter number is put back, and a backup's ending doe
   choose_circuit(tab, "Lights")
   tab.click("Mark switched off")
   tab.click("All houses")
-  tab.add_file("houses.json", "application/json", tab.downloads()[0].body)
-  tab.type(css("input[type=file]"), "houses.json")
+  load_backup(tab, tab.downloads()[0].body)
   tab.click("14 Ferry Lane (example) (from a backup)")
   expect changes(tab) == []
     and request_head(tab)[..2]

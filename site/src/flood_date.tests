@@ -4,32 +4,28 @@ import test_tabs { BrowserTab, css, open_blank_tab, open_tab, wait }
 import time { Date }
 import ./rules/fixtures { bedroom_light, cottage, low_outlet, utc }
 import ./rules/house { Crew, House, Reading, Work }
-import ./steps { open_circuit, open_example, open_house, open_part, pass_tests }
+import ./steps {
+  correct, open_circuit, open_example, open_house, pass_tests, record_work, replace_part,
+  rewired_box, standings,
+}
 
 with test_tabs
 
 const too_early = "That's before the flood, which was on Feb 26, 2027."
 
-fn replace_part(tab: BrowserTab, name: Str, typed: Str) {
-  open_part(tab, name)
-  tab.click("Replaced it")
-  tab.type("Done at", typed)
-  tab.click("Record it")
-}
-
 test "repairs that are typed with last year's date don't let older readings count" {
   tab = open_circuit("Water heater")
   pass_tests(tab)
   for name in ["Heater switch", "Water heater"] {
-    replace_part(tab, name, "2026-03-01T09:20")
+    replace_part(tab, name, typed: "2026-03-01T09:20")
     expect tab.texts(css(".form-error")) == [too_early]
     tab.click("Cancel")
   }
 
-  expect tab.texts(css(".part .badge")) == ["Submerged", "Submerged"]
+  expect standings(tab) == ["Submerged", "Submerged"]
   expect tab.is_visible("Must stay off")
-  replace_part(tab, "Water heater", "2027-02-26T00:00")
-  expect tab.texts(css(".part .badge")) == ["Submerged", "Replaced"]
+  replace_part(tab, "Water heater", typed: "2027-02-26T00:00")
+  expect standings(tab) == ["Submerged", "Replaced"]
 }
 
 type Form = work | wired_in | readings | new_panel
@@ -38,13 +34,9 @@ type Form = work | wired_in | readings | new_panel
 fn enter(tab: BrowserTab, form: Form, typed: Str) {
   tab.visit("/houses/example/circuits?circuit=5")
   match form {
-    :work => replace_part(tab, "Freezer outlet", typed)
-    :wired_in => {
-      open_part(tab, "Cellar junction")
-      tab.click("Replaced it, and connected it again")
-      tab.type("Done at", typed)
-      tab.click("Record it")
-    }
+    :work => replace_part(tab, "Freezer outlet", typed: typed)
+    :wired_in =>
+      record_work(tab, "Cellar junction", "Replaced it, and connected it again", typed: typed)
     :readings => {
       tab.type("Measured at", typed)
       pass_tests(tab)
@@ -98,10 +90,9 @@ test "work for just now is refused too, on a device whose clock is set before th
   tab.click("Mark replaced: Part 11")
   expect tab.is_visible(refusal)
   tab.reload()
-  open_part(tab, "Part 13")
-  tab.click("Correct this part")
+  correct(tab, "Part 13")
   tab.type("Fed from", "The breaker")
-  tab.click("I changed the wiring itself, so it needs new tests")
+  tab.click(rewired_box)
   tab.click("Save")
   expect tab.texts(css(".form-error")) == [refusal] and tab.count(css(".entry")) == 0
 }

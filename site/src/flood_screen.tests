@@ -1,12 +1,7 @@
 import test_tabs { BrowserTab, css, open_tab }
-import ./steps { open_example, rows }
+import ./steps { enter_water, open_example, rows }
 
 with test_tabs
-
-fn enter_water(tab: BrowserTab, room: Str, water: Str) {
-  tab.type("Water in {room}", water)
-  tab.press("enter")
-}
 
 test "the affected list has each submerged part and all that it feeds" {
   tab = open_example("Flood")

@@ -1,12 +1,12 @@
 import test_tabs { css }
 import ./rules/fixtures { first_version }
-import ./steps { open_circuit, open_saved, reasons }
+import ./steps { entries, open_circuit, open_saved, reasons }
 
 with test_tabs
 
 test "the history is newest first, and marks the reading from before the repair" {
   tab = open_circuit("Kitchen outlets")
-  expect tab.texts(css(".entry")) == [
+  expect entries(tab) == [
     "Insulation resistance: 180 MΩ",
     "Ground continuity: 0.41 Ω",
     "RCD trip time: 28 ms",

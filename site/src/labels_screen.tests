@@ -1,5 +1,5 @@
 import test_tabs { css, open_blank_tab, open_tab, wait }
-import ./steps { open_circuit, open_example, pass_tests }
+import ./steps { enter_water, open_circuit, open_example, pass_tests }
 
 with test_tabs
 
@@ -23,8 +23,7 @@ test "labels follow what's entered in another tab" {
   pass_tests(tab)
   expect labels.texts(css(".breaker-number")) == ["3", "6"]
   tab.click("Flood")
-  tab.type("Water in Bedroom", "120")
-  tab.press("enter")
+  enter_water(tab, "Bedroom", "120")
   expect labels.texts(css(".breaker-number")) == ["1", "3", "4", "6"]
 }
 

@@ -3,8 +3,8 @@ import test_tabs { BrowserTab, css, open_tab, wait }
 import ./example
 import ./rules/fixtures { minute }
 import ./steps {
-  begin_move, breakers, choose_circuit, correct, open_circuit, open_house, open_part,
-  remove_circuit, rewired_box, save_as_correction, standings,
+  add_circuit, add_room, at_depth, begin_move, breakers, choose_circuit, correct, open_circuit,
+  open_house, open_part, parts, remove_circuit, rewired_box, save_as_correction, standings,
 }
 
 with test_tabs
@@ -46,9 +46,7 @@ fn replace_bedroom_light(tab: BrowserTab, part: Str) {
 fn replace_water_heater(tab: BrowserTab) {
   choose_circuit(tab, "Water heater")
   remove_circuit(tab)
-  tab.click("Add a circuit")
-  tab.type("Name", "Garage")
-  tab.click("Save")
+  add_circuit(tab, "Garage")
 }
 
 fn add_part(tab: BrowserTab, height: Str) {
@@ -74,7 +72,7 @@ test "a yes to removing a part that has moved away doesn't remove the one that c
   meanwhile(tab, each(false, true), other => replace_bedroom_light(other, "Freezer outlet"))
   expect open_dialogs(tab).all(it => it == "Remove Bedroom light from the form?")
   expect_no_change(tab, "Remove it")
-  expect tab.texts(css(".part-name"))[3] == "Freezer outlet" and standings(tab)[3] == "Submerged"
+  expect parts(tab)[3] == "Freezer outlet" and standings(tab)[3] == "Submerged"
   expect breakers(tab) == "Off, Ready, Off, Off, Ready, Off"
 }
 
@@ -110,7 +108,7 @@ test "a move whose circuit was replaced while the tab slept is refused" {
   meanwhile(tab, true, other => replace_water_heater(other))
   expect_no_change(tab, "Save")
   expect tab.is_visible("That's no longer on the form.")
-  expect tab.texts(css(".part-name")) == ["TV outlet", "Sofa outlet", "Wall light"]
+  expect parts(tab) == ["TV outlet", "Sofa outlet", "Wall light"]
 }
 
 test "a part that's added after a move was undone doesn't open its form" {
@@ -144,8 +142,7 @@ test "a new part keeps its chosen feeder while another tab adds one" {
   meanwhile(tab, false, other => add_part(other, "200"))
   tab.type("Lowest point in cm", "30")
   tab.click("Add")
-  expect tab.texts(css("[aria-level=\"2\"] .part-name"))
-    == ["Kitchen light", "Bedroom switch", "Bedroom outlet 2"]
+  expect at_depth(tab, 1) == ["Kitchen light", "Bedroom switch", "Bedroom outlet 2"]
 }
 
 test "a feeder that has been replaced is refused, for a new part or within a circuit" {
@@ -203,14 +200,6 @@ test "a part of an example that was deleted isn't taken for one of the next" {
   expect tab.texts(css(".part small"))[4] == "Bedroom, 30 cm up" and open_dialogs(tab) == []
 }
 
-fn add_room(tab: BrowserTab, name: Str, water: Str) {
-  tab.click("Flood")
-  tab.click("Add a room")
-  tab.type("Name", name)
-  tab.type("Water height in cm", water)
-  tab.click("Save")
-}
-
 fn remove_room(tab: BrowserTab, name: Str) {
   for button in ["Flood", "Edit {name}", "Remove"] { tab.click(button) }
 }
@@ -218,6 +207,7 @@ fn remove_room(tab: BrowserTab, name: Str) {
 test "a flood line for a room that has gone doesn't lower the one that came next" {
   set_time_limit(120s)
   tab = open_on("Lights")
+  tab.click("Flood")
   add_room(tab, "Garage", "20")
   tab.click("Edit Garage")
   tab.type("Water height in cm", "0")
@@ -233,6 +223,7 @@ test "a flood line for a room that has gone doesn't lower the one that came next
 test "a room that's put back doesn't open its form again" {
   set_time_limit(120s)
   tab = open_on("Lights")
+  tab.click("Flood")
   add_room(tab, "Garage", "20")
   tab.click("Edit Garage")
   meanwhile(tab, false, other => {

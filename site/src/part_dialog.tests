@@ -2,21 +2,14 @@
 import test_tabs { BrowserTab, css, open_tab }
 import ./rules/fixtures { cottage, signed_cottage }
 import ./steps {
-  begin_move, breakers, choose_circuit, correct, first_stage, open_circuit, open_house, open_part,
-  pass_tests, reasons, remove_circuit, rewired_box, save_as_correction, standings,
+  add_circuit, at_depth, begin_move, breakers, choose_circuit, correct, entries, first_stage,
+  load_backup, name_field, open_circuit, open_house, parts, pass_tests, reasons, remove_circuit,
+  replace_part, rewired_box, save_as_correction, standings, title,
 }
 
 with test_tabs
 
-fn title(tab: BrowserTab) -> Text { tab.texts(css(".circuit-title"))[0] }
-fn parts(tab: BrowserTab) -> List<Text> { tab.texts(css(".part-name")) }
-fn entries(tab: BrowserTab) -> List<Text> { tab.texts(css(".entry")) }
 fn feeders(tab: BrowserTab) -> List<Text> { tab.texts(css(".pair label:nth-child(2) option")) }
-
-// Returns the parts that have this many others between them and the breaker.
-fn at_depth(tab: BrowserTab, depth: Int) -> List<Text> {
-  tab.texts(css("[aria-level=\"{depth + 1}\"] .part-name"))
-}
 
 test "the circuit starts on the part's own, and another offers its breaker and its parts" {
   tab = open_circuit("Living room outlets")
@@ -102,7 +95,7 @@ test "a name that's taken gets a number, a new height is saved too, and a backup
   tab.type("Fed from", "The breaker")
   tab.type("Room", "Bedroom")
   tab.type("Lowest point in cm", "40")
-  tab.type("Name Leave this blank to name it after its room.", "TV outlet")
+  tab.type(name_field, "TV outlet")
   tab.click("Add")
   tab.click("Close")
   begin_move(tab, "TV outlet", "3 · Living room outlets", feeder: "Sofa outlet")
@@ -113,8 +106,7 @@ test "a name that's taken gets a number, a new height is saved too, and a backup
   tab.click("All houses")
   tab.click("Save a backup")
   phone = open_tab("/", browser: "phone")
-  phone.add_file("houses.json", "application/json", tab.downloads()[0].body)
-  phone.type(css("input[type=file]"), "houses.json")
+  load_backup(phone, tab.downloads()[0].body)
   for device in [tab, phone] {
     device.click("14 Ferry Lane (example)")
     choose_circuit(device, "Living room outlets")
@@ -149,9 +141,7 @@ test "a part is cut off by its new feeder, and not by its old one" {
 
 test "moving a repaired part away doesn't make its old circuit ready, unless that's struck out" {
   tab = open_circuit("Lights")
-  open_part(tab, "Kitchen light")
-  tab.click("Replaced it")
-  tab.click("Record it")
+  replace_part(tab, "Kitchen light")
   begin_move(tab, "Kitchen light", "2 · Kitchen outlets")
   save_as_correction(tab)
   tab.reload()
@@ -188,11 +178,7 @@ test "a move to a circuit that another tab has removed is refused, even if one h
   tab.hide()
   other = open_tab("/houses/example/circuits?circuit=6")
   remove_circuit(other)
-  if each(false, true) {
-    other.click("Add a circuit")
-    other.type("Name", "Water heater")
-    other.click("Save")
-  }
+  if each(false, true) { add_circuit(other, "Water heater") }
 
   tab.show()
   expect_refusal(tab)

@@ -23,7 +23,7 @@ fn mended() -> House {
   home
 }
 
-fn add_circuit(edit home: House, change: fn(edit Circuit)) {
+fn add_copy(edit home: House, change: fn(edit Circuit)) {
   number = home.circuits.size + 1
   var circuit = Circuit { ..home.circuits[0], id: 100 - number, breaker: number }
   change(edit circuit)
@@ -54,15 +54,15 @@ test "any one fault gets a circuit a label, and keeps it off the list to restore
   set_time_limit(120s)
   var home = mended()
   home.limits.trip_time = none
-  add_circuit(edit home, it => it.is_kept_off = true)
-  add_circuit(edit home, it => it.parts.clear())
-  add_circuit(edit home, it => it.parts[low_outlet].work.clear())
-  add_circuit(edit home, it => it.parts[bedroom_light].work.clear())
-  add_circuit(edit home, it => it.parts[bedroom_light].spot.room = attic)
-  add_circuit(edit home, it => it.has_rcd = true)
-  add_circuit(edit home, it => it.readings.push(reading(:trip_time, 20.0, 3)))
-  add_circuit(edit home, it => it.readings.push(reading(:insulation, 0.2, 4)))
-  add_circuit(edit home, it => it.readings[1] = reading(:continuity, 0.3, 1))
+  add_copy(edit home, it => it.is_kept_off = true)
+  add_copy(edit home, it => it.parts.clear())
+  add_copy(edit home, it => it.parts[low_outlet].work.clear())
+  add_copy(edit home, it => it.parts[bedroom_light].work.clear())
+  add_copy(edit home, it => it.parts[bedroom_light].spot.room = attic)
+  add_copy(edit home, it => it.has_rcd = true)
+  add_copy(edit home, it => it.readings.push(reading(:trip_time, 20.0, 3)))
+  add_copy(edit home, it => it.readings.push(reading(:insulation, 0.2, 4)))
+  add_copy(edit home, it => it.readings[1] = reading(:continuity, 0.3, 1))
   expect_off(home, [
     (2, "The electrician is holding this circuit back."),
     (3, "No wiring has been recorded."),
@@ -78,7 +78,7 @@ test "any one fault gets a circuit a label, and keeps it off the list to restore
 
 test "a circuit that's held back gets a label even if it's the only one that's off" {
   var home = mended()
-  add_circuit(edit home, it => it.is_kept_off = true)
+  add_copy(edit home, it => it.is_kept_off = true)
   expect_off(home, [(2, "The electrician is holding this circuit back.")])
   expect open_house(home, "request").texts(css(".summary"))
     == ["Please restore the supply to circuit 1 only, and keep circuit 2 off."]
@@ -88,7 +88,7 @@ test "a fault of the panel's gets every circuit a label" {
   set_time_limit(120s)
   var home = mended()
   for at in [junction, counter_outlet] { work_on(edit home, at, :checked, 2) }
-  add_circuit(edit home, _ => {})
+  add_copy(edit home, _ => {})
   for (panel, reason) in [
     (none, "The panel hasn't been placed."),
     (some(Spot { room: attic, height: 150 }), "The panel is in a room with no flood line."),
@@ -106,7 +106,7 @@ test "the request names a submerged panel and all that it fed, even once they've
   home.panel = Spot { room: kitchen, height: 35 }
   home.panel_replacements.push(minute(1))
   for at in [junction, counter_outlet] { work_on(edit home, at, :checked, 2) }
-  add_circuit(edit home, it => {
+  add_copy(edit home, it => {
     it.is_kept_off = true
     it.parts[junction].work.clear()
     it.parts[low_outlet].work = [Work { action: :disconnected, at: minute(2) }]

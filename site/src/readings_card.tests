@@ -1,10 +1,10 @@
 import test_tabs { BrowserTab, css, open_blank_tab, wait }
-import ./steps { open_circuit, open_part, pass_tests, reasons }
+import ./steps { open_circuit, pass_tests, reasons, replace_part }
 
 with test_tabs
 
 fn meters(tab: BrowserTab) -> List<Text> {
-  tab.texts(css(".value, .outcome, .limit")).chunks(3).list().map(parts => parts.join(", "))
+  tab.texts(css(".value, .outcome, .limit")).chunks(3).list().map(cells => cells.join(", "))
 }
 
 test "each meter shows its newest reading against the inspector's limit" {
@@ -93,9 +93,7 @@ test "each limit that's typed is applied to its own test" {
 // A test's clock starts just after nine, UTC.
 test "a typed failure keeps a circuit off if it might have come after the retest" {
   tab = open_circuit("Lights")
-  open_part(tab, "Kitchen light")
-  tab.click("Replaced it")
-  tab.click("Record it")
+  replace_part(tab, "Kitchen light")
   wait(10s)
   pass_tests(tab)
   wait(5m)

@@ -25,21 +25,68 @@ pub fn rows(tab: BrowserTab, table: Str, columns: Size) -> List<Text> {
   tab.texts(css("{table} tbody td")).chunks(columns).list().map(cells => cells.join(" | "))
 }
 
+pub fn load_backup(tab: BrowserTab, contents: [u8]) {
+  tab.add_file("houses.json", "application/json", contents)
+  tab.type(css("input[type=file]"), "houses.json")
+}
+
+// Goes to Job, and changes one of its fields.
+pub fn enter_detail(tab: BrowserTab, field: Str, text: Str) {
+  tab.click("Job")
+  tab.type(field, text)
+  tab.press("enter")
+}
+
+pub fn add_room(tab: BrowserTab, name: Str, water: Str) {
+  tab.click("Add a room")
+  tab.type("Name", name)
+  tab.type("Water height in cm", water)
+  tab.click("Save")
+}
+
+pub fn enter_water(tab: BrowserTab, room: Str, water: Str) {
+  tab.type("Water in {room}", water)
+  tab.press("enter")
+}
+
 pub fn open_circuit(name: Str) -> BrowserTab {
   tab = open_example("Circuits")
   tab.click(css(".breaker .name", text: name))
   tab
 }
 
+pub fn title(tab: BrowserTab) -> Text { tab.texts(css(".circuit-title")).join(", ") }
+
+pub fn parts(tab: BrowserTab) -> List<Text> { tab.texts(css(".part-name")) }
+
+// Returns the parts that have this many others between them and the breaker.
+pub fn at_depth(tab: BrowserTab, depth: Int) -> List<Text> {
+  tab.texts(css("[aria-level=\"{depth + 1}\"] .part-name"))
+}
+
+pub fn entries(tab: BrowserTab) -> List<Text> { tab.texts(css(".entry")) }
+
 pub fn reasons(tab: BrowserTab) -> List<Text> { tab.texts(css(".verdict .reason")) }
 
 pub fn open_part(tab: BrowserTab, name: Str) { tab.click(css(".part-name", text: name)) }
+
+pub fn record_work(tab: BrowserTab, name: Str, choice: Str, typed: Str? = none) {
+  open_part(tab, name)
+  tab.click(choice)
+  if typed is some(time) { tab.type("Done at", time) }
+  tab.click("Record it")
+}
+
+pub fn replace_part(tab: BrowserTab, name: Str, typed: Str? = none) {
+  record_work(tab, name, "Replaced it", typed: typed)
+}
 
 pub fn correct(tab: BrowserTab, name: Str) {
   open_part(tab, name)
   tab.click("Correct this part")
 }
 
+pub const name_field = "Name Leave this blank to name it after its room."
 pub const rewired_box = "I changed the wiring itself, so it needs new tests"
 
 pub fn begin_move(tab: BrowserTab, name: Str, circuit: Str, feeder: Str? = none) {
@@ -50,6 +97,19 @@ pub fn begin_move(tab: BrowserTab, name: Str, circuit: Str, feeder: Str? = none)
 
 pub fn save_as_correction(tab: BrowserTab) {
   tab.click(rewired_box)
+  tab.click("Save")
+}
+
+pub fn add_circuit(tab: BrowserTab, name: Str, number: Int? = none) {
+  tab.click("Add a circuit")
+  tab.type("Name", name)
+  if number is some(chosen) { tab.type("Breaker number", "{chosen}") }
+  tab.click("Save")
+}
+
+pub fn renumber(tab: BrowserTab, number: Int) {
+  tab.click("Edit the circuit")
+  tab.type("Breaker number", "{number}")
   tab.click("Save")
 }
 
@@ -82,6 +142,12 @@ pub fn issue_request(tab: BrowserTab) {
 // Returns what the request on the screen says above its particulars, after any mark.
 pub fn request_head(tab: BrowserTab) -> List<Text> {
   tab.texts(css(".paper > .mark strong, .paper h2, .reference, .summary, .note"))
+}
+
+// Goes to Request, and returns why the latest is out of date.
+pub fn changes(tab: BrowserTab) -> List<Text> {
+  tab.click("Request")
+  tab.texts(css(".out-of-date li"))
 }
 
 pub fn has_signature_lines(tab: BrowserTab) -> Bool {

@@ -1,6 +1,6 @@
 import test_tabs { css, wait }
 import ./steps {
-  breakers, choose_circuit, first_stage, issue_request, open_example, open_part, pass_tests,
+  breakers, choose_circuit, first_stage, issue_request, open_example, pass_tests, replace_part,
   request_head,
 }
 
@@ -75,10 +75,7 @@ test "a repair that's dated before the readings still takes a circuit out of its
   tab = open_example("Request")
   issue_request(tab)
   choose_circuit(tab, "Kitchen outlets")
-  open_part(tab, "Kitchen junction")
-  tab.click("Replaced it")
-  tab.type("Done at", "2027-03-01T04:00")
-  tab.click("Record it")
+  replace_part(tab, "Kitchen junction", typed: "2027-03-01T04:00")
   tab.click("Request")
   expect tab.is_visible("Request 1 is out of date. Tell the inspector.")
   expect tab.texts(css(".out-of-date li")) == [

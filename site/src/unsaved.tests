@@ -31,7 +31,7 @@ fn try_fields(step: Str, fields: [Text], way: Way) {
   tab = open_house(cottage(40), "labels")
   tab.set_allowed(:dialogs, true)
   tab.click(step)
-  expect tab.count(css("main input:not([type=range])")) == fields.size
+  expect tab.count(css("main input")) == fields.size
   for field in fields {
     texts = if field == "Date of the flood" {
       ["2027-02-26", "2027-03-02"]

@@ -1,22 +1,47 @@
 import random
 import test_tabs { BrowserTab, css, open_blank_tab, open_tab }
-import ./steps { breakers, open_example, pass_circuit_3 }
+import ./steps { breakers, enter_water, open_example, pass_circuit_3 }
 
 with test_tabs
 
-// Points at a height on the living room's slider, whose handle is 22 pixels tall.
-fn point_at_height(tab: BrowserTab, height: F64) {
-  travel = tab.bounding_box("Flood line in Living room").height - 22.0
-  tab.point_at("Flood line in Living room", 15.0, 11.0 + travel * (1.0 - height / 250.0))
+const sheet = css(".sheet")
+
+fn water(tab: BrowserTab, room: Str) -> Int {
+  tab.value("Water in {room}").to_int() else panic("the room has been measured")
+}
+
+// Scrolls to a room's handle, and returns where its middle is on the sheet. It's 22 pixels tall.
+fn find_handle(tab: BrowserTab, room: Str) -> (F64, F64) {
+  slider = "Flood line in {room}"
+  tab.focus(slider)
+  (track, origin) = (tab.bounding_box(slider), tab.bounding_box(sheet))
+  height = tab.attribute(slider, "aria-valuenow")?.to_float() else panic("a handle has a height")
+  share = min(height / 250.0, 1.0)
+  (track.x - origin.x + 15.0, track.y - origin.y + 11.0 + (track.height - 22.0) * (1.0 - share))
+}
+
+// Holds a handle `grip` pixels below its middle, and drags it `down` by so many without letting go.
+fn begin_drag(tab: BrowserTab, room: Str, grip: F64, down: F64) {
+  (x, y) = find_handle(tab, room)
+  tab.point_at(sheet, x, y + grip)
+  tab.pointer_down()
+  tab.point_at(sheet, x, y + grip + down)
+}
+
+fn drag_handle(tab: BrowserTab, room: Str, grip: F64, down: F64) {
+  begin_drag(tab, room, grip, down)
+  tab.pointer_up()
+}
+
+fn pixels_per_cm(tab: BrowserTab) -> F64 {
+  tab.bounding_box(css("[data-room=\"3\"] .air")).height / 250.0
 }
 
 fn submerged_count(tab: BrowserTab) -> Int { tab.count(css(".marker[data-standing=submerged]")) }
 
 test "a drag shows what the water would reach, and saves only when it's let go" {
   tab = open_example("Flood")
-  point_at_height(tab, 48.0)
-  tab.pointer_down()
-  point_at_height(tab, 200.0)
+  begin_drag(tab, "Living room", 0.0, (48.0 - 200.0) * pixels_per_cm(tab))
   expect submerged_count(tab) == 5 and tab.value("Water in Living room") == "48"
   tab.pointer_up()
   expect tab.value("Water in Living room").to_int() is some(198..=202)
@@ -28,9 +53,8 @@ test "a drag shows what the water would reach, and saves only when it's let go" 
 
 test "a press above the handle changes nothing" {
   tab = open_example("Flood")
-  room = css("[data-room=\"3\"] .air")
-  slider_x = tab.bounding_box("Flood line in Living room").x + 15.0
-  tab.point_at(room, slider_x - tab.bounding_box(room).x, 30.0)
+  (x, y) = find_handle(tab, "Living room")
+  tab.point_at(sheet, x, y - 140.0 * pixels_per_cm(tab))
   tab.pointer_down()
   tab.pointer_up()
   expect tab.value("Water in Living room") == "48"
@@ -40,35 +64,6 @@ test "the arrow keys move a flood line by a centimeter" {
   tab = open_example("Flood")
   tab.press_in("Flood line in Bedroom", "up")
   expect tab.value("Water in Bedroom") == "1"
-}
-
-const sheet = css(".sheet")
-
-fn water(tab: BrowserTab, room: Str) -> Int {
-  tab.value("Water in {room}").to_int() else panic("the room has been measured")
-}
-
-fn enter_water(tab: BrowserTab, room: Str, height: Int) {
-  tab.type("Water in {room}", "{height}")
-  tab.press("enter")
-}
-
-// Scrolls to a room's handle, and returns where its middle is on the sheet.
-fn find_handle(tab: BrowserTab, room: Str) -> (F64, F64) {
-  slider = "Flood line in {room}"
-  tab.focus(slider)
-  (track, origin) = (tab.bounding_box(slider), tab.bounding_box(sheet))
-  share = min(F64(water(tab, room)) / 250.0, 1.0)
-  (track.x - origin.x + 15.0, track.y - origin.y + 11.0 + (track.height - 22.0) * (1.0 - share))
-}
-
-// Holds a handle `grip` pixels below its middle, and drags it `down` by so many.
-fn drag_handle(tab: BrowserTab, room: Str, grip: F64, down: F64) {
-  (x, y) = find_handle(tab, room)
-  tab.point_at(sheet, x, y + grip)
-  tab.pointer_down()
-  tab.point_at(sheet, x, y + grip + down)
-  tab.pointer_up()
 }
 
 fn open_on_touch_screen(width: Int, height: Int) -> BrowserTab {
@@ -112,13 +107,13 @@ test "a handle that's held below its middle and dragged up raises its flood line
   tab.resize(1366, 768)
   pass_circuit_3(tab)
   tab.click("Flood")
-  enter_water(tab, "Living room", 35)
+  enter_water(tab, "Living room", "35")
   drag_handle(tab, "Living room", 8.0, -3.0)
   raised = water(tab, "Living room")
   expect 35 <= raised <= 45 and tab.is_visible("11 affected, 4 still to resolve")
   drag_handle(tab, "Living room", 8.0, -30.0)
   expect water(tab, "Living room") > raised
-  enter_water(tab, "Cellar", 300)
+  enter_water(tab, "Cellar", "300")
   drag_handle(tab, "Cellar", 8.0, -3.0)
   expect water(tab, "Cellar") >= 300
   expect breakers(tab) == "Ready, Ready, Off, Off, Ready, Off"
@@ -126,7 +121,7 @@ test "a handle that's held below its middle and dragged up raises its flood line
 
 test "a flood line at the top of its room goes back up by key" {
   tab = open_example("Flood")
-  enter_water(tab, "Cellar", 300)
+  enter_water(tab, "Cellar", "300")
   for key in ["down", "up", "up"] { tab.press_in("Flood line in Cellar", key) }
   expect water(tab, "Cellar") == 301
 }
@@ -144,14 +139,11 @@ test "the other keys move a flood line as they would any slider" {
 test "a drag goes on from a height that another tab has just saved, and a finger doesn't join in" {
   set_time_limit(120s)
   tab = open_example("Flood")
-  tab.focus("Flood line in Hall")
-  point_at_height(tab, 48.0)
-  tab.pointer_down()
-  point_at_height(tab, 58.0)
-  enter_water(open_tab("/houses/example/flood"), "Living room", 120)
-  handle = css("[aria-label=\"Flood line in Living room\"] .handle")
-  tab.finger_down(handle, 15.0, 11.0)
-  tab.finger_move(handle, 15.0, 16.0)
+  begin_drag(tab, "Living room", 0.0, -10.0 * pixels_per_cm(tab))
+  enter_water(open_tab("/houses/example/flood"), "Living room", "120")
+  (x, y) = find_handle(tab, "Living room")
+  tab.finger_down(sheet, x, y)
+  tab.finger_move(sheet, x, y + 5.0)
   expect water(tab, "Living room") == 120
   tab.pointer_up()
   tab.finger_up()
@@ -163,12 +155,12 @@ test "a flood line moves as far as a mouse does, and never for a finger" {
   set_time_limit(120s)
   (width, height) = each((844, 390), (1024, 768), (1366, 768))
   tab = open_on_touch_screen(width, height)
-  cm_per_pixel = 250.0 / tab.bounding_box(css("[data-room=\"3\"] .air")).height
+  cm_per_pixel = 1.0 / pixels_per_cm(tab)
   var draws = random.new(width)
   for _ in 0..20 {
     (start, grip) = (draws.below(251), F64(draws.below(21) - 10))
     down = F64((draws.below(13) - 6) * if draws.below(2) == 0 { 1 } else { 10 })
-    enter_water(tab, "Living room", start)
+    enter_water(tab, "Living room", "{start}")
     if tab.is_visible("Dismiss") { tab.click("Dismiss") }
     if draws.below(2) == 0 {
       (x, y) = find_handle(tab, "Living room")

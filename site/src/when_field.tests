@@ -2,7 +2,7 @@ import json
 import test_tabs { BrowserTab, css, open_blank_tab, wait }
 import ./rules/fixtures { cottage, utc }
 import ./rules/house { House, Reading }
-import ./steps { open_circuit, open_part, pass_tests, reasons }
+import ./steps { open_circuit, pass_tests, reasons, replace_part }
 
 with test_tabs
 
@@ -15,13 +15,6 @@ fn open_in_zone(home: House, zone: Str) -> BrowserTab {
   tab
 }
 
-fn replace_part(tab: BrowserTab, typed: Str) {
-  open_part(tab, "Part 10")
-  tab.click("Replaced it")
-  tab.type("Done at", typed)
-  tab.click("Record it")
-}
-
 // The readings were at 1:45, and a quarter of an hour later the clocks went back to 1:00.
 test "a repair that's typed for the hour that came twice outdates readings from the first" {
   var home = cottage(0)
@@ -31,9 +24,9 @@ test "a repair that's typed for the hour that came twice outdates readings from 
   ]
 
   tab = open_in_zone(home, "America/New_York")
-  replace_part(tab, "2026-11-01T00:59")
+  replace_part(tab, "Part 10", typed: "2026-11-01T00:59")
   expect tab.texts(css(".verdict h3")) == ["Ready for power"]
-  replace_part(tab, "2026-11-01T01:30")
+  replace_part(tab, "Part 10", typed: "2026-11-01T01:30")
   expect tab.texts(css(".verdict h3")) == ["Must stay off"]
 }
 
@@ -51,7 +44,7 @@ test "every form saves a typed time as all the moments that it might mean" {
   set_time_limit(120s)
   (zone, typed, first, last) = cases[each(0..cases.size)]
   tab = open_in_zone(cottage(0), zone)
-  replace_part(tab, typed)
+  replace_part(tab, "Part 10", typed: typed)
   tab.type("Measured at", typed)
   pass_tests(tab)
   tab.click("Flood")

@@ -5,18 +5,11 @@ import ./example
 import ./rules/backup
 import ./rules/house { Circuit, House, Part, Spot, Work }
 import ./steps {
-  breakers, choose_circuit, correct, first_stage, issue_request, open_circuit, open_example,
-  open_house, open_part, pass_tests, reasons,
+  add_circuit, add_room, breakers, choose_circuit, correct, first_stage, issue_request, load_backup,
+  open_circuit, open_example, open_house, open_part, parts, pass_tests, reasons,
 }
 
 with test_tabs
-
-fn add_room(tab: BrowserTab, name: Str, water: Str) {
-  tab.click("Add a room")
-  tab.type("Name", name)
-  tab.type("Water height in cm", water)
-  tab.click("Save")
-}
 
 test "a house is taken from a blank form to a full request" {
   set_time_limit(120s)
@@ -32,9 +25,7 @@ test "a house is taken from a blank form to a full request" {
   tab.click("Next: Flood")
   add_room(tab, "Shop", "40")
   tab.click("Next: Circuits")
-  tab.click("Add a circuit")
-  tab.type("Name", "Till")
-  tab.click("Save")
+  add_circuit(tab, "Till")
   tab.click("Add a part")
   tab.type("Room", "Shop")
   tab.type("Lowest point in cm", "35")
@@ -62,8 +53,7 @@ test "a form that's open on a part closes if another tab removes that part" {
   tab = open_circuit("Living room outlets")
   other = open_tab("/houses/example/circuits?circuit=3")
   open_part(tab, "Wall light")
-  open_part(other, "Wall light")
-  other.click("Correct this part")
+  correct(other, "Wall light")
   other.click("Remove")
   other.click("Remove it")
   expect tab.count(css("dialog")) == 0 and tab.count(css(".part")) == 2
@@ -71,7 +61,7 @@ test "a form that's open on a part closes if another tab removes that part" {
 
 // Each of its 24 circuits is a chain of 12 outlets, all under water.
 fn large_house() -> House {
-  parts = List.filled_by(12, at => {
+  outlets = List.filled_by(12, at => {
     Part {
       id: at + 1,
       name: "Outlet {at + 1}",
@@ -88,7 +78,7 @@ fn large_house() -> House {
       id: at + 1,
       breaker: at + 1,
       name: "Outlets",
-      parts: copy parts,
+      parts: copy outlets,
     }),
   }
 }
@@ -96,8 +86,7 @@ fn large_house() -> House {
 test "a large house's printout has every affected part, and none of the page's controls" {
   set_time_limit(120s)
   tab = open_tab("/")
-  tab.add_file("mill.json", "application/json", backup.encode([large_house()]))
-  tab.type(css("input[type=file]"), "mill.json")
+  load_backup(tab, backup.encode([large_house()]))
   tab.click("The Old Mill")
   tab.click("Request")
   expect tab.is_visible("Print the request")
@@ -149,8 +138,7 @@ test "a long chain of repaired parts is moved, on a phone, to a circuit that has
   tab.type("Fed from", "Outlet 60")
   expect not tab.overflows_horizontally(css("dialog"))
   tab.click("Save")
-  expect tab.texts(css(".part-name"))
-    == chain.map(part => "{part.name}") + chain.map(part => "{part.name} 2")
+  expect parts(tab) == chain.map(part => "{part.name}") + chain.map(part => "{part.name} 2")
   expect tab.count(css(".entry")) == 121 and not tab.overflows_horizontally(css("html"))
   choose_circuit(tab, "Workshop")
   expect tab.count(css(".part")) == 0 and tab.count(css(".entry")) == 61

@@ -1,6 +1,7 @@
 import test_tabs { css, open_tab }
 import ./steps {
-  breakers, choose_circuit, correct, first_stage, open_circuit, pass_tests, reasons, standings,
+  at_depth, breakers, choose_circuit, correct, first_stage, name_field, open_circuit, parts,
+  pass_tests, reasons, save_as_correction, standings,
 }
 
 with test_tabs
@@ -21,7 +22,7 @@ test "parts are added one after another, each fed from the last" {
   tab.click("Close")
   expect standings(tab) == ["Dry", "Dry", "Dry", "Dry", "Submerged", "Needs a check"]
   expect tab.texts(css(".part small"))[4..] == ["Kitchen, 62 cm up", "Kitchen, 120 cm up"]
-  expect tab.texts(css("[aria-level=\"5\"] .part-name")) == ["Kitchen outlet"]
+  expect at_depth(tab, 4) == ["Kitchen outlet"]
 }
 
 test "a new part starts on the breaker if the last one is cut off, but can be fed from that" {
@@ -38,7 +39,7 @@ test "a new part starts on the breaker if the last one is cut off, but can be fe
   tab.click("Add")
   expect tab.value("Fed from") == ""
   tab.click("Close")
-  expect tab.texts(css(".part-name"))[3..] == ["Hall outlet 2", "Hall outlet"]
+  expect parts(tab)[3..] == ["Hall outlet 2", "Hall outlet"]
   expect standings(tab)[3..] == ["Disconnected", "Submerged"]
   expect tab.texts(css(".switch-off-now")) == ["Switch off now: circuit 5"]
   expect breakers(tab) == "Live, Live, Off, Off, Switch off now, Off"
@@ -54,8 +55,7 @@ test "feeding a part from somewhere else is a repair, unless it only corrects th
   expect tab.texts(css("label:nth-child(2) option"))
     == ["The breaker", "Hall ceiling box", "Kitchen light"]
   tab.type("Fed from", "The breaker")
-  tab.click("I changed the wiring itself, so it needs new tests")
-  tab.click("Save")
+  save_as_correction(tab)
   expect tab.is_visible("Ready for power")
   correct(tab, "Bedroom switch")
   tab.type("Fed from", "Kitchen light")
@@ -114,7 +114,7 @@ test "a flooded part is removed only after a yes, to a question that names it" {
 
   tab.click("Remove")
   tab.click("Remove it")
-  expect tab.texts(css(".part-name")) == ["TV outlet", "Wall light"]
+  expect parts(tab) == ["TV outlet", "Wall light"]
   expect tab.is_visible("Ready for power")
   tab.click("Undo")
   expect standings(tab) == ["Dry", "Submerged", "Needs a check"]
@@ -135,7 +135,7 @@ test "a part that another tab works on while the question is open isn't removed"
 test "a correction changes only what was typed, and a new height is judged at once" {
   tab = open_circuit("Living room outlets")
   correct(tab, "Sofa outlet")
-  tab.type("Name Leave this blank to name it after its room.", "Corner outlet")
+  tab.type(name_field, "Corner outlet")
   tab.click("Save")
   expect tab.texts(css(".part-name, .part small"))[2..4]
     == ["Corner outlet", "Living room, 30 cm up"]
@@ -158,7 +158,7 @@ test "renaming a part keeps the lower height that another tab has just given it"
   tab = open_circuit("Lights")
   other = open_tab("/houses/example/circuits?circuit=1")
   correct(tab, "Kitchen light")
-  tab.type("Name Leave this blank to name it after its room.", "Plinth light")
+  tab.type(name_field, "Plinth light")
   correct(other, "Kitchen light")
   other.type("Lowest point in cm", "10")
   other.click("Save")
