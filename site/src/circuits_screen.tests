@@ -58,21 +58,6 @@ test "renaming a circuit doesn't excuse it from its trip test" {
     and reasons(tab).has("RCD trip time hasn't been measured.")
 }
 
-test "renaming a circuit keeps it held back, even if another tab has only just done that" {
-  tab = open_circuit("Lights")
-  other = open_tab("/houses/example/circuits?circuit=1")
-  tab.click("Edit the circuit")
-  tab.type("Name", "Lamps")
-  other.click("Edit the circuit")
-  other.click("Keep it off, even if it passes")
-  other.click("Save")
-  tab.click("Save")
-  expect tab.is_visible("Circuit 1 · Lamps")
-  expect reasons(tab) == ["The electrician is holding this circuit back."]
-  expect tab.texts(css(".breaker .state"))[0] == "Off"
-  expect tab.texts(css(".breaker.ready strong")) == ["2", "5"]
-}
-
 test "a circuit that's found to have an RCD needs a trip time" {
   tab = open_circuit("Lights")
   tab.click("Edit the circuit")

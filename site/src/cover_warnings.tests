@@ -194,7 +194,7 @@ test "a request whose address, meter or names have been corrected is marked, and
   expect particulars(tab).has("{typed}")
 }
 
-test "so is one that keeps a circuit off by a number that it no longer has" {
+test "a request that keeps a circuit off by its old number is marked, and can be replaced" {
   set_time_limit(120s)
   tab = first_stage()
   tab.click("Request")

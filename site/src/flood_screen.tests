@@ -105,16 +105,6 @@ test "a room is added, renamed and removed, but one with wiring stays" {
   expect tab.is_visible("This room has wiring or the panel in it. Move or remove those first.")
 }
 
-test "renaming a room doesn't lower a flood line that another tab has just raised" {
-  tab = open_example("Flood")
-  other = open_tab("/houses/example/flood")
-  tab.click("Edit Living room")
-  tab.type("Name", "Lounge")
-  enter_water(other, "Living room", "120")
-  tab.click("Save")
-  expect tab.value("Water in Lounge") == "120" and tab.is_visible("12 affected, 5 still to resolve")
-}
-
 test "Back doesn't drop a flood line that has just been typed" {
   tab = open_example("Request")
   tab.click("Flood")

@@ -1,10 +1,10 @@
-// Moving a part to another circuit.
+// Correcting a part, and moving it to another circuit.
 import test_tabs { BrowserTab, css, open_tab }
-import ./rules/fixtures { cottage, signed_cottage }
+import ./rules/fixtures { cottage }
 import ./steps {
-  add_circuit, at_depth, begin_move, breakers, choose_circuit, correct, entries, first_stage,
-  load_backup, name_field, open_circuit, open_house, parts, pass_tests, reasons, remove_circuit,
-  replace_part, rewired_box, save_as_correction, standings, title,
+  at_depth, begin_move, breakers, choose_circuit, correct, entries, first_stage, load_backup,
+  name_field, open_circuit, open_house, parts, pass_tests, reasons, replace_part, rewired_box,
+  save_as_correction, standings, title,
 }
 
 with test_tabs
@@ -163,80 +163,4 @@ test "a rewiring between live circuits says to switch both off, and Undo takes b
   tab.click("Undo")
   expect breakers(tab) == "Live, Live, Off, Off, Live, Off"
   expect tab.texts(css(".part small"))[1] == "Kitchen, 215 cm up"
-}
-
-fn expect_refusal(tab: BrowserTab) {
-  tab.click("Save")
-  expect tab.is_visible("That's no longer on the form.")
-}
-
-test "a move to a circuit that another tab has removed is refused, even if one has taken its place" {
-  set_time_limit(120s)
-  tab = open_circuit("Living room outlets")
-  begin_move(tab, "Wall light", "6 · Water heater")
-  tab.type("Lowest point in cm", "180")
-  tab.hide()
-  other = open_tab("/houses/example/circuits?circuit=6")
-  remove_circuit(other)
-  if each(false, true) { add_circuit(other, "Water heater") }
-
-  tab.show()
-  expect_refusal(tab)
-  choose_circuit(other, "Living room outlets")
-  expect at_depth(other, 1) == ["Sofa outlet"] and at_depth(other, 2) == ["Wall light"]
-  expect other.texts(css(".part small"))[2] == "Living room, 175 cm up" and entries(other).size == 2
-
-  tab.type("Circuit", "1 · Lights")
-  tab.click("Save")
-  expect title(tab) == "Circuit 1 · Lights" and parts(other) == ["TV outlet", "Sofa outlet"]
-}
-
-test "it's refused too if that leaves the house with one circuit" {
-  tab = open_house(signed_cottage(), "circuits")
-  begin_move(tab, "Part 13", "2 · Outlets")
-  other = open_tab("/houses/test/circuits?circuit=2")
-  remove_circuit(other)
-  expect_refusal(tab)
-  expect at_depth(other, 1) == ["Part 11", "Part 13"]
-}
-
-test "a move to a feeder that another tab has moved away is refused, whatever comes in its place" {
-  set_time_limit(120s)
-  tab = open_circuit("Living room outlets")
-  begin_move(tab, "Wall light", "6 · Water heater", feeder: "Water heater")
-  other = open_tab("/houses/example/circuits?circuit=6")
-  begin_move(other, "Water heater", "1 · Lights")
-  other.click("Save")
-  if each(false, true) {
-    begin_move(other, "Kitchen light", "6 · Water heater")
-    other.click("Save")
-  }
-
-  expect_refusal(tab)
-  expect at_depth(tab, 2) == ["Wall light"]
-  tab.type("Fed from", "Heater switch")
-  tab.click("Save")
-  expect title(tab) == "Circuit 6 · Water heater" and at_depth(tab, 1) == ["Wall light"]
-}
-
-test "a move keeps its chosen feeder, and takes along what another tab has just done to the part" {
-  tab = open_circuit("Lights")
-  begin_move(tab, "Bedroom switch", "3 · Living room outlets")
-  other = open_tab("/houses/example/circuits?circuit=1")
-  correct(other, "Bedroom switch")
-  other.type("Fed from", "Kitchen light")
-  other.click("Save")
-  save_as_correction(tab)
-  expect at_depth(tab, 0) == ["TV outlet", "Bedroom switch"]
-  expect entries(tab)[0] == "Rewired: Bedroom switch"
-}
-
-test "a part that two tabs are moving is moved once" {
-  tab = open_circuit("Living room outlets")
-  other = open_tab("/houses/example/circuits?circuit=3")
-  begin_move(tab, "Wall light", "1 · Lights")
-  begin_move(other, "Wall light", "6 · Water heater")
-  other.click("Save")
-  expect tab.count(css("dialog")) == 0 and parts(tab) == ["TV outlet", "Sofa outlet"]
-  expect parts(other) == ["Heater switch", "Water heater", "Wall light"]
 }

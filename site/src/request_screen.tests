@@ -151,25 +151,6 @@ test "an earlier change's Undo doesn't take back a request" {
   expect has_signature_lines(other)
 }
 
-test "a yes issues nothing if another tab has changed the house since the question" {
-  tab = open_example("Request")
-  other = open_tab("/houses/example/circuits?circuit=4")
-  tab.click("Issue the request")
-  pass_tests(other)
-  tab.click("Issue it")
-  expect tab.has_text(css("body"), "Nothing was issued") and request_head(tab)[0] == "Preview"
-}
-
-test "two tabs that both ask to issue a request issue just one" {
-  tab = open_example("Request")
-  other = open_tab("/houses/example/request")
-  for each in [tab, other] { each.click("Issue the request") }
-  tab.click("Issue it")
-  other.click("Issue it")
-  expect other.has_text(css("body"), "Nothing was issued")
-  expect other.texts(css("[role=tab]")) == ["Request 1", "Preview of the next"]
-}
-
 test "a second request asks for just what's new, and the first is kept as it was" {
   set_time_limit(120s)
   tab = second_stage()

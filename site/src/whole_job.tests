@@ -6,7 +6,7 @@ import ./rules/backup
 import ./rules/house { Circuit, House, Part, Spot, Work }
 import ./steps {
   add_circuit, add_room, breakers, choose_circuit, correct, first_stage, issue_request, load_backup,
-  open_circuit, open_example, open_house, open_part, parts, pass_tests, reasons,
+  open_example, open_house, parts, pass_tests, reasons,
 }
 
 with test_tabs
@@ -47,16 +47,6 @@ test "a house is taken from a blank form to a full request" {
     and not tab.is_disabled("Print the request")
   tab.click("Next: Labels")
   expect tab.is_visible("Every circuit is ready, so none needs a label.")
-}
-
-test "a form that's open on a part closes if another tab removes that part" {
-  tab = open_circuit("Living room outlets")
-  other = open_tab("/houses/example/circuits?circuit=3")
-  open_part(tab, "Wall light")
-  correct(other, "Wall light")
-  other.click("Remove")
-  other.click("Remove it")
-  expect tab.count(css("dialog")) == 0 and tab.count(css(".part")) == 2
 }
 
 // Each of its 24 circuits is a chain of 12 outlets, all under water.

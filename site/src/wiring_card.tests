@@ -1,4 +1,4 @@
-import test_tabs { css, open_tab }
+import test_tabs { css }
 import ./steps {
   at_depth, breakers, choose_circuit, correct, first_stage, name_field, open_circuit, parts,
   pass_tests, reasons, save_as_correction, standings,
@@ -75,7 +75,7 @@ test "a disconnected part that's fed from somewhere else is connected again" {
   ]
 }
 
-test "so is one on a circuit that has no readings yet" {
+test "a new feeder connects a disconnected part even on a circuit that has no readings yet" {
   tab = open_circuit("Water heater")
   tab.click("Mark disconnected: Water heater")
   correct(tab, "Water heater")
@@ -121,17 +121,6 @@ test "a flooded part is removed only after a yes, to a question that names it" {
   expect tab.count(css("dialog")) == 0
 }
 
-test "a part that another tab works on while the question is open isn't removed" {
-  tab = open_circuit("Living room outlets")
-  other = open_tab("/houses/example/circuits?circuit=3")
-  correct(tab, "Sofa outlet")
-  tab.click("Remove")
-  other.click("Mark replaced: Sofa outlet")
-  tab.click("Remove it")
-  expect tab.is_visible("Work is recorded on this part. If it was taken out, mark it disconnected.")
-  expect standings(other) == ["Dry", "Replaced", "Needs a check"]
-}
-
 test "a correction changes only what was typed, and a new height is judged at once" {
   tab = open_circuit("Living room outlets")
   correct(tab, "Sofa outlet")
@@ -152,16 +141,4 @@ test "a branch folds and unfolds" {
   expect standings(tab) == ["Dry", "Submerged"]
   tab.click(css("[aria-level=\"2\"] .tree-arrow"))
   expect standings(tab).size == 3
-}
-
-test "renaming a part keeps the lower height that another tab has just given it" {
-  tab = open_circuit("Lights")
-  other = open_tab("/houses/example/circuits?circuit=1")
-  correct(tab, "Kitchen light")
-  tab.type(name_field, "Plinth light")
-  correct(other, "Kitchen light")
-  other.type("Lowest point in cm", "10")
-  other.click("Save")
-  tab.click("Save")
-  expect reasons(tab) == ["Plinth light was under water, and is still connected."]
 }

@@ -47,7 +47,7 @@ test "a new panel ends the cover, whatever its date" {
   expect why(home) == [:repairs_changed]
 }
 
-test "so does a repair to a part that has moved away" {
+test "a repair to a part that has moved away ends the cover" {
   var home = requested()
   home.circuits[0].moved_repairs.push(MovedRepair { part_name: "Porch light", at: minute(0) })
   expect why(home) == [:repairs_changed]

@@ -194,7 +194,7 @@ fn follow(steps: [Step]) {
 
 test "requests and switching follow the model through a long job" (steps: Steps) { follow(steps) }
 
-test "they follow it through any three steps, and a request after them" {
+test "requests and switching follow the model through any three steps and a request" {
   set_time_limit(120s)
   choices = Deed.all.flat_map(deed => [false, true].map(on_last => Step { deed, on_last }))
   for first in choices {
