@@ -1,4 +1,5 @@
 import test_tabs { becomes_true, css, open_tab }
+import ./steps { open_example }
 
 with test_tabs
 
@@ -25,6 +26,18 @@ test "the first visit explains the form, and the list takes over once there's a 
     tab.texts(css("tbody td"))
       == ["2 Mill Road", "Not measured", "0", "0 of 0", "0", "No circuit is ready"]
   })
+}
+
+test "a saved house that can't be read is counted, and the others are still listed" {
+  tab = open_example("All houses")
+  tab.store_file("houses/damaged", "not a house".bytes)
+  tab.reload()
+  expect tab.texts(css(".row-link")) == ["14 Ferry Lane (example)"]
+  expect tab.is_visible("This version of the page can't read 1 saved house.")
+}
+
+test "an address that the page doesn't have says so" {
+  expect open_tab("/nowhere").texts(css("h1")) == ["There's nothing at this address"]
 }
 
 test "the page opens without a signal after its first visit" {

@@ -1,6 +1,7 @@
 import test_tabs { BrowserTab, css, open_tab }
 import ./steps {
-  add_circuit, choose_circuit, open_circuit, open_example, reasons, remove_circuit, renumber, title,
+  add_circuit, breakers, changes, choose_circuit, issue_request, open_circuit, open_example,
+  reasons, remove_circuit, renumber, title,
 }
 
 with test_tabs
@@ -105,6 +106,17 @@ test "however a circuit came on the screen, it stays there through any change of
   expect tab.value("New Insulation resistance") == "0.1"
   tab.reload()
   expect title(tab) == "Circuit 8 · Lights"
+}
+
+test "undoing a circuit's removal brings back its cover, but doesn't put it back on the screen" {
+  tab = open_example("Request")
+  issue_request(tab)
+  choose_circuit(tab, "Kitchen outlets")
+  remove_circuit(tab)
+  tab.click("Undo")
+  expect title(tab) == "Circuit 1 · Lights"
+  expect breakers(tab) == "Requested, Requested, Off, Off, Requested, Off"
+  expect changes(tab) == [] and tab.count(css(".mark")) == 0
 }
 
 test "Back leaves the Circuits screen in one press" {

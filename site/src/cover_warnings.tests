@@ -1,9 +1,9 @@
 import test_tabs { BrowserTab, css, open_tab, wait }
 import ./rules/fixtures
 import ./steps {
-  breakers, changes, choose_circuit, enter_detail, enter_water, first_stage, has_signature_lines,
-  issue_request, load_backup, open_example, open_house, pass_tests, record_work, remove_circuit,
-  renumber, request_head,
+  add_circuit, breakers, changes, choose_circuit, enter_detail, enter_water, first_stage,
+  has_signature_lines, issue_request, load_backup, open_example, open_house, pass_tests,
+  record_work, remove_circuit, renumber, request_head,
 }
 
 with test_tabs
@@ -205,6 +205,31 @@ test "a request that keeps a circuit off by its old number is marked, and can be
     == ["Circuit 7 · Living room outlets has been renumbered. Request 1 keeps it off as circuit 3."]
   replace_first_request(tab, as_issued)
   expect request_head(tab)[2].ends_with("Keep circuits 4, 6, and 7 off.")
+}
+
+test "the warning lists details, and then circuits that are uncovered, added, removed and renumbered" {
+  set_time_limit(120s)
+  tab = open_example("Request")
+  issue_request(tab)
+  choose_circuit(tab, "Living room outlets")
+  renumber(tab, 7)
+  choose_circuit(tab, "Water heater")
+  remove_circuit(tab)
+  add_circuit(tab, "Garage", number: 8)
+  choose_circuit(tab, "Lights")
+  tab.type("New Insulation resistance", "0.1")
+  tab.click("Record readings")
+  enter_detail(tab, "Inspector", "Ida Berg")
+  enter_detail(tab, "Address", "41 Ferry Lane")
+  expect changes(tab) == [
+    "The address has changed. Request 1 says “14 Ferry Lane (example)”.",
+    "The inspector has changed. Request 1 says “M. Lindqvist”.",
+    "Circuit 1 · Lights is no longer covered. Insulation resistance is 0.1 MΩ, and must be at least 1 MΩ.",
+    "Circuit 8 · Garage has been added.",
+    "Circuit 6 · Water heater has been removed.",
+    "Circuit 7 · Living room outlets has been renumbered. Request 1 keeps it off as circuit 3.",
+  ]
+  expect breakers(tab) == "Off, Requested, Off, Requested, Off, Off"
 }
 
 test "the mark goes when the meter number is put back, and a backup's ending doesn't bring it" {

@@ -156,6 +156,21 @@ test "an older house keeps its verdict, is a draft, and takes a date once no ent
   expect tab.is_visible("That time hasn't come yet.") and saved_date(tab) == "2027-02-26"
 }
 
+test "a flood date after a new panel's day is refused, and the refusal names the panel" {
+  tab = open_example("Flood")
+  tab.click("Replaced…")
+  tab.type("Replaced at", "2027-02-27T09:00")
+  tab.click("Record it")
+  tab.click("Job")
+  set_date(tab, "2027-02-28")
+  expect tab.texts(css("form [class$=error]")) == [
+    "That's after “Replaced: Panel”, at Feb 27, 2027, 9:00 AM. If that entry is a mistake, strike it out first.",
+  ]
+  expect saved_date(tab) == "2027-02-26"
+  set_date(tab, "2027-02-27")
+  expect saved_date(tab) == "2027-02-27"
+}
+
 test "the flood can be today, even with entries from today, and its date can be cleared" {
   tab = open_example("Job")
   expect tab.value(field) == "2027-02-26"

@@ -189,6 +189,36 @@ test "a move keeps its chosen feeder, and takes along what another tab has just 
   expect entries(tab)[0] == "Rewired: Bedroom switch"
 }
 
+// Hall ceiling box and TV outlet have the same id, each on its own circuit.
+test "a move keeps a feeder whose id is that of the one that another tab has just replaced" {
+  tab = open_circuit("Lights")
+  begin_move(tab, "Bedroom switch", "3 · Living room outlets", feeder: "TV outlet")
+  other = open_tab("/houses/example/circuits?circuit=1")
+  correct(other, "Bedroom switch")
+  other.type("Fed from", "Kitchen light")
+  other.click("Save")
+  save_as_correction(tab)
+  expect at_depth(tab, 1) == ["Sofa outlet", "Bedroom switch"]
+}
+
+test "a correction keeps the feeder that another tab has just given the part, and isn't a repair" {
+  set_time_limit(120s)
+  tab = open_circuit("Lights")
+  correct(tab, "Bedroom switch")
+  if each(false, true) {
+    for circuit in ["3 · Living room outlets", "1 · Lights"] { tab.type("Circuit", circuit) }
+  }
+
+  tab.type("Lowest point in cm", "110")
+  other = open_tab("/houses/example/circuits?circuit=1")
+  correct(other, "Bedroom switch")
+  other.type("Fed from", "Kitchen light")
+  save_as_correction(other)
+  expect not tab.is_visible(rewired_box)
+  tab.click("Save")
+  expect at_depth(tab, 2) == ["Bedroom switch"] and tab.is_visible("Ready for power")
+}
+
 test "a part that two tabs are moving is moved once" {
   tab = open_circuit("Living room outlets")
   other = open_tab("/houses/example/circuits?circuit=3")

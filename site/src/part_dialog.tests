@@ -2,14 +2,18 @@
 import test_tabs { BrowserTab, css, open_tab }
 import ./rules/fixtures { cottage }
 import ./steps {
-  at_depth, begin_move, breakers, choose_circuit, correct, entries, first_stage, load_backup,
-  name_field, open_circuit, open_house, parts, pass_tests, reasons, replace_part, rewired_box,
-  save_as_correction, standings, title,
+  at_depth, begin_move, breakers, changes, choose_circuit, correct, entries, first_stage,
+  issue_request, load_backup, name_field, open_circuit, open_example, open_house, parts, pass_tests,
+  reasons, replace_part, rewired_box, save_as_correction, standings, title,
 }
 
 with test_tabs
 
 fn feeders(tab: BrowserTab) -> List<Text> { tab.texts(css(".pair label:nth-child(2) option")) }
+
+fn feeder(tab: BrowserTab) -> Text {
+  tab.texts(css(".pair label:nth-child(2) option[value=\"{tab.value("Fed from")}\"]"))[0]
+}
 
 test "the circuit starts on the part's own, and another offers its breaker and its parts" {
   tab = open_circuit("Living room outlets")
@@ -28,6 +32,52 @@ test "the circuit starts on the part's own, and another offers its breaker and i
   expect tab.value("Fed from") == "2" and not tab.is_visible(rewired_box)
   tab.click("Save")
   expect at_depth(tab, 2) == ["Wall light"] and entries(tab).size == 2
+}
+
+test "the box for a move starts out ticked, and stays unticked from one circuit to the next" {
+  tab = open_circuit("Water heater")
+  correct(tab, "Water heater")
+  tab.type("Fed from", "The breaker")
+  expect not tab.is_checked(rewired_box)
+  tab.type("Circuit", "1 · Lights")
+  expect tab.is_checked(rewired_box)
+  tab.click(rewired_box)
+  tab.type("Circuit", "6 · Water heater")
+  expect feeder(tab) == "Heater switch" and not tab.is_visible(rewired_box)
+  tab.type("Circuit", "2 · Kitchen outlets")
+  expect feeder(tab) == "The breaker" and not tab.is_checked(rewired_box)
+  tab.click("Save")
+  expect title(tab) == "Circuit 2 · Kitchen outlets"
+  expect not entries(tab).any(it => it.starts_with("Rewired"))
+  expect reasons(tab) == ["Water heater was under water, and is still connected."]
+}
+
+test "the box for a new feeder and the box for a move each keep their own answer" {
+  tab = open_circuit("Lights")
+  correct(tab, "Bedroom light")
+  tab.type("Fed from", "The breaker")
+  tab.click(rewired_box)
+  tab.type("Circuit", "2 · Kitchen outlets")
+  expect tab.is_checked(rewired_box)
+  tab.type("Circuit", "1 · Lights")
+  tab.type("Fed from", "Kitchen light")
+  expect not tab.is_checked(rewired_box)
+  tab.click("Save")
+  expect at_depth(tab, 2) == ["Bedroom light"] and tab.is_visible("Ready for power")
+}
+
+test "a move that's taken back leaves a plain correction, with all that was typed" {
+  tab = open_circuit("Living room outlets")
+  correct(tab, "Wall light")
+  tab.type("Lowest point in cm", "40")
+  tab.type(name_field, "Floor lamp")
+  for circuit in ["1 · Lights", "3 · Living room outlets"] { tab.type("Circuit", circuit) }
+  tab.click("Save")
+  expect title(tab) == "Circuit 3 · Living room outlets"
+  expect at_depth(tab, 1) == ["Sofa outlet"] and at_depth(tab, 2) == ["Floor lamp"]
+  expect tab.texts(css(".part small"))[2] == "Living room, 40 cm up"
+  expect standings(tab)[2] == "Submerged" and not tab.is_visible("Undo")
+  expect entries(tab) == ["Insulation resistance: 0.12 MΩ", "Ground continuity: 0.56 Ω"]
 }
 
 test "a house with one circuit doesn't show the choice" {
@@ -151,6 +201,25 @@ test "moving a repaired part away doesn't make its old circuit ready, unless tha
   tab.click("Strike out Repaired, then moved away: Kitchen light")
   tab.click("Strike it out")
   expect breakers(tab) == "Ready, Off, Off, Off, Ready, Off"
+}
+
+test "a repaired part that's moved away and back needs a new request, whatever is struck out" {
+  set_time_limit(120s)
+  tab = open_example("Request")
+  issue_request(tab)
+  choose_circuit(tab, "Kitchen outlets")
+  begin_move(tab, "Dishwasher outlet", "4 · Upstairs outlets")
+  save_as_correction(tab)
+  begin_move(tab, "Dishwasher outlet", "2 · Kitchen outlets", feeder: "Kitchen junction")
+  save_as_correction(tab)
+  tab.click("Strike out Repaired, then moved away: Dishwasher outlet")
+  tab.click("Strike it out")
+  expect breakers(tab) == "Requested, Ready, Off, Off, Requested, Off"
+  expect changes(tab) == [
+    "Circuit 2 · Kitchen outlets is no longer covered. Its repairs have changed since request 1.",
+  ]
+  issue_request(tab)
+  expect breakers(tab) == "Requested, Requested, Off, Off, Requested, Off"
 }
 
 test "a rewiring between live circuits says to switch both off, and Undo takes back the whole save" {

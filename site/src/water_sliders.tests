@@ -136,6 +136,19 @@ test "the other keys move a flood line as they would any slider" {
   expect heights == [47, 48, 73, 48, 250, 0, 0]
 }
 
+test "a key with Ctrl, or a drag that loses the focus, leaves the flood line" {
+  tab = open_example("Flood")
+  slider = "Flood line in Living room"
+  tab.press_in(slider, "ctrl+down")
+  expect water(tab, "Living room") == 48
+  begin_drag(tab, "Living room", 0.0, 20.0)
+  expect tab.attribute(slider, "aria-valuenow")?.to_int() is some(0..48)
+  tab.press("tab")
+  expect tab.attribute(slider, "aria-valuenow") == "48"
+  tab.pointer_up()
+  expect water(tab, "Living room") == 48 and not tab.is_visible("Undo")
+}
+
 test "a drag goes on from a height that another tab has just saved, and a finger doesn't join in" {
   set_time_limit(120s)
   tab = open_example("Flood")
