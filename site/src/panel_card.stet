@@ -3,8 +3,8 @@ import editing { Draft }
 import widgets/dialog
 import ./badges { StandingBadge }
 import ./houses
+import ./recording
 import ./rules/house { House, Spot }
-import ./rules/logbook
 import ./rules/readiness
 import ./rules/survey
 import ./when_field { WhenField }
@@ -77,12 +77,7 @@ view PlaceDialog(house_key: Str, home: House, on.close) {
 
 view ReplaceDialog(house_key: Str, on.close) {
   fn save(typed: Moment?) {
-    (clock, meant) = (Clock.now(), typed.map(when_field.read_time))
-    houses.change_aloud(
-      house_key,
-      "Replaced: Panel",
-      it => logbook.record_new_panel(edit it, clock, meant, flood: when_field.flood_day(it)),
-    )
+    recording.new_panel(house_key, typed)
     on.close()
   }
 

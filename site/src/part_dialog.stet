@@ -101,19 +101,12 @@ view ChangeForm(house_key: Str, home: House, circuit: Circuit, at: Int, on.close
   fn save(fields: PartFields) {
     if @is_move { return save_move(fields) }
 
-    (id, clock) = (@part.id, Clock.now())
+    id = @part.id
     is_repair = @was_rewired and fields.feeder != @saved.feeder
     houses.change(house_key, it => {
       survey.change_part(edit it, circuit.id, id, fields)
       if is_repair {
-        logbook.record_work(
-          edit it,
-          circuit.id,
-          id,
-          :rewired,
-          clock,
-          flood: when_field.flood_day(it),
-        )
+        logbook.record_work(edit it, circuit.id, id, :rewired, when_field.read(it, none))
       }
     })
 
@@ -172,10 +165,9 @@ view ChangeForm(house_key: Str, home: House, circuit: Circuit, at: Int, on.close
 }
 
 fn record_move(house_key: Str, move: Move, fields: PartFields, was_rewired: Bool) {
-  clock = Clock.now()
   houses.change_and_report(house_key, it => {
     name = if was_rewired {
-      moving.rewire_part(edit it, move, fields, clock, flood: when_field.flood_day(it))
+      moving.rewire_part(edit it, move, fields, when_field.read(it, none))
     } else {
       moving.move_part(edit it, move, fields)
     }

@@ -1,6 +1,6 @@
 // A circuit's tests beside their limits, and the form for new readings.
 import calls
-import ./houses
+import ./recording
 import ./rules/house { Amount, Circuit, House, Test }
 import ./rules/logbook { Measurement }
 import ./rules/readings { Outcome }
@@ -20,26 +20,15 @@ fn measurements_in(entered: Entered) -> List<Measurement> {
 
 pub view ReadingsCard(house_key: Str, home: House, circuit: Circuit) {
   fn save(entered: Entered) {
-    (measurements, clock) = (measurements_in(entered), Clock.now())
-    count = measurements.size
-    if count == 0 { fail calls.invalid("Enter at least one reading.") }
+    measurements = measurements_in(entered)
+    if measurements.is_empty() { fail calls.invalid("Enter at least one reading.") }
     if entered.trip_time == 0.0 {
       advice =
         "Nothing trips in 0 ms. If it didn't trip, enter the longest time that your tester shows."
       fail calls.invalid(advice, field: "trip_time")
     }
 
-    typed = entered.typed.map(when_field.read_time)
-    houses.change_aloud(house_key, "Recorded {count.with_noun("reading", "readings")}", it => {
-      logbook.record_readings(
-        edit it,
-        circuit.id,
-        measurements,
-        clock,
-        typed: typed,
-        flood: when_field.flood_day(it),
-      )
-    })
+    recording.readings(house_key, circuit.id, measurements, entered.typed)
   }
 
   <section class="card stack">

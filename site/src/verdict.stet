@@ -1,12 +1,12 @@
 // Whether a circuit is ready or live, or else what has to be done before it is.
 import icons { Icon }
+import ./recording
 import ./rules/house { Action, Circuit, House }
 import ./rules/readiness { Blocker }
 import ./rules/repairs { Standing }
 import ./rules/switching { Power }
 import ./switches { SwitchOff, SwitchOn }
 import ./wording
-import ./work_dialog
 
 pub view Verdict(house_key: Str, home: House, circuit: Circuit) {
   live blockers = readiness.blockers(home, circuit)
@@ -63,7 +63,7 @@ view Remedy(house_key: Str, circuit: Circuit, blocker: Blocker) {
         <button
           class="small"
           aria-label="Mark {action.label.lower_ascii()}: {part.name}"
-          on.click={work_dialog.record(house_key, circuit.id, part, action, none)}
+          on.click={recording.work(house_key, circuit.id, part, action, none)}
         >
           "Mark {action.label.lower_ascii()}"
         </button>

@@ -2,11 +2,16 @@
 import locale
 import time { Date, TimeOfDay }
 import ./rules/house { House }
-import ./rules/timing { Day, TypedTime }
+import ./rules/timing { Day, TypedTime, When }
+
+// Gathers all that dates a new entry in this house. A blank field means just now.
+pub fn read(home: House, typed: Moment?) -> When {
+  When { clock: Clock.now(), typed: typed.map(read_time), flood: home.flood_date.map(read_date) }
+}
 
 // Returns all that a typed time might mean. It gives only the minute, and when the clocks go back
 // that minute comes twice. The field is read as the first.
-pub fn read_time(first: Moment) -> TypedTime {
+fn read_time(first: Moment) -> TypedTime {
   claim result.earliest == first
 
   later_offset = offset_at(first + 24h)
@@ -14,8 +19,6 @@ pub fn read_time(first: Moment) -> TypedTime {
   last = if again > first and offset_at(again) == later_offset { again } else { first }
   TypedTime(first, last + 59_999ms)
 }
-
-pub fn flood_day(home: House) -> Day? { home.flood_date.map(read_date) }
 
 pub fn read_date(date: Date) -> Day {
   midnight = TimeOfDay.from_ms_since_midnight(0)

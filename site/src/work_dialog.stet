@@ -1,12 +1,10 @@
 // What's known about one part, and the form that records work on it.
 import widgets/dialog
 import ./badges { StandingBadge }
-import ./houses
+import ./recording
 import ./rules/flood
-import ./rules/house { Action, Circuit, House, Part }
-import ./rules/logbook
+import ./rules/house { Action, Circuit, House }
 import ./rules/repairs
-import ./rules/timing { TypedTime }
 import ./when_field { WhenField }
 import ./wording
 
@@ -19,43 +17,13 @@ table Choice   | action: Action? {
   reconnected  | :reconnected
 }
 
-pub fn record(house_key: Str, circuit_id: Int, part: Part, action: Action, typed: TypedTime?) {
-  clock = Clock.now()
-  houses.change_aloud(house_key, "{action.label}: {part.name}", it => {
-    logbook.record_work(
-      edit it,
-      circuit_id,
-      part.id,
-      action,
-      clock,
-      typed: typed,
-      flood: when_field.flood_day(it),
-    )
-  })
-}
-
-fn record_wired_in(house_key: Str, circuit_id: Int, part: Part, typed: TypedTime?) {
-  clock = Clock.now()
-  houses.change_aloud(house_key, "Replaced and reconnected: {part.name}", it => {
-    logbook.record_wired_in(
-      edit it,
-      circuit_id,
-      part.id,
-      clock,
-      typed,
-      flood: when_field.flood_day(it),
-    )
-  })
-}
-
 pub view WorkDialog(house_key: Str, home: House, circuit: Circuit, at: Int, on.correct, on.close) {
   live part = circuit.parts[at]
 
   fn save(choice: Choice, typed: Moment?) {
-    meant = typed.map(when_field.read_time)
     match choice.action {
-      some(action) => record(house_key, circuit.id, @part, action, meant)
-      none => record_wired_in(house_key, circuit.id, @part, meant)
+      some(action) => recording.work(house_key, circuit.id, @part, action, typed)
+      none => recording.wired_in(house_key, circuit.id, @part, typed)
     }
 
     on.close()

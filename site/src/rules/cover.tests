@@ -1,4 +1,4 @@
-import ./fixtures { during, issue, junction, low_outlet, minute, signed_cottage }
+import ./fixtures { after_flood, during, issue, junction, low_outlet, minute, signed_cottage }
 import ./history
 import ./house { Action, MovedRepair }
 import ./logbook
@@ -14,8 +14,7 @@ fn why(home: House) -> List<Lapse> { lapses(home, home.circuits[0]) }
 
 fn type_work(edit home: House, position: Int, action: Action, at: u8) {
   id = home.circuits[0].parts[position].id
-  flood = fixtures.flood_day()
-  logbook.record_work(edit home, 1, id, action, minute(200), typed: during(at), flood: flood)
+  logbook.record_work(edit home, 1, id, action, after_flood(minute(200), typed: during(at)))
 }
 
 fn strike_out_latest(edit home: House, position: Int) {
@@ -43,7 +42,7 @@ test "a repair ends the cover even if the readings still count, until it's struc
 
 test "a new panel ends the cover, whatever its date" {
   var home = requested()
-  logbook.record_new_panel(edit home, minute(200), during(0), flood: fixtures.flood_day())
+  logbook.record_new_panel(edit home, after_flood(minute(200), typed: during(0)))
   expect why(home) == [:repairs_changed]
 }
 

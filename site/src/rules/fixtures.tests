@@ -5,7 +5,7 @@ import ./house {
 }
 import ./issuing
 import ./sheet { Fact, Sheet }
-import ./timing { Day, TypedTime }
+import ./timing { Day, TypedTime, When }
 
 pub const kitchen = 1
 pub const bedroom = 2
@@ -76,6 +76,16 @@ pub fn measure(edit home: House, test: Test, value: Amount, at: u8) {
 }
 
 pub fn flood_day() -> Day { Day { date: time.date(minute(0)), began: minute(0) } }
+
+// Dates an entry in a house that has no flood date.
+pub fn at_clock(clock: Moment, typed: TypedTime? = none) -> When {
+  When { clock, typed, flood: none }
+}
+
+// Dates an entry in a house that has `flood_day`.
+pub fn after_flood(clock: Moment, typed: TypedTime? = none) -> When {
+  When { clock, typed, flood: flood_day() }
+}
 
 // It has all that a request needs. Its first circuit is ready, and its second is only held back.
 pub fn signed_cottage() -> House {

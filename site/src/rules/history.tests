@@ -1,4 +1,4 @@
-import ./fixtures { cottage, during, junction, measure, minute, reading, work_on }
+import ./fixtures { at_clock, cottage, during, junction, measure, minute, reading, work_on }
 import ./logbook { record_new_panel }
 import ./readings
 
@@ -23,9 +23,9 @@ test "striking out one new panel leaves the other, whichever was the mistake" {
   for mistake in [during(2), during(9)] {
     var home = cottage(0)
     measure(edit home, :insulation, 50.0, 5)
-    record_new_panel(edit home, minute(20), during(8))
+    record_new_panel(edit home, at_clock(minute(20), typed: during(8)))
     before = copy home
-    record_new_panel(edit home, minute(20), mistake)
+    record_new_panel(edit home, at_clock(minute(20), typed: mistake))
     strike_out(edit home, 1, :new_panel(mistake.latest))
     expect readings.outcome(home, home.circuits[0], :insulation) is :outdated(_) and home == before
 

@@ -1,52 +1,41 @@
 // Recording work and readings. Their times decide what counts, so where two entries might have come
-// in either order, they're taken in the one that keeps the power off. The rules don't know the
-// device's zone, so if a house has a flood date, they have to be told when that day began.
+// in either order, they're taken in the one that keeps the power off.
 import ./history
 import ./house { Action, Amount, Circuit, House, Part, Reading, Refusal, Test, Work }
 import ./readiness
 import ./readings
 import ./repairs
-import ./timing { Day, Span, TypedTime, is_all_since, is_dated, is_impossible, is_surely_later }
+import ./timing { Day, Span, When, is_all_since, is_dated, is_impossible, is_surely_later }
 
-// Records work that was done at the typed time, or else just now.
-pub fn record_work(
-  edit home: House,
-  circuit_id: Int,
-  part_id: Int,
-  action: Action,
-  clock: Moment,
-  typed: TypedTime? = none,
-  flood: Day? = none,
-) {
-  proved require flood?.date == home.flood_date
-  claim adds_nothing_before(flood, home, old home)
+pub fn record_work(edit home: House, circuit_id: Int, part_id: Int, action: Action, when: When) {
+  proved require when.flood?.date == home.flood_date
+  claim adds_nothing_before(when.flood, home, old home)
   claim if succeeds {
-    part_in(old home, circuit_id, part_id) is not none
-      and not is_impossible(old home, clock, typed, flood)
+    part_in(old home, circuit_id, part_id) is not none and not is_impossible(old home, when)
   }
 
   // The only other refusal is of a supply that was surely cut afterward.
   claim if fails
       and part_in(old home, circuit_id, part_id) is some(was)
-      and not is_impossible(old home, clock, typed, flood) {
-    action.connects and was_cut_off_since(was, clock, typed)
+      and not is_impossible(old home, when) {
+    action.connects and was_cut_off_since(was, when)
   }
 
   claim if fails { identical(home, old home) }
   claim if succeeds {
     part_in(home, circuit_id, part_id)?.work.last() is some(work)
       and work.action == action
-      and is_dated(Span { earliest: work.earliest(), latest: work.at }, old home, clock, typed)
+      and is_dated(Span { earliest: work.earliest(), latest: work.at }, old home, when)
       and history.lacks_entry(old home, home, circuit_id, :work(part_id, work))
   }
 
   // Straight after a repair, a circuit is never ready, whatever the clock says.
-  claim if succeeds and action.is_repair and typed is none {
+  claim if succeeds and action.is_repair and when.typed is none {
     home.circuit(circuit_id) is some(circuit) and not readiness.is_ready(home, circuit)
   }
 
   claim if succeeds and action != :checked and home.circuit(circuit_id) is some(circuit) {
-    counts_only_later_readings(home, circuit, clock, typed)
+    counts_only_later_readings(home, circuit, when)
   }
 
   // Once the form has accepted that a part was given a supply, it doesn't treat it as disconnected.
@@ -59,7 +48,7 @@ pub fn record_work(
   // A typed disconnection cuts a part off just if it was last connected before that minute began.
   claim if succeeds
       and action == :disconnected
-      and typed is some(meant)
+      and when.typed is some(meant)
       and part_in(old home, circuit_id, part_id) is some(was)
       and part_in(home, circuit_id, part_id) is some(part) {
     repairs.is_disconnected(part)
@@ -67,27 +56,20 @@ pub fn record_work(
         or (every work in was.work { not work.action.connects or work.at < meant.earliest }))
   }
 
-  span = timing.span_of(home, clock, typed, flood)
-  work = Work { action, at: span.latest, not_before: typed?.earliest }
+  span = timing.span_of(home, when)
+  work = Work { action, at: span.latest, not_before: when.typed?.earliest }
   add_work_to(edit home, circuit_id, part_id, work)
 }
 
 // Records that a disconnected part was replaced, and that the new one was connected.
-pub fn record_wired_in(
-  edit home: House,
-  circuit_id: Int,
-  part_id: Int,
-  clock: Moment,
-  typed: TypedTime?,
-  flood: Day? = none,
-) {
-  proved require flood?.date == home.flood_date
-  claim adds_nothing_before(flood, home, old home)
-  claim if succeeds { not is_impossible(old home, clock, typed, flood) }
+pub fn record_wired_in(edit home: House, circuit_id: Int, part_id: Int, when: When) {
+  proved require when.flood?.date == home.flood_date
+  claim adds_nothing_before(when.flood, home, old home)
+  claim if succeeds { not is_impossible(old home, when) }
   claim if fails
       and part_in(old home, circuit_id, part_id) is some(was)
-      and not is_impossible(old home, clock, typed, flood) {
-    was_cut_off_since(was, clock, typed)
+      and not is_impossible(old home, when) {
+    was_cut_off_since(was, when)
   }
 
   // It records both entries at the one time, or neither.
@@ -98,7 +80,7 @@ pub fn record_wired_in(
       and part.work.last() is some(work)
       and work.action == :replaced
       and part.work == was.work + [Work { ..work, action: :reconnected }, work]
-      and is_dated(Span { earliest: work.earliest(), latest: work.at }, old home, clock, typed)
+      and is_dated(Span { earliest: work.earliest(), latest: work.at }, old home, when)
       and not repairs.is_disconnected(part)
   }
 
@@ -112,12 +94,12 @@ pub fn record_wired_in(
   }
 
   claim if succeeds and home.circuit(circuit_id) is some(circuit) {
-    counts_only_later_readings(home, circuit, clock, typed)
-      and (typed is not none or not readiness.is_ready(home, circuit))
+    counts_only_later_readings(home, circuit, when)
+      and (when.typed is not none or not readiness.is_ready(home, circuit))
   }
 
-  span = timing.span_of(home, clock, typed, flood)
-  reconnection = Work { action: :reconnected, at: span.latest, not_before: typed?.earliest }
+  span = timing.span_of(home, when)
+  reconnection = Work { action: :reconnected, at: span.latest, not_before: when.typed?.earliest }
   add_work_to(edit home, circuit_id, part_id, reconnection)
   spec between = home
   add_work_to(edit home, circuit_id, part_id, Work { ..reconnection, action: :replaced })
@@ -150,23 +132,23 @@ fn add_work(edit part: Part, work: Work) {
 }
 
 // Every new panel is kept, so that striking out one leaves the others to count.
-pub fn record_new_panel(edit home: House, clock: Moment, typed: TypedTime?, flood: Day? = none) {
-  proved require flood?.date == home.flood_date
-  claim adds_nothing_before(flood, home, old home)
-  claim fails == is_impossible(old home, clock, typed, flood)
+pub fn record_new_panel(edit home: House, when: When) {
+  proved require when.flood?.date == home.flood_date
+  claim adds_nothing_before(when.flood, home, old home)
+  claim fails == is_impossible(old home, when)
   claim if fails { identical(home, old home) }
   claim if succeeds {
     home.panel_replacements.last() is some(at)
-      and is_dated(Span { earliest: typed?.earliest else at, latest: at }, old home, clock, typed)
+      and is_dated(Span { earliest: when.typed?.earliest else at, latest: at }, old home, when)
       and history.lacks_entry(old home, home, 0, :new_panel(at))
   }
 
-  claim if succeeds and typed is none {
+  claim if succeeds and when.typed is none {
     every circuit in home.circuits { not readiness.is_ready(home, circuit) }
   }
 
   claim if succeeds {
-    every circuit in home.circuits { counts_only_later_readings(home, circuit, clock, typed) }
+    every circuit in home.circuits { counts_only_later_readings(home, circuit, when) }
   }
 
   // Whatever order panels are entered in, a reading that had stopped counting never counts again.
@@ -178,26 +160,18 @@ pub fn record_new_panel(edit home: House, clock: Moment, typed: TypedTime?, floo
     }
   }
 
-  home.panel_replacements.push(timing.span_of(home, clock, typed, flood).latest)
+  home.panel_replacements.push(timing.span_of(home, when).latest)
 }
 
 // What the meter showed in one test.
 pub data Measurement { test: Test, value: Amount }
 
-// Records readings that were taken together, at the typed time or else just now.
-pub fn record_readings(
-  edit home: House,
-  circuit_id: Int,
-  measurements: [Measurement],
-  clock: Moment,
-  typed: TypedTime? = none,
-  flood: Day? = none,
-) {
-  proved require flood?.date == home.flood_date
-  claim adds_nothing_before(flood, home, old home)
+// Records readings that were taken together.
+pub fn record_readings(edit home: House, circuit_id: Int, measurements: [Measurement], when: When) {
+  proved require when.flood?.date == home.flood_date
+  claim adds_nothing_before(when.flood, home, old home)
   claim succeeds
-    == ((old home).circuit(circuit_id) is not none
-      and not is_impossible(old home, clock, typed, flood))
+    == ((old home).circuit(circuit_id) is not none and not is_impossible(old home, when))
   claim if fails { identical(home, old home) }
   claim if succeeds and (old home).circuit(circuit_id) is some(was) {
     home.circuit(circuit_id) is some(circuit)
@@ -208,12 +182,7 @@ pub fn record_readings(
         reading = circuit.readings[was.readings.size + at]
         reading.test == measured.test
           and reading.value == measured.value
-          and is_dated(
-            Span { earliest: reading.at, latest: reading.latest() },
-            old home,
-            clock,
-            typed,
-          )
+          and is_dated(Span { earliest: reading.at, latest: reading.latest() }, old home, when)
       })
   }
 
@@ -229,17 +198,18 @@ pub fn record_readings(
       and home.circuit(circuit_id) is some(circuit)
       and readiness.is_ready(home, circuit) {
     every measured in measurements {
-      readings.meets_limit(home, Reading { test: measured.test, value: measured.value, at: clock })
+      taken = Reading { test: measured.test, value: measured.value, at: when.clock }
+      readings.meets_limit(home, taken)
         or (any later in circuit.readings {
           later.test == measured.test
             and readings.meets_limit(home, later)
-            and is_surely_later(later.at, clock, typed)
+            and is_surely_later(later.at, when)
         })
     }
   }
 
-  span = timing.span_of(home, clock, typed, flood)
-  not_after = if typed is none { none } else { some(span.latest) }
+  span = timing.span_of(home, when)
+  not_after = if when.typed is none { none } else { some(span.latest) }
   edit circuit = home.circuit(circuit_id) else fail Refusal.gone
   circuit.readings.append(measurements.map(it => Reading {
     test: it.test,
@@ -287,21 +257,16 @@ spec fn adds_nothing_before(flood: Day?, home: House, before: House) -> Bool {
   flood is not some(day) or not is_all_since(before, day.began) or is_all_since(home, day.began)
 }
 
-spec fn was_cut_off_since(part: Part, clock: Moment, typed: TypedTime?) -> Bool {
+spec fn was_cut_off_since(part: Part, when: When) -> Bool {
   repairs.is_disconnected(part)
     and (any cut in part.work {
-      cut.action == :disconnected and is_surely_later(cut.earliest(), clock, typed)
+      cut.action == :disconnected and is_surely_later(cut.earliest(), when)
     })
 }
 
 // Whether the only readings that count are those that surely came after what has been entered.
-spec fn counts_only_later_readings(
-  home: House,
-  circuit: Circuit,
-  clock: Moment,
-  typed: TypedTime?,
-) -> Bool {
+spec fn counts_only_later_readings(home: House, circuit: Circuit, when: When) -> Bool {
   every reading in circuit.readings {
-    readings.is_outdated(home, circuit, reading) or is_surely_later(reading.at, clock, typed)
+    readings.is_outdated(home, circuit, reading) or is_surely_later(reading.at, when)
   }
 }

@@ -7,7 +7,7 @@ import ./logbook
 import ./readiness
 import ./repairs
 import ./survey { PartFields }
-import ./timing { Day }
+import ./timing { When }
 import ./wiring
 
 // `from` and `to` are circuits' ids.
@@ -45,17 +45,10 @@ pub fn move_part(edit home: House, move: Move, fields: PartFields) -> Name {
 
 // Moves a part whose wiring has just been changed. The rewiring is recorded before the part leaves,
 // which makes it a repair to both circuits.
-pub fn rewire_part(
-  edit home: House,
-  move: Move,
-  fields: PartFields,
-  clock: Moment,
-  flood: Day? = none,
-) -> Name {
-  proved require flood?.date == home.flood_date
+pub fn rewire_part(edit home: House, move: Move, fields: PartFields, when: When) -> Name {
+  proved require when.typed is none and when.flood?.date == home.flood_date
   claim succeeds
-    == (is_all_there(old home, move, fields)
-      and not timing.is_impossible(old home, clock, none, flood))
+    == (is_all_there(old home, move, fields) and not timing.is_impossible(old home, when))
   claim if fails { identical(home, old home) }
   claim changes_only_wiring(home, old home, move)
   claim revives_no_reading(home, old home)
@@ -63,7 +56,7 @@ pub fn rewire_part(
 
   // It's the same move, after one more entry for that part.
   claim if succeeds {
-    now = timing.just_now(old home, clock)
+    now = timing.just_now(old home, when.clock)
     any rewired: House {
       history.lacks_entry(old home, rewired, move.from, :work(move.part_id, Work {
         action: :rewired,
@@ -80,10 +73,17 @@ pub fn rewire_part(
   }
 
   var changed = copy home
-  logbook.record_work(edit changed, move.from, move.part_id, :rewired, clock, flood: flood)
+  logbook.record_work(edit changed, move.from, move.part_id, :rewired, when)
   spec rewired = changed
   name = move_part(edit changed, move, fields)
-  proof rewiring_outdates_both(home, rewired, changed, move, fields, timing.just_now(home, clock))
+  proof rewiring_outdates_both(
+    home,
+    rewired,
+    changed,
+    move,
+    fields,
+    timing.just_now(home, when.clock),
+  )
   home = changed
   name
 }

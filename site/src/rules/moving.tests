@@ -1,13 +1,15 @@
 import ./backup
 import ./cover
 import ./fixtures {
-  bedroom, cottage, flood_day, issue, kitchen, low_outlet, minute, signed_cottage, work_on,
+  after_flood, at_clock, bedroom, cottage, flood_day, issue, kitchen, low_outlet, minute,
+  signed_cottage, work_on,
 }
 import ./history
 import ./house { Action, Circuit, Height }
 import ./logbook { Measurement }
 import ./readiness
 import ./repairs
+import ./timing { Day }
 
 const passes = [
   Measurement { test: :insulation, value: 50.0 },
@@ -68,18 +70,13 @@ test "a move is refused whole if anything that it names has gone, or the clock i
     (low_outlet_to_2, PartFields { ..named(""), room: 9 }),
   ] {
     expect move_part(edit home, move, fields) fails :gone
-    expect rewire_part(edit home, move, fields, minute(9), flood: flood_day()) fails :gone
+    expect rewire_part(edit home, move, fields, after_flood(minute(9))) fails :gone
     expect home == twins()
   }
 
   flood = Day { ..flood_day(), began: minute(50) }
-  expect rewire_part(
-    edit home,
-    low_outlet_to_2,
-    named(""),
-    minute(9),
-    flood: flood,
-  ) fails :before_the_flood(_)
+  too_early = When { clock: minute(9), typed: none, flood }
+  expect rewire_part(edit home, low_outlet_to_2, named(""), too_early) fails :before_the_flood(_)
   expect home == twins()
 }
 
@@ -88,7 +85,7 @@ test "readings from before a repair still don't count once the repaired part has
   work_on(edit home, each(low_outlet, fixtures.bedroom_light), :replaced, 4)
   _ = move_part(edit home, low_outlet_to_2, named(""))
   expect are_ready(home) == [false, false]
-  logbook.record_readings(edit home, 1, passes, minute(5), flood: flood_day())
+  logbook.record_readings(edit home, 1, passes, after_flood(minute(5)))
   expect are_ready(home) == [true, false]
 }
 
@@ -109,10 +106,10 @@ test "a correction that moves no repair leaves both circuits covered, and a rewi
   expect not cover.is_out_of_date(corrected)
 
   // The clock has gone back to before the readings.
-  _ = rewire_part(edit home, move, fields, minute(1), flood: flood_day())
+  _ = rewire_part(edit home, move, fields, after_flood(minute(1)))
   expect are_ready(home) == [false, false]
   for id in [1, 2] {
-    logbook.record_readings(edit home, id, passes, minute(9), flood: flood_day())
+    logbook.record_readings(edit home, id, passes, after_flood(minute(9)))
   }
 
   expect home.circuits.map(it => cover.lapses(home, it)) == [[:repairs_changed], [:repairs_changed]]
@@ -170,7 +167,7 @@ test "any run of moves agrees with a plain map of parts" (steps: List<Step>) {
     part = copy (home.circuits[from].parts.first_where(it => it.spot.height == step.part)
       else panic("lost"))
     if step.first is some(action) {
-      logbook.record_work(edit home, from + 1, part.id, action, clock)
+      logbook.record_work(edit home, from + 1, part.id, action, at_clock(clock))
       model[step.part].work.push(action)
     }
 
@@ -179,7 +176,7 @@ test "any run of moves agrees with a plain map of parts" (steps: List<Step>) {
     fields = PartFields { ..named(part.name, feeder: feeder?.id), height: step.part }
     was_repaired = repairs.latest_repair(home, home.circuits[from])
     if step.is_rewired {
-      _ = rewire_part(edit home, move, fields, clock + 1s)
+      _ = rewire_part(edit home, move, fields, at_clock(clock + 1s))
       model[step.part].work.push(:rewired)
     } else {
       _ = move_part(edit home, move, fields)

@@ -1,7 +1,7 @@
 // Compares the form with what really happened to one circuit, whose first part was under water.
 // It may feed another that was, which nobody replaces.
 // Some of the job is entered on the spot, and some is typed in later, to the minute.
-import ./fixtures { cottage, kitchen, minute }
+import ./fixtures { at_clock, cottage, kitchen, minute }
 import ./history
 import ./house { House, Spot }
 import ./logbook { Measurement }
@@ -39,20 +39,21 @@ fn is_really_safe(events: [Event], feeds_wet_part: Bool) -> Bool {
 }
 
 fn enter(edit home: House, deed: Deed, clock: Moment, typed: TypedTime?) {
+  when = at_clock(clock, typed: typed)
   match deed {
-    :replace => logbook.record_work(edit home, 1, 10, :replaced, clock, typed: typed)
-    :wire_in_new => logbook.record_wired_in(edit home, 1, 10, clock, typed)
-    :disconnect => logbook.record_work(edit home, 1, 10, :disconnected, clock, typed: typed)
-    :reconnect => logbook.record_work(edit home, 1, 10, :reconnected, clock, typed: typed)
-    :rewire => logbook.record_work(edit home, 1, 10, :rewired, clock, typed: typed)
-    :check => logbook.record_work(edit home, 1, 10, :checked, clock, typed: typed)
-    :new_panel => logbook.record_new_panel(edit home, clock, typed)
+    :replace => logbook.record_work(edit home, 1, 10, :replaced, when)
+    :wire_in_new => logbook.record_wired_in(edit home, 1, 10, when)
+    :disconnect => logbook.record_work(edit home, 1, 10, :disconnected, when)
+    :reconnect => logbook.record_work(edit home, 1, 10, :reconnected, when)
+    :rewire => logbook.record_work(edit home, 1, 10, :rewired, when)
+    :check => logbook.record_work(edit home, 1, 10, :checked, when)
+    :new_panel => logbook.record_new_panel(edit home, when)
     :pass | :failure => {
       measurements = [
         Measurement { test: :insulation, value: if deed == :pass { 50.0 } else { 0.1 } },
         Measurement { test: :continuity, value: 0.2 },
       ]
-      logbook.record_readings(edit home, 1, measurements, clock, typed: typed)
+      logbook.record_readings(edit home, 1, measurements, when)
     }
   }
 }

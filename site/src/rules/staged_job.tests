@@ -1,7 +1,7 @@
 // Compares requests and switching with a plain model, through any run of changes to a house.
 // The model takes readiness from the rules, and knows a circuit by a name that's never used again.
 import ./cover
-import ./fixtures { during, flood_day, minute, sheet_for, signed_cottage }
+import ./fixtures { after_flood, during, minute, sheet_for, signed_cottage }
 import ./history
 import ./house { Circuit, House }
 import ./issuing
@@ -103,7 +103,8 @@ fn add(edit home: House, edit model: Model, name: Text) {
 }
 
 fn take_step(edit home: House, edit model: Model, step: Step, number: Int) {
-  (clock, flood) = (minute(100) + 1m * number, flood_day())
+  clock = minute(100) + 1m * number
+  (just_now, before_tests) = (after_flood(clock), after_flood(clock, typed: during(1)))
   if step.deed == :issue { return try_to_issue(edit home, edit model, clock) }
   if step.deed == :add or home.circuits.is_empty() { return add(edit home, edit model, "{number}") }
 
@@ -129,11 +130,11 @@ fn take_step(edit home: House, edit model: Model, step: Step, number: Int) {
       model.on.retain(it => it != name)
     }
     :repair_now => {
-      logbook.record_work(edit home, id, 10, :replaced, clock, flood: flood)
+      logbook.record_work(edit home, id, 10, :replaced, just_now)
       wire.repairs.push(number)
     }
     :repair_before_tests => {
-      logbook.record_work(edit home, id, 10, :replaced, clock, typed: during(1), flood: flood)
+      logbook.record_work(edit home, id, 10, :replaced, before_tests)
       wire.repairs.push(-1)
     }
     :strike_out_repair => if circuit.parts[0].work.first() is some(work) {
@@ -141,7 +142,7 @@ fn take_step(edit home: House, edit model: Model, step: Step, number: Int) {
       _ = wire.repairs.remove(0)
     }
     :new_panel_before_tests => {
-      logbook.record_new_panel(edit home, clock, during(1), flood: flood)
+      logbook.record_new_panel(edit home, before_tests)
       model.panels += 1
     }
     :retest => {
@@ -149,7 +150,7 @@ fn take_step(edit home: House, edit model: Model, step: Step, number: Int) {
         Measurement { test: :insulation, value: 50.0 },
         Measurement { test: :continuity, value: 0.2 },
       ]
-      logbook.record_readings(edit home, id, passes, clock, flood: flood)
+      logbook.record_readings(edit home, id, passes, just_now)
     }
     :hold_or_release => fields.is_kept_off = not fields.is_kept_off
     :renumber => fields.breaker = (fields.breaker + 100) % 200

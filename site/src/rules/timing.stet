@@ -20,6 +20,10 @@ pub fn TypedTime.new(earliest: Moment, latest: Moment) -> TypedTime {
 // A date, and the moment when it began in the device's zone.
 pub data Day { date: Date, began: Moment }
 
+// All that dates a new entry. It happened at the typed time, or else just now. The rules don't know
+// the device's zone, so if the house has a flood date, `flood` has to say when that day began.
+pub data When { clock: Moment, typed: TypedTime?, flood: Day? }
+
 // Returns the time of the newest repair or reading on any circuit.
 fn newest_entry(home: House) -> Moment? {
   claim every time: Moment {
@@ -45,11 +49,12 @@ pub fn just_now(home: House, clock: Moment) -> Moment {
 }
 
 // A typed time stands for as much of what it might mean as has passed.
-pub fn span_of(home: House, clock: Moment, typed: TypedTime?, flood: Day?) -> Span {
-  proved require flood?.date == home.flood_date
-  claim fails == is_impossible(home, clock, typed, flood)
-  claim if succeeds { is_dated(result, home, clock, typed) }
+pub fn span_of(home: House, when: When) -> Span {
+  proved require when.flood?.date == home.flood_date
+  claim fails == is_impossible(home, when)
+  claim if succeeds { is_dated(result, home, when) }
 
+  When { clock, typed, flood } = when
   now = just_now(home, clock)
   if flood is some(day) and (typed?.earliest else now) < day.began {
     fail Refusal.before_the_flood(day.date)
@@ -68,23 +73,24 @@ pub fn span_of(home: House, clock: Moment, typed: TypedTime?, flood: Day?) -> Sp
 }
 
 // Whether a new entry's span covers every time at which it might have happened, and no more.
-pub spec fn is_dated(span: Span, home: House, clock: Moment, typed: TypedTime?) -> Bool {
-  now = just_now(home, clock)
-  meant = typed else return span.earliest == now and span.latest == now
+pub spec fn is_dated(span: Span, home: House, when: When) -> Bool {
+  now = just_now(home, when.clock)
+  meant = when.typed else return span.earliest == now and span.latest == now
   span.earliest == meant.earliest
-    and span.latest == if is_all_by(home, clock) { min(meant.latest, now) } else { now }
+    and span.latest == if is_all_by(home, when.clock) { min(meant.latest, now) } else { now }
 }
 
 // Whether a new entry's time is still to come, or is before the day of the flood.
-pub spec fn is_impossible(home: House, clock: Moment, typed: TypedTime?, flood: Day?) -> Bool {
+pub spec fn is_impossible(home: House, when: When) -> Bool {
+  When { clock, typed, flood } = when
   (typed is some(meant) and meant.earliest > clock)
     or (flood is some(day) and (typed?.earliest else just_now(home, clock)) < day.began)
 }
 
 // Whether a recorded time is certainly later than what's being entered. It has to be past all that
 // the typed time might mean, and not still to come. Nothing is later than an entry for just now.
-pub spec fn is_surely_later(time: Moment, clock: Moment, typed: TypedTime?) -> Bool {
-  typed is some(meant) and meant.latest < time <= clock
+pub spec fn is_surely_later(time: Moment, when: When) -> Bool {
+  when.typed is some(meant) and meant.latest < time <= when.clock
 }
 
 // Whether every circuit's repairs and readings were over by this time.
