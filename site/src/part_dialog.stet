@@ -5,7 +5,6 @@ import router
 import widgets/dialog
 import ./houses
 import ./rules/house { Circuit, House, Kind, Part }
-import ./rules/logbook
 import ./rules/moving { Move }
 import ./rules/repairs
 import ./rules/survey { PartFields }
@@ -59,9 +58,7 @@ view AddForm(house_key: Str, home: House, circuit: Circuit, on.add, on.close) {
     if @latest is some(part) {
       <p class="muted" role="status">"The last one added was {part.name}."</p>
     }
-    <PartInputs draft={edit @draft} home={home}>
-      <FedFrom draft={edit @draft} feeders={circuit.parts}/>
-    </PartInputs>
+    <PartInputs draft={edit @draft} home={home} feeders={circuit.parts}/>
     <footer>
       <button type="button" on.click={on.close()}>"Close"</button>
       <button class="primary">"Add"</button>
@@ -69,72 +66,44 @@ view AddForm(house_key: Str, home: House, circuit: Circuit, on.add, on.close) {
   </form>
 }
 
+// The ways in which a save can change a part's supply. The form asks whether either was real work,
+// and an answer about one isn't taken for the other.
+type Reroute = new_feeder | new_circuit
+
 view ChangeForm(house_key: Str, home: House, circuit: Circuit, at: Int, on.close) {
   live part = circuit.parts[at]
-  live saved = fields_of(circuit, at)
+  var chosen_circuit = circuit.id
+  live offer = offer_on(@chosen_circuit, home, circuit, at)
 
   // allow(unchecked-edit): The draft takes in another tab's changes, and a save is never late.
-  var draft = Draft.of(@saved)
+  var draft = Draft.of(fields_of(@part, @offer.feeder))
 
-  // A new feeder is taken to be real work wherever that keeps the power off.
-  var was_rewired = not circuit.readings.is_empty() or repairs.is_disconnected(@part)
-
-  // A move's feeder is kept out of the draft, which follows the part's feeder on its own circuit.
-  var chosen_circuit = circuit.id
-  var chosen_feeder: Int? = none
-  var was_really_moved = true
-  live is_move = @chosen_circuit != circuit.id
-  live offered_parts = home.circuit(@chosen_circuit)?.parts else []
-
-  fn start_on_circuit() {
-    @chosen_feeder = none
-    @draft.feeder.set(@saved.feeder)
-  }
-
-  fn save_move(fields: PartFields) {
-    move = Move { part_id: @part.id, from: circuit.id, to: @chosen_circuit }
-    record_move(house_key, move, PartFields { ..fields, feeder: @chosen_feeder }, @was_really_moved)
-    router.replace("/houses/{house_key}/circuits?circuit={move.to}")
-    on.close()
+  var is_ticked = Map.of(Reroute.all, it => (it, starts_ticked(it, circuit, @part)))
+  live reroute: Reroute? = if @chosen_circuit != circuit.id {
+    :new_circuit
+  } else if @draft.feeder.value() != @offer.feeder {
+    :new_feeder
+  } else {
+    none
   }
 
   fn save(fields: PartFields) {
-    if @is_move { return save_move(fields) }
-
-    id = @part.id
-    is_repair = @was_rewired and fields.feeder != @saved.feeder
-    houses.change(house_key, it => {
-      survey.change_part(edit it, circuit.id, id, fields)
-      if is_repair {
-        logbook.record_work(edit it, circuit.id, id, :rewired, when_field.read(it, none))
-      }
-    })
+    was_rewired = @reroute is some(way) and @is_ticked[way]
+    if @reroute == :new_circuit {
+      move = Move { part_id: @part.id, from: circuit.id, to: @chosen_circuit }
+      save_move(house_key, move, fields, was_rewired)
+    } else {
+      save_in_place(house_key, circuit.id, @part.id, fields, was_rewired)
+    }
 
     on.close()
   }
 
-  fn remove() {
-    // There's no point in asking about a part that would be refused.
-    if not @part.work.is_empty() { fail calls.invalid(wording.refusal(:part_has_work)) }
-
-    (id, name) = (@part.id, copy @part.name)
-    question = "Remove {name} from the form?"
-    detail = "Remove is only for a part that was entered by mistake. If it was really taken out, mark it disconnected."
-    if await dialog.confirm(question, detail, accept: "Remove it", is_destructive: true) {
-      houses.change_aloud(
-        house_key,
-        "Removed {name}",
-        it => survey.remove_part(edit it, circuit.id, id),
-      )
-      await on.close()
-    }
-  }
-
   <form edits={edit @draft} key={@part.id} on.submit={save(form)}>
-    if home.circuits.size > 1 or @is_move {
+    if home.circuits.size > 1 or @reroute == :new_circuit {
       <label>
         "Circuit"
-        <select value={edit @chosen_circuit} on.change={start_on_circuit()}>
+        <select value={edit @chosen_circuit} on.change={@draft.feeder.set(@offer.feeder)}>
           for each in home.circuits {
             <option value="{each.id}">"{each.breaker} · {each.name}"</option>
           }
@@ -142,29 +111,64 @@ view ChangeForm(house_key: Str, home: House, circuit: Circuit, at: Int, on.close
         </select>
       </label>
     }
-    <PartInputs draft={edit @draft} home={home}>
-      if @is_move {
-        <select value={edit @chosen_feeder}>
-          <FeederOptions feeders={@offered_parts} chosen={@chosen_feeder}/>
-        </select>
-      } else {
-        <FedFrom draft={edit @draft} feeders={possible_feeders(circuit, at)}/>
-      }
-    </PartInputs>
-    if @is_move {
-      <RewiredBox is_ticked={edit @was_really_moved}/>
-    } else if @draft.feeder.value() != @saved.feeder {
-      <RewiredBox is_ticked={edit @was_rewired}/>
+    <PartInputs draft={edit @draft} home={home} feeders={@offer.feeders}/>
+    if @reroute is some(way) {
+      <label>
+        <input type="checkbox" checked={edit @is_ticked[way]}/>
+        "I changed the wiring itself, so it needs new tests"
+      </label>
     }
     <footer>
-      <button type="button" class="ghost danger" on.click={await remove()}>"Remove"</button>
+      <RemoveButton
+        house_key={house_key}
+        circuit_id={circuit.id}
+        part={@part}
+        on.remove={on.close()}
+      />
       <button type="button" on.click={on.close()}>"Cancel"</button>
       <button class="primary">"Save"</button>
     </footer>
   </form>
 }
 
-fn record_move(house_key: Str, move: Move, fields: PartFields, was_rewired: Bool) {
+// What "Fed from" offers, and the one that it starts on.
+data Offer { feeders: List<Part>, feeder: Int? }
+
+// The draft follows the offer's feeder. On another circuit that's always the breaker, so a new
+// feeder that another tab gives the part can't reach a move.
+fn offer_on(chosen_id: Int, home: House, circuit: Circuit, at: Int) -> Offer {
+  if chosen_id != circuit.id {
+    return Offer { feeders: home.circuit(chosen_id)?.parts else [], feeder: none }
+  }
+
+  Offer {
+    feeders: circuit.parts[..at] + circuit.parts[wiring.branch_end(circuit.parts, at)..],
+    feeder: wiring.feeder(circuit.parts, at).map(from => circuit.parts[from].id),
+  }
+}
+
+fn fields_of(part: Part, feeder: Int?) -> PartFields {
+  Part { name, kind, spot, .. } = part
+  PartFields { kind, room: spot.room, height: spot.height, feeder, name }
+}
+
+// A move is taken to be real work, and so is a new feeder wherever that keeps the power off.
+fn starts_ticked(way: Reroute, circuit: Circuit, part: Part) -> Bool {
+  way == :new_circuit or not circuit.readings.is_empty() or repairs.is_disconnected(part)
+}
+
+fn save_in_place(house_key: Str, circuit_id: Int, id: Int, fields: PartFields, was_rewired: Bool) {
+  houses.change(house_key, it => {
+    if was_rewired {
+      moving.rewire_in_place(edit it, circuit_id, id, fields, when_field.read(it, none))
+    } else {
+      survey.change_part(edit it, circuit_id, id, fields)
+    }
+  })
+}
+
+// The screen follows the part to its new circuit.
+fn save_move(house_key: Str, move: Move, fields: PartFields, was_rewired: Bool) {
   houses.change_and_report(house_key, it => {
     name = if was_rewired {
       moving.rewire_part(edit it, move, fields, when_field.read(it, none))
@@ -174,35 +178,36 @@ fn record_move(house_key: Str, move: Move, fields: PartFields, was_rewired: Bool
 
     "Moved {name} from circuit {breaker_of(it, move.from)} to circuit {breaker_of(it, move.to)}"
   })
+
+  router.replace("/houses/{house_key}/circuits?circuit={move.to}")
 }
 
 fn breaker_of(home: House, circuit_id: Int) -> Int {
   home.circuit(circuit_id)?.breaker else panic("a move keeps both of its circuits")
 }
 
-view RewiredBox(edit is_ticked: Bool) {
-  <label>
-    <input type="checkbox" checked={edit @is_ticked}/>
-    "I changed the wiring itself, so it needs new tests"
-  </label>
+view RemoveButton(house_key: Str, circuit_id: Int, part: Part, on.remove) {
+  fn remove() {
+    // There's no point in asking about a part that would be refused.
+    if not part.work.is_empty() { fail calls.invalid(wording.refusal(:part_has_work)) }
+
+    (id, name) = (part.id, copy part.name)
+    question = "Remove {name} from the form?"
+    detail = "Remove is only for a part that was entered by mistake. If it was really taken out, mark it disconnected."
+    if await dialog.confirm(question, detail, accept: "Remove it", is_destructive: true) {
+      houses.change_aloud(
+        house_key,
+        "Removed {name}",
+        it => survey.remove_part(edit it, circuit_id, id),
+      )
+      await on.remove()
+    }
+  }
+
+  <button type="button" class="ghost danger" on.click={await remove()}>"Remove"</button>
 }
 
-view FedFrom(edit draft: Draft<PartFields>, feeders: [Part]) {
-  <select value={edit @draft.feeder}>
-    <FeederOptions feeders={feeders} chosen={@draft.feeder.value()}/>
-  </select>
-}
-
-view FeederOptions(feeders: [Part], chosen: Int?) {
-  <option value="">"The breaker"</option>
-  for feeder in feeders { <option value="{feeder.id}">{feeder.name}</option> }
-  if chosen is some(id) and not feeders.any(it => it.id == id) { <GoneOption id={id}/> }
-}
-
-view GoneOption(id: Int) { <option value="{id}">"No longer on the form"</option> }
-
-// `children` is the choice of feeder.
-view PartInputs(edit draft: Draft<PartFields>, home: House, children: view()) {
+view PartInputs(edit draft: Draft<PartFields>, home: House, feeders: [Part]) {
   <div class="pair">
     <label>
       "Kind"
@@ -210,7 +215,16 @@ view PartInputs(edit draft: Draft<PartFields>, home: House, children: view()) {
         for kind in Kind.all { <option value={kind.name}>{kind.label}</option> }
       </select>
     </label>
-    <label>"Fed from" children()</label>
+    <label>
+      "Fed from"
+      <select value={edit @draft.feeder}>
+        <option value="">"The breaker"</option>
+        for feeder in feeders { <option value="{feeder.id}">{feeder.name}</option> }
+        if @draft.feeder.value() is some(id) and not feeders.any(it => it.id == id) {
+          <GoneOption id={id}/>
+        }
+      </select>
+    </label>
     <label>
       "Room"
       <select value={edit @draft.room}>
@@ -227,12 +241,4 @@ view PartInputs(edit draft: Draft<PartFields>, home: House, children: view()) {
   </label>
 }
 
-fn fields_of(circuit: Circuit, at: Int) -> PartFields {
-  Part { name, kind, spot, .. } = circuit.parts[at]
-  feeder = wiring.feeder(circuit.parts, at).map(from => circuit.parts[from].id)
-  PartFields { kind, room: spot.room, height: spot.height, feeder, name }
-}
-
-fn possible_feeders(circuit: Circuit, at: Int) -> List<Part> {
-  circuit.parts[..at] + circuit.parts[wiring.branch_end(circuit.parts, at)..]
-}
+view GoneOption(id: Int) { <option value="{id}">"No longer on the form"</option> }

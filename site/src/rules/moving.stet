@@ -1,4 +1,4 @@
-// Moving a part to another circuit, with all that it feeds.
+// Moving a part to another circuit or rewiring it, with all that it feeds.
 import ./any_change
 import ./history
 import ./house { Circuit, House, MovedRepair, Name, Part, Refusal, Spot, Work }
@@ -41,6 +41,20 @@ pub fn move_part(edit home: House, move: Move, fields: PartFields) -> Name {
   spec start = wiring.place_under((old home).circuits[to].parts, source)
   proof wiring.same_shape_is_fed_alike(joined, start, was, at, branch.size)
   branch[0].name
+}
+
+// Corrects a part that has just been rewired to another feeder on its own circuit.
+pub fn rewire_in_place(edit home: House, circuit_id: Int, id: Int, fields: PartFields, when: When) {
+  proved require when.typed is none and when.flood?.date == home.flood_date
+  claim any_change.reuses_no_id(old home, home)
+
+  // The circuit isn't ready on the strength of tests from before its wiring was changed.
+  claim if succeeds {
+    home.circuit(circuit_id) is some(circuit) and not readiness.is_ready(home, circuit)
+  }
+
+  survey.change_part(edit home, circuit_id, id, fields)
+  logbook.record_work(edit home, circuit_id, id, :rewired, when)
 }
 
 // Moves a part whose wiring has just been changed. The rewiring is recorded before the part leaves,

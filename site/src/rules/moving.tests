@@ -122,6 +122,14 @@ test "a correction that moves a repair ends the cover of both, though their read
   expect home.circuits.map(it => cover.lapses(home, it)) == [[:repairs_changed], [:repairs_changed]]
 }
 
+test "a rewiring within a circuit is a repair to that circuit alone" {
+  var home = twins()
+  rewire_in_place(edit home, 1, 11, named("Part 11", feeder: 13), after_flood(minute(9)))
+  expect outline(home.circuits[0]) == ["Part 10", "-Part 13", "--Part 11", "---Part 12"]
+  expect home.circuits[0].parts[2].work.last() == Work { action: :rewired, at: minute(9) }
+  expect are_ready(home) == [false, true]
+}
+
 type Slot = Int where 0 <= it <= 11
 data Step { part: Slot, feeder: Slot?, goes_back: Bool, is_rewired: Bool, first: Action? }
 
