@@ -1,7 +1,7 @@
 // What has to be done when a house no longer matches its latest request.
 import icons { Icon }
-import ./rules/cover
 import ./rules/house { House }
+import ./rules/outdating
 import ./rules/switching
 import ./switches { SwitchOff }
 import ./wording
@@ -36,7 +36,7 @@ pub view SwitchOffNow(house_key: Str, home: House) {
 }
 
 pub view OutOfDate(home: House) {
-  live changes = cover.changes(home)
+  live changes = outdating.changes(home)
 
   if not @changes.is_empty() {
     <div class="alert warning screen-only out-of-date">

@@ -9,8 +9,8 @@ import ./backup_buttons { BackupButtons }
 import ./badges { ScopeBadge }
 import ./houses
 import ./new_house { NewHouseDialog }
-import ./rules/cover
 import ./rules/house { Height, House }
+import ./rules/outdating
 import ./rules/request { Scope }
 import ./rules/switching
 import ./rules/tally
@@ -44,7 +44,7 @@ fn row_for(key: Str, home: House) -> Row {
     live_count: home.circuits.count(switching.is_live),
     must_switch_off: not switching.to_switch_off(home).is_empty(),
     scope: asked.scope,
-    is_out_of_date: cover.is_out_of_date(home),
+    is_out_of_date: outdating.is_out_of_date(home),
   }
 }
 

@@ -8,9 +8,9 @@ import ./cover_warnings { OutOfDate }
 import ./house_frame { HouseFrame }
 import ./houses
 import ./paper { Paper }
-import ./rules/cover
 import ./rules/house { House, Refusal }
 import ./rules/issuing
+import ./rules/outdating
 import ./rules/switching
 import ./wording
 import ./write_up
@@ -77,13 +77,13 @@ pub view RequestScreen(house_key: Text, edit number: Int = 0) at "/houses/{house
 
 fn status_of(home: House, number: Int) -> paper.Status {
   if number < home.requests.size { return :replaced }
-  if cover.is_out_of_date(home) { :out_of_date } else { :current }
+  if outdating.is_out_of_date(home) { :out_of_date } else { :current }
 }
 
 // The screen opens on the latest request, unless there's a reason for another.
 fn usual_number(home: House) -> Int {
   has_more_to_ask = home.circuits.any(circuit => switching.power(home, circuit) == :ready)
-  if home.requests.is_empty() or has_more_to_ask or cover.is_out_of_date(home) {
+  if home.requests.is_empty() or has_more_to_ask or outdating.is_out_of_date(home) {
     issuing.next_number(home)
   } else {
     home.requests.size

@@ -1,9 +1,10 @@
 // How the form puts its findings into words. The screens, the request and the labels share these.
 import locale
-import ./rules/cover { Change }
+import ./rules/cover
 import ./rules/flood
 import ./rules/history { Entry }
 import ./rules/house { Amount, Circuit, Height, House, Reading, Refusal, Spot, Test }
+import ./rules/outdating { Change }
 import ./rules/readiness { Blocker }
 
 pub fn number(amount: Amount) -> Text { amount.text().without_trailing_zeros() }
@@ -89,10 +90,7 @@ pub fn change(home: House, found: Change) -> Text {
       words = if said.is_blank() { "leaves it blank" } else { "says “{said}”" }
       "The {particular.noun} has changed. Request {latest.number} {words}."
     }
-    :renumbered(circuit) => {
-      was = latest.line_for(circuit.id)?.breaker else panic("the request keeps it off")
-      "Circuit {circuit.breaker} · {circuit.name} has been renumbered. Request {latest.number} keeps it off as circuit {was}."
-    }
+    :renumbered(circuit, was) => "Circuit {circuit.breaker} · {circuit.name} has been renumbered. Request {latest.number} keeps it off as circuit {was}."
     :uncovered(circuit) =>
       "Circuit {circuit.breaker} · {circuit.name} is no longer covered. {lapses(home, circuit)}"
     :gained(circuit) => "Circuit {circuit.breaker} · {circuit.name} has been added."

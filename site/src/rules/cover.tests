@@ -1,14 +1,11 @@
-import ./fixtures { after_flood, during, issue, junction, low_outlet, minute, signed_cottage }
+import ./fixtures {
+  after_flood, during, issue, junction, low_outlet, minute, requested_cottage, signed_cottage,
+}
 import ./history
 import ./house { Action, MovedRepair }
 import ./logbook
-import ./survey { CircuitFields, PartFields }
-
-fn requested() -> House {
-  var home = signed_cottage()
-  issue(edit home)
-  home
-}
+import ./outdating { changes, is_out_of_date }
+import ./survey { PartFields }
 
 fn why(home: House) -> List<Lapse> { lapses(home, home.circuits[0]) }
 
@@ -24,14 +21,14 @@ fn strike_out_latest(edit home: House, position: Int) {
 
 test "a request covers just the circuits that it asked for, even once another is ready" {
   expect why(signed_cottage()) == [:not_requested] and not is_out_of_date(signed_cottage())
-  var home = requested()
+  var home = requested_cottage()
   home.circuits[1].is_kept_off = false
   expect home.circuits.map(it => lapses(home, it)) == [[], [:not_requested]]
   expect not is_out_of_date(home)
 }
 
 test "a repair ends the cover even if the readings still count, until it's struck out" {
-  var home = requested()
+  var home = requested_cottage()
   type_work(edit home, junction, :checked, 1)
   expect why(home) == []
   type_work(edit home, junction, :replaced, 1)
@@ -41,13 +38,13 @@ test "a repair ends the cover even if the readings still count, until it's struc
 }
 
 test "a new panel ends the cover, whatever its date" {
-  var home = requested()
+  var home = requested_cottage()
   logbook.record_new_panel(edit home, after_flood(minute(200), typed: during(0)))
   expect why(home) == [:repairs_changed]
 }
 
 test "a repair to a part that has moved away ends the cover" {
-  var home = requested()
+  var home = requested_cottage()
   home.circuits[0].moved_repairs.push(MovedRepair { part_name: "Porch light", at: minute(0) })
   expect why(home) == [:repairs_changed]
 }
@@ -85,35 +82,9 @@ test "a correction that only puts the repaired parts in another order leaves the
 }
 
 test "a circuit isn't covered while it has another number, or isn't ready" {
-  var home = requested()
+  var home = requested_cottage()
   (home.circuits[0].breaker, home.circuits[0].is_kept_off) = (7, true)
   expect why(home) == [:renumbered(1), :not_ready(:kept_off)]
   home.circuits[0] = Circuit { ..home.circuits[0], breaker: 1, is_kept_off: false, name: "Renamed" }
-  expect why(home) == []
-}
-
-test "a circuit that's removed and added again is a new one, and the others are still covered" {
-  var home = requested()
-  lost = Change.lost(home.requests[0].lines[1])
-  survey.remove_circuit(edit home, 2)
-  expect changes(home) == [lost]
-  _ = survey.save_circuit(edit home, none, CircuitFields {
-    breaker: 2,
-    name: "Outlets",
-    has_rcd: false,
-  })
-
-  expect changes(home) == [:gained(home.circuits[1]), lost] and why(home) == []
-}
-
-test "an address is compared as it is for copies, and other corrections don't outdate a request" {
-  var home = requested()
-  home.address = " 1 FERRY LANE (from a backup 2)"
-  (home.rooms[0].name, home.rooms[0].water, home.limits.insulation) = ("Galley", 41, 2.0)
-  (home.circuits[1].name, home.flood_date) = ("Lamps", none)
-  expect changes(home) == []
-  (home.address, home.crew.license, home.circuits[1].breaker) = ("1 Ferry Lane (flat 2)", "e-1", 9)
-  expect changes(home)
-    == [:corrected(:address), :corrected(:license), :renumbered(home.circuits[1])]
   expect why(home) == []
 }

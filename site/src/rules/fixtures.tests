@@ -126,3 +126,9 @@ pub fn issue(edit home: House) {
   sheet = sheet_for(home)
   issuing.issue(edit home, minute(100), sheet)
 }
+
+pub fn requested_cottage() -> House {
+  var home = signed_cottage()
+  issue(edit home)
+  home
+}

@@ -2,6 +2,7 @@
 import ./cover
 import ./house { Circuit, House, Refusal }
 import ./issued { Issued, Line, Listing }
+import ./outdating
 import ./readiness
 import ./sheet { Sheet }
 import ./switching
@@ -53,7 +54,7 @@ pub fn missing_details(home: House) -> List<Detail> {
 pub fn obstacle(home: House) -> Refusal? {
   if not missing_details(home).is_empty() { return :draft }
   if not switching.to_switch_off(home).is_empty() { return :switch_off_first }
-  if listed_as(home, :asked).is_empty() and not cover.is_out_of_date(home) {
+  if listed_as(home, :asked).is_empty() and not outdating.is_out_of_date(home) {
     return :asks_for_nothing
   }
 
@@ -124,6 +125,6 @@ spec fn may_be_issued(home: House) -> Bool {
     and (every circuit in home.circuits {
       not switching.is_live(circuit) or cover.covers(home, circuit)
     })
-    and (cover.is_out_of_date(home)
+    and (outdating.is_out_of_date(home)
       or (any circuit in home.circuits { belongs_under(:asked, home, circuit) }))
 }

@@ -7,6 +7,7 @@ import ./fixtures {
 import ./history
 import ./house { Action, Circuit, Height }
 import ./logbook { Measurement }
+import ./outdating
 import ./readiness
 import ./repairs
 import ./timing { Day }
@@ -103,7 +104,7 @@ test "a correction that moves no repair leaves both circuits covered, and a rewi
   (move, fields) = (Move { part_id: 12, from: 1, to: 2 }, PartFields { ..named(""), room: bedroom })
   var corrected = copy home
   _ = move_part(edit corrected, move, fields)
-  expect not cover.is_out_of_date(corrected)
+  expect not outdating.is_out_of_date(corrected)
 
   // The clock has gone back to before the readings.
   _ = rewire_part(edit home, move, fields, after_flood(minute(1)))

@@ -1,11 +1,11 @@
 // Compares requests and switching with a plain model, through any run of changes to a house.
 // The model takes readiness from the rules, and knows a circuit by a name that's never used again.
-import ./cover
 import ./fixtures { after_flood, during, minute, sheet_for, signed_cottage }
 import ./history
 import ./house { Circuit, House }
 import ./issuing
 import ./logbook { Measurement }
+import ./outdating
 import ./readiness
 import ./survey { CircuitFields }
 import ./switching
@@ -186,7 +186,7 @@ fn follow(steps: [Step]) {
     earlier = copy home.requests
     take_step(edit home, edit model, step, number)
     expect home.requests.size == model.issued and home.requests[..earlier.size] == earlier
-    expect cover.is_out_of_date(home) == model.is_out_of_date(home)
+    expect outdating.is_out_of_date(home) == model.is_out_of_date(home)
     for circuit in home.circuits {
       expect switching.power(home, circuit).label == model.shows(home, circuit)
     }
