@@ -24,14 +24,14 @@ claim before houses.remove { dialog.confirm returned true }
 claim before issuing.issue { dialog.confirm returned true }
 
 // No screen alters an issued request, switches on what isn't covered, or removes a live circuit.
-claim before houses.save_change(_, was, now) { any_change.keeps_requests(was, now) }
-claim before houses.save_change(_, was, now) { any_change.switches_on_only_covered(was, now) }
-claim before houses.save_change(_, was, now) { any_change.keeps_live_circuits(was, now) }
+claim before houses.store_change(_, was, now) { any_change.keeps_requests(was, now) }
+claim before houses.store_change(_, was, now) { any_change.switches_on_only_covered(was, now) }
+claim before houses.store_change(_, was, now) { any_change.keeps_live_circuits(was, now) }
 
 // A form knows what it's for by id, and its tab may sleep through any number of changes. So an id
 // is retired when its room, circuit or part goes, even by Undo, and is never given to another.
-claim before houses.store(_, was, now) { any_change.retires_lost_ids(was, now) }
-claim before houses.save_change(_, was, now) { any_change.reuses_no_id(was, now) }
+claim before houses.write(_, was, now) { any_change.retires_lost_ids(was, now) }
+claim before houses.store_change(_, was, now) { any_change.reuses_no_id(was, now) }
 
 // A flooded street may have no signal, so the page opens without one after its first visit.
 const config = site.Config { offline: site.Offline {} }

@@ -25,7 +25,11 @@ pub view CircuitDialog(
     })
 
   fn save(fields: CircuitFields) {
-    on.save(houses.change(house_key, it => survey.save_circuit(edit it, circuit?.id, fields)))
+    id = houses.change_without_undo(house_key, it => {
+      survey.save_circuit(edit it, circuit?.id, fields)
+    })
+
+    on.save(id)
     on.close()
   }
 
@@ -74,10 +78,9 @@ fn remove(house_key: Text, circuit: Circuit) {
   question = "Remove circuit {circuit.breaker} from the form?"
   detail = "Do this only if it isn't in the panel. It won't get a label, and its repairs and readings go with it."
   if await dialog.confirm(question, detail, accept: "Remove it", is_destructive: true) {
-    houses.change_aloud(
-      house_key,
-      "Removed {circuit.name}",
-      it => survey.remove_circuit(edit it, circuit.id),
-    )
+    houses.change_with_undo(house_key, it => {
+      survey.remove_circuit(edit it, circuit.id)
+      "Removed {circuit.name}"
+    })
   }
 }

@@ -83,10 +83,9 @@ fn strike_out(house_key: Text, circuit_id: Int, entry: Entry, description: Text)
     accept: "Strike it out",
     is_destructive: true,
   ) {
-    houses.change_aloud(
-      house_key,
-      "Struck out {description}",
-      it => history.strike_out(edit it, circuit_id, entry),
-    )
+    houses.change_with_undo(house_key, it => {
+      history.strike_out(edit it, circuit_id, entry)
+      "Struck out {description}"
+    })
   }
 }

@@ -50,52 +50,52 @@ pub fn add_example() {
 
 pub fn remove(key: Str) { @saved.remove(key) }
 
-// Saves a change. One that's refused leaves the house as it was, and its message is shown.
-pub fn change<R: Owned>(key: Str, make_change: fn(edit House) -> R fails Refusal) -> R {
+// A screen changes a house by one of the next two. A change that's refused leaves the house as it
+// was, and its message is shown.
+pub fn change_without_undo<R: Owned>(
+  key: Str,
+  make_change: fn(edit House) -> R fails Refusal,
+) -> R {
+  apply(key, make_change).answer
+}
+
+// The change returns a notice of what it did, which is shown with an Undo button.
+pub fn change_with_undo(key: Str, make_change: fn(edit House) -> Text fails Refusal) {
+  Applied { answer: notice, before, stored } = take apply(key, make_change)
+  if stored != before { offer_undo(key, notice, before, stored) }
+}
+
+data Applied<R> { answer: R, before: House, stored: House }
+
+fn apply<R: Owned>(key: Str, make_change: fn(edit House) -> R fails Refusal) -> Applied<R> {
   before = copy (@all.get(key) else fail calls.invalid(wording.refusal(:gone)))
   var home = copy before
   answer = make_change(edit home) catch refusal { fail calls.invalid(wording.refusal(refusal)) }
-  save_change(key, before, home)
-  answer
-}
-
-// These are given the house as it was so that the claims in app.stet can compare the two. Undo
-// goes through only the second.
-pub fn save_change(key: Str, before: House, after: House) {
-  store(key, before, ids.retire_lost(before, after))
-}
-
-pub fn store(key: Str, _before: House, after: House) { @saved.set(key, after) }
-
-// Saves a change, says what was done, and offers to undo it.
-pub fn change_aloud(key: Str, notice: Str, make_change: fn(edit House) fails Refusal) {
-  change_and_report(key, (edit home) => {
-    make_change(edit home)
-    notice
-  })
-}
-
-// The same, for a change that returns its own notice.
-pub fn change_and_report(key: Str, make_change: fn(edit House) -> Text fails Refusal) {
-  (before, notice, after) = change(key, (edit home) => {
-    before = copy home
-    notice = make_change(edit home)
-    (before, notice, copy home)
-  })
-
-  if after != before {
-    offer_undo(key, notice, before, ids.retire_lost(before, after))
-  }
+  stored = store_change(key, before, home)
+  Applied { answer, before, stored }
 }
 
 // Undo puts the whole house back, so it mustn't run once anything else has been entered.
-action offer_undo(key: Text, notice: Text, before: House, after: House) {
+action offer_undo(key: Text, notice: Text, before: House, stored: House) {
   restart if running
 
   if not await toasts.show_with_button(notice, "Undo") { return }
-  if @all.get(key) == after {
-    store(key, after, ids.retire_lost(after, before))
+  if @all.get(key) == stored {
+    _ = store(key, stored, before)
   } else {
     toasts.show("That can't be undone, since the house has been changed again.", kind: :warning)
   }
 }
+
+// Every change but Undo passes through this, for the claims in app.stet.
+fn store_change(key: Str, before: House, take after: House) -> House { store(key, before, after) }
+
+// Returns the house as it was stored, with the ids that it has lost retired.
+fn store(key: Str, before: House, take after: House) -> House {
+  stored = ids.retire_lost(before, after)
+  write(key, before, stored)
+  stored
+}
+
+// It's given the house as it was so that a claim in app.stet can compare the two.
+fn write(key: Str, _before: House, after: House) { @saved.set(key, after) }

@@ -39,25 +39,28 @@ view Details(house_key: Str, home: House) {
     <hgroup><h2>"House and electrician"</h2><p>"These go at the top of the request."</p></hgroup>
     <AddressField
       address={home.address}
-      on.save={houses.change(house_key, it => it.address = copy value)}
+      on.save={houses.change_without_undo(house_key, it => it.address = copy value)}
     />
     <label>
       "Meter number"
-      <input value={home.meter} on.input={houses.change(house_key, it => it.meter = copy value)}/>
+      <input
+        value={home.meter}
+        on.input={houses.change_without_undo(house_key, it => it.meter = copy value)}
+      />
     </label>
     <FloodDateField house_key={house_key} date={home.flood_date}/>
     <label>
       "Electrician"
       <input
         value={home.crew.electrician}
-        on.input={houses.change(house_key, it => it.crew.electrician = copy value)}
+        on.input={houses.change_without_undo(house_key, it => it.crew.electrician = copy value)}
       />
     </label>
     <label>
       "License number"
       <input
         value={home.crew.license}
-        on.input={houses.change(house_key, it => it.crew.license = copy value)}
+        on.input={houses.change_without_undo(house_key, it => it.crew.license = copy value)}
       />
     </label>
   </section>
@@ -86,7 +89,7 @@ view FloodDateField(house_key: Str, date: Date?) {
 
   fn save(typed: Date?) {
     (clock, flood) = (Clock.now(), typed.map(when_field.read_date))
-    houses.change(house_key, it => logbook.set_flood_date(edit it, flood, clock))
+    houses.change_without_undo(house_key, it => logbook.set_flood_date(edit it, flood, clock))
     @is_typing = false
   }
 
@@ -108,14 +111,14 @@ view LimitFields(house_key: Str, home: House) {
       "Inspector"
       <input
         value={home.crew.inspector}
-        on.input={houses.change(house_key, it => it.crew.inspector = copy value)}
+        on.input={houses.change_without_undo(house_key, it => it.crew.inspector = copy value)}
       />
     </label>
     for test in Test.all {
       <LimitField
         test={test}
         limit={home.limits.of(test)}
-        on.save={houses.change(house_key, it => it.limits.set(test, value))}
+        on.save={houses.change_without_undo(house_key, it => it.limits.set(test, value))}
       />
     }
   </section>

@@ -50,7 +50,7 @@ view PlaceDialog(house_key: Str, home: House, on.close) {
   var draft = Draft.of(home.panel)
 
   fn save(spot: Spot) {
-    houses.change(house_key, it => survey.place_panel(edit it, spot))
+    houses.change_without_undo(house_key, it => survey.place_panel(edit it, spot))
     on.close()
   }
 

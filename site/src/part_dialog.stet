@@ -50,7 +50,7 @@ view AddForm(house_key: Str, home: House, circuit: Circuit, on.add, on.close) {
   })
 
   fn add(fields: PartFields) {
-    _ = houses.change(house_key, it => survey.add_part(edit it, circuit.id, fields))
+    _ = houses.change_without_undo(house_key, it => survey.add_part(edit it, circuit.id, fields))
     on.add()
   }
 
@@ -158,7 +158,7 @@ fn starts_ticked(way: Reroute, circuit: Circuit, part: Part) -> Bool {
 }
 
 fn save_in_place(house_key: Str, circuit_id: Int, id: Int, fields: PartFields, was_rewired: Bool) {
-  houses.change(house_key, it => {
+  houses.change_without_undo(house_key, it => {
     if was_rewired {
       moving.rewire_in_place(edit it, circuit_id, id, fields, when_field.read(it, none))
     } else {
@@ -169,7 +169,7 @@ fn save_in_place(house_key: Str, circuit_id: Int, id: Int, fields: PartFields, w
 
 // The screen follows the part to its new circuit.
 fn save_move(house_key: Str, move: Move, fields: PartFields, was_rewired: Bool) {
-  houses.change_and_report(house_key, it => {
+  houses.change_with_undo(house_key, it => {
     name = if was_rewired {
       moving.rewire_part(edit it, move, fields, when_field.read(it, none))
     } else {
@@ -195,11 +195,11 @@ view RemoveButton(house_key: Str, circuit_id: Int, part: Part, on.remove) {
     question = "Remove {name} from the form?"
     detail = "Remove is only for a part that was entered by mistake. If it was really taken out, mark it disconnected."
     if await dialog.confirm(question, detail, accept: "Remove it", is_destructive: true) {
-      houses.change_aloud(
-        house_key,
-        "Removed {name}",
-        it => survey.remove_part(edit it, circuit_id, id),
-      )
+      houses.change_with_undo(house_key, it => {
+        survey.remove_part(edit it, circuit_id, id)
+        "Removed {name}"
+      })
+
       await on.remove()
     }
   }

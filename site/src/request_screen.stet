@@ -24,7 +24,7 @@ pub view RequestScreen(house_key: Text, edit number: Int = 0) at "/houses/{house
     if not await dialog.confirm("Issue request {next}?", detail, accept: "Issue it") { return }
 
     clock = Clock.now()
-    houses.change(house_key, it => {
+    houses.change_without_undo(house_key, it => {
       if it != seen { fail Refusal.changed_meanwhile }
       sheet = write_up.of(it, issued_at: clock)
       issuing.issue(edit it, clock, sheet)

@@ -12,8 +12,10 @@ import ./unsaved { AskIfUnsaved }
 import ./wording
 
 pub fn set_water(house_key: Str, room: Room, water: Height?) {
-  notice = "{room.name}: {wording.flood_line(water)}"
-  houses.change_aloud(house_key, notice, it => flood.set_water(edit it, room.id, water))
+  houses.change_with_undo(house_key, it => {
+    flood.set_water(edit it, room.id, water)
+    "{room.name}: {wording.flood_line(water)}"
+  })
 }
 
 pub view Rooms(house_key: Str, home: House) {
@@ -116,16 +118,16 @@ view RoomDialog(house_key: Str, room: Room?, usual_floor: Floor, on.close) {
   live heading = if room is some(found) { "Edit {found.name}" } else { "Add a room" }
 
   fn save(fields: RoomFields) {
-    houses.change(house_key, it => survey.save_room(edit it, room?.id, fields))
+    houses.change_without_undo(house_key, it => survey.save_room(edit it, room?.id, fields))
     on.close()
   }
 
   fn remove(found: Room) {
-    houses.change_aloud(
-      house_key,
-      "Removed {found.name}",
-      it => survey.remove_room(edit it, found.id),
-    )
+    houses.change_with_undo(house_key, it => {
+      survey.remove_room(edit it, found.id)
+      "Removed {found.name}"
+    })
+
     on.close()
   }
 

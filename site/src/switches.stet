@@ -32,12 +32,16 @@ pub view SwitchOff(house_key: Str, circuit: Circuit, ...button) {
 
 fn switch_on(house_key: Str, circuits: [Circuit]) {
   (ids, clock) = (circuits.map(circuit => circuit.id), Clock.now())
-  notice = "Switched on: {wording.numbers(circuits)}"
-  houses.change_aloud(house_key, notice, it => switching.switch_on(edit it, ids, clock))
+  houses.change_with_undo(house_key, it => {
+    switching.switch_on(edit it, ids, clock)
+    "Switched on: {wording.numbers(circuits)}"
+  })
 }
 
 fn switch_off(house_key: Str, circuit: Circuit) {
   clock = Clock.now()
-  notice = "Switched off: {wording.numbers([circuit])}"
-  houses.change_aloud(house_key, notice, it => switching.switch_off(edit it, circuit.id, clock))
+  houses.change_with_undo(house_key, it => {
+    switching.switch_off(edit it, circuit.id, clock)
+    "Switched off: {wording.numbers([circuit])}"
+  })
 }

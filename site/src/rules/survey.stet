@@ -14,13 +14,6 @@ pub data CircuitFields { breaker: Breaker, name: Name, has_rcd: Bool, is_kept_of
 // `feeder` is a part's id, or none for the breaker. A blank name is made up from the room and kind.
 pub data PartFields { kind: Kind, room: Int, height: Height, feeder: Int?, name: Text }
 
-// An older house may have lost a circuit without retiring its id. That isn't used again if a
-// request has it, or the new one would get its cover.
-fn unused_circuit_id(home: House) -> Int {
-  listed = home.requests.flat_map(request => request.lines.map(line => line.circuit_id))
-  ids.unused(home.circuits.map(it => it.id) + listed, home.retired_id)
-}
-
 // Changes the room with this id, or adds one if there's no id.
 pub fn save_room(edit home: House, id: Int?, fields: RoomFields) {
   claim identical(home, House { ..old home, rooms: home.rooms })
@@ -91,7 +84,7 @@ pub fn save_circuit(edit home: House, id: Int?, fields: CircuitFields) -> Int {
   CircuitFields { breaker, name, has_rcd, is_kept_off } = fields
   if home.circuits.any(it => it.id != id and it.breaker == breaker) { fail Refusal.breaker_taken }
 
-  circuit_id = id else unused_circuit_id(home)
+  circuit_id = id else ids.unused_for_circuit(home)
   if id is none {
     home.circuits.push(Circuit { id: circuit_id, breaker, name })
   }
