@@ -12,6 +12,7 @@ import ./rules/house { Circuit, House }
 import ./switches { SwitchAllOn }
 import ./verdict { Verdict }
 import ./wiring_card { WiringCard }
+import ./wording
 
 pub view CircuitsScreen(house_key: Text, edit circuit: Int = 0) at "/houses/{house_key}/circuits" {
   var is_adding = false
@@ -67,7 +68,7 @@ view CircuitDetail(house_key: Str, home: House, circuit: Circuit) {
   live alone = House { ..home, circuits: [circuit] }
 
   <div class="row">
-    <h2 class="circuit-title">"Circuit {circuit.breaker} · {circuit.name}"</h2>
+    <h2 class="circuit-title">"Circuit {wording.heading(circuit)}"</h2>
     <button class="ghost small" aria-label="Edit the circuit" on.click={@is_editing = true}>
       <Icon name={icons.pencil}/>"Edit"
     </button>

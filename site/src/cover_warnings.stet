@@ -20,7 +20,7 @@ pub view SwitchOffNow(house_key: Str, home: House) {
         <li>
           <span>
             <a href="/houses/{house_key}/circuits?circuit={circuit.id}">
-              "Circuit {circuit.breaker} · {circuit.name}"
+              "Circuit {wording.heading(circuit)}"
             </a>
             ": {wording.lapses(home, circuit)}"
           </span>

@@ -33,17 +33,17 @@ data Row {
 Row is fields.Fields
 
 fn row_for(key: Str, home: House) -> Row {
-  (figures, asked) = (tally.of(home), request.of(home))
+  (figures, verdicts) = (tally.of(home), request.of(home))
   Row {
     key,
     address: home.address,
     deepest: figures.deepest,
     open: figures.open,
-    ready: asked.ready.size,
+    ready: verdicts.ready.size,
     circuits: home.circuits.size,
     live_count: home.circuits.count(switching.is_live),
     must_switch_off: not switching.to_switch_off(home).is_empty(),
-    scope: asked.scope,
+    scope: verdicts.scope,
     is_out_of_date: outdating.is_out_of_date(home),
   }
 }

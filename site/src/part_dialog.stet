@@ -105,7 +105,7 @@ view ChangeForm(house_key: Str, home: House, circuit: Circuit, at: Int, on.close
         "Circuit"
         <select value={edit @chosen_circuit} on.change={@draft.feeder.set(@offer.feeder)}>
           for each in home.circuits {
-            <option value="{each.id}">"{each.breaker} · {each.name}"</option>
+            <option value="{each.id}">{wording.heading(each)}</option>
           }
           if home.circuit(@chosen_circuit) is none { <GoneOption id={@chosen_circuit}/> }
         </select>

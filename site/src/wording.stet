@@ -3,7 +3,7 @@ import locale
 import ./rules/cover
 import ./rules/flood
 import ./rules/history { Entry }
-import ./rules/house { Amount, Circuit, Height, House, Reading, Refusal, Spot, Test }
+import ./rules/house { Amount, Breaker, Circuit, Height, House, Reading, Refusal, Spot, Test }
 import ./rules/outdating { Change }
 import ./rules/readiness { Blocker }
 
@@ -20,6 +20,10 @@ pub fn flood_line(water: Height?) -> Text {
     some(height) => "{height} cm"
   }
 }
+
+pub fn heading(circuit: Circuit) -> Text { numbered(circuit.breaker, circuit.name) }
+
+fn numbered(breaker: Breaker, name: Str) -> Text { "{breaker} · {name}" }
 
 pub fn numbers(circuits: [Circuit]) -> Text {
   noun = if circuits.size == 1 { "circuit" } else { "circuits" }
@@ -53,7 +57,7 @@ pub fn limit(home: House, test: Test) -> Text {
 
 pub fn reason(home: House, circuit: Circuit, blocker: Blocker) -> Text {
   match blocker {
-    :kept_off => "The electrician is holding this circuit back."
+    :held_back => "The electrician is holding this circuit back."
     :panel(:submerged) => "The panel was under water, and hasn't been replaced."
     :panel(_) if home.panel is none => "The panel hasn't been placed."
     :panel(_) => "The panel is in a room with no flood line."
@@ -90,11 +94,11 @@ pub fn change(home: House, found: Change) -> Text {
       words = if said.is_blank() { "leaves it blank" } else { "says “{said}”" }
       "The {particular.noun} has changed. Request {latest.number} {words}."
     }
-    :renumbered(circuit, was) => "Circuit {circuit.breaker} · {circuit.name} has been renumbered. Request {latest.number} keeps it off as circuit {was}."
+    :renumbered(circuit, was) => "Circuit {heading(circuit)} has been renumbered. Request {latest.number} keeps it off as circuit {was}."
     :uncovered(circuit) =>
-      "Circuit {circuit.breaker} · {circuit.name} is no longer covered. {lapses(home, circuit)}"
-    :gained(circuit) => "Circuit {circuit.breaker} · {circuit.name} has been added."
-    :lost(line) => "Circuit {line.breaker} · {line.name} has been removed."
+      "Circuit {heading(circuit)} is no longer covered. {lapses(home, circuit)}"
+    :gained(circuit) => "Circuit {heading(circuit)} has been added."
+    :lost(line) => "Circuit {numbered(line.breaker, line.name)} has been removed."
   }
 }
 

@@ -21,9 +21,9 @@ pub fn of(home: House, issued_at: Moment? = none) -> Sheet {
     title: title(scope),
     issued_at: issued_at.map(wording.time) else "",
     summary: if already_on.is_empty() {
-      summary(asked, off)
+      summary_with_none_on(asked, off)
     } else {
-      later_summary(asked, already_on, off)
+      summary_with_some_on(asked, already_on, off)
     },
     notes: notes(home),
     particulars: particulars(home),
@@ -40,13 +40,13 @@ table title(scope: Scope) -> Str {
   :nothing => "Not ready for reconnection"
 }
 
-fn summary(asked: [Circuit], off: [Circuit]) -> Text {
+fn summary_with_none_on(asked: [Circuit], off: [Circuit]) -> Text {
   if asked.is_empty() { return "No circuit is ready, so the supply must stay off." }
   if off.is_empty() { return "Please restore the supply to every circuit." }
   "Please restore the supply to {numbers(asked)} only, and keep {numbers(off)} off."
 }
 
-fn later_summary(asked: [Circuit], already_on: [Circuit], off: [Circuit]) -> Text {
+fn summary_with_some_on(asked: [Circuit], already_on: [Circuit], off: [Circuit]) -> Text {
   var text = if asked.is_empty() {
     "No more circuits are to be restored."
   } else {
@@ -90,8 +90,6 @@ fn fact(home: House, particular: Particular) -> Fact {
   Fact { label: particular.label, text: particular.of(home) }
 }
 
-fn heading(circuit: Circuit) -> Text { "{circuit.breaker} · {circuit.name}" }
-
 fn ready_circuit(home: House, circuit: Circuit) -> ReadyCircuit {
   var cut_off = List<Text>()
   for at, part in circuit.parts {
@@ -100,7 +98,7 @@ fn ready_circuit(home: House, circuit: Circuit) -> ReadyCircuit {
 
   deciding = Test.all.filter_map(test => readings.outcome(home, circuit, test).reading())
   ReadyCircuit {
-    circuit: heading(circuit),
+    circuit: wording.heading(circuit),
     repaired: repairs.latest_repair(home, circuit).map(wording.time) else "None",
     left_out: cut_off.join(", "),
     readings: deciding.map(it => Measured {
@@ -113,5 +111,5 @@ fn ready_circuit(home: House, circuit: Circuit) -> ReadyCircuit {
 
 fn off_circuit(home: House, circuit: Circuit) -> OffCircuit {
   reasons = readiness.blockers(home, circuit).map(it => wording.reason(home, circuit, it))
-  OffCircuit { circuit: heading(circuit), reasons }
+  OffCircuit { circuit: wording.heading(circuit), reasons }
 }

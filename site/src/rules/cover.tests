@@ -84,7 +84,7 @@ test "a correction that only puts the repaired parts in another order leaves the
 test "a circuit isn't covered while it has another number, or isn't ready" {
   var home = requested_cottage()
   (home.circuits[0].breaker, home.circuits[0].is_kept_off) = (7, true)
-  expect why(home) == [:renumbered(1), :not_ready(:kept_off)]
+  expect why(home) == [:renumbered(1), :not_ready(:held_back)]
   home.circuits[0] = Circuit { ..home.circuits[0], breaker: 1, is_kept_off: false, name: "Renamed" }
   expect why(home) == []
 }

@@ -14,7 +14,9 @@ pub data Line {
   repairs: List<Repair>,
 }
 
+// A request keeps a circuit off for any reason that it isn't ready, and not only if it's held back.
 pub type Listing = asked | already_on | kept_off
+
 pub type Repair = work(part_id: Int, work: Work) | new_panel(Moment) | moved(MovedRepair)
 
 pub fn Issued.line_for(self, circuit_id: Int) -> read Line? {

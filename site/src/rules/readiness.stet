@@ -5,7 +5,7 @@ import ./readings { Outcome }
 import ./repairs { Standing }
 
 pub type Blocker =
-  | kept_off
+  | held_back
   | panel(Standing)
   | no_parts
   | part(at: Int, standing: Standing)
@@ -25,7 +25,7 @@ pub fn blockers(home: House, circuit: Circuit) -> List<Blocker> {
   claim result.is_empty() == may_be_restored(home, circuit)
 
   var found = List<Blocker>()
-  if circuit.is_kept_off { found.push(:kept_off) }
+  if circuit.is_kept_off { found.push(:held_back) }
   if not panel_standing(home).is_settled { found.push(:panel(panel_standing(home))) }
   if circuit.parts.is_empty() { found.push(:no_parts) }
   found + part_blockers(home, circuit) + test_blockers(home, circuit)

@@ -1,4 +1,5 @@
-// Which circuits the request asks for, and which get a label to keep them off.
+// Which circuits are ready, which get a label to keep them off, and so how much of the house a
+// request is for. Which of the ready ones it asks for is in issuing.stet.
 import ./flood
 import ./house { Circuit, House, Test }
 import ./readiness
@@ -11,9 +12,10 @@ pub table Scope | label: Str {
   nothing       | "No circuit is ready"
 }
 
-pub data Request { scope: Scope, ready: List<Circuit>, off: List<Circuit> }
+// `ready` includes those that are already live.
+pub data Verdicts { scope: Scope, ready: List<Circuit>, off: List<Circuit> }
 
-pub fn of(home: House) -> Request {
+pub fn of(home: House) -> Verdicts {
   claim result.ready == home.circuits.filter(it => readiness.may_be_restored(home, it))
   claim result.off == home.circuits.filter(it => not readiness.may_be_restored(home, it))
   claim (result.scope == :nothing) == result.ready.is_empty()
@@ -25,7 +27,7 @@ pub fn of(home: House) -> Request {
   }
 
   scope: Scope = if ready.is_empty() { :nothing } else if off.is_empty() { :full } else { :partial }
-  Request { scope, ready, off }
+  Verdicts { scope, ready, off }
 }
 
 // A circuit is never listed as ready while an affected part remains connected and unresolved.

@@ -20,7 +20,7 @@ test "a flooded circuit is ready once it has been repaired, checked and tested a
   ]
   expect of(home).scope == :nothing
   pass_tests(edit home, 4)
-  expect of(home) == Request { scope: :full, ready: home.circuits, off: [] }
+  expect of(home) == Verdicts { scope: :full, ready: home.circuits, off: [] }
 }
 
 test "a circuit with no parts, or one that's held back, makes the request partial" {
@@ -29,10 +29,10 @@ test "a circuit with no parts, or one that's held back, makes the request partia
   home.circuits.push(Circuit { ..home.circuits[0], id: 2, parts: [] })
   home.circuits.push(Circuit { ..home.circuits[0], id: 3, is_kept_off: true })
   expect of(home).scope == :partial
-  expect of(home).off.map(it => readiness.blockers(home, it)) == [[:no_parts], [:kept_off]]
+  expect of(home).off.map(it => readiness.blockers(home, it)) == [[:no_parts], [:held_back]]
 }
 
-test "a house with no circuits asks for nothing" {
+test "a house with no circuits has none ready" {
   expect of(House { address: "2 Ferry Lane" }).scope == :nothing
 }
 
