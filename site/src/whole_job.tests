@@ -6,10 +6,28 @@ import ./rules/backup
 import ./rules/house { Circuit, House, Part, Spot, Work }
 import ./steps {
   add_circuit, add_room, breakers, choose_circuit, correct, first_stage, issue_request, load_backup,
-  open_example, open_house, parts, pass_tests, reasons,
+  open_circuit, open_example, open_house, parts, pass_circuit_3, pass_tests, reasons, request_head,
 }
 
 with test_tabs
+
+test "the steps in README.md take the example's circuit 3 from Off to Live" {
+  set_time_limit(120s)
+  tab = open_circuit("Living room outlets")
+  expect reasons(tab).size == 4 and breakers(tab) == "Ready, Ready, Off, Off, Ready, Off"
+  choose_circuit(tab, "Living room outlets")
+  tab.click("Mark replaced: Sofa outlet")
+  tab.click("Mark checked dry: Wall light")
+  pass_circuit_3(tab)
+  expect breakers(tab) == "Ready, Ready, Ready, Off, Ready, Off"
+  issue_request(tab)
+  expect request_head(tab)[2]
+    == "Please restore the supply to circuits 1, 2, 3, and 5 only, and keep circuits 4 and 6 off."
+  expect breakers(tab) == "Requested, Requested, Requested, Off, Requested, Off"
+  choose_circuit(tab, "Living room outlets")
+  tab.click("Mark switched on")
+  expect breakers(tab) == "Requested, Requested, Live, Off, Requested, Off"
+}
 
 test "a house is taken from a blank form to a full request" {
   set_time_limit(120s)
